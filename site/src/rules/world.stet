@@ -1,0 +1,26 @@
+// All that's fixed about one eclipse. The same number always gives the same world.
+import random
+import ./atlas { Atlas }
+import ./land { Land }
+import ./names
+import ./survey
+import ./track { Track }
+import ./weather { Weather }
+
+pub type Seed = Int where 1 <= it <= 9999
+
+pub data World { seed: Seed, name: Text, track: Track, land: Land, weather: Weather, atlas: Atlas }
+
+pub fn World.new(seed: Seed) -> World {
+  var rng = random.new(seed)
+  line = Track.random(edit rng)
+  land = Land.random(edit rng, line)
+  World {
+    seed,
+    name: names.continent(edit rng),
+    track: line,
+    weather: Weather.random(edit rng, line),
+    atlas: survey.survey(edit rng, line, land),
+    land,
+  }
+}

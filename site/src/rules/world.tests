@@ -1,0 +1,21 @@
+import ./eclipse
+import ./routes
+
+test "every place is on dry land, has its own name, and can be reached" (seed: Seed) {
+  world = World(seed)
+  places = world.atlas.places
+  expect Set.of(places.map(place => place.name)).size == places.size
+  for index, place in places {
+    expect world.land.height(place.at) > 0.0
+    expect world.atlas.distance(0, index) < routes.unreachable
+    expect place.station.darkness().until < eclipse.day_length
+  }
+
+  expect world.atlas.towns().size == 7
+  expect world.atlas.fields().all(field => 2 <= places[field].spaces <= 4)
+}
+
+test "a number always gives the same world, and another number doesn't" {
+  expect World(7).atlas.places == World(7).atlas.places
+  expect World(7).atlas.places != World(8).atlas.places
+}
