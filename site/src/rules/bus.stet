@@ -1,0 +1,85 @@
+// One bus, and what it does in a second.
+import ./atlas { Atlas }
+import ./track { Point }
+import ./traffic { Traffic }
+
+pub table Gear | label: Str    | unpacking: Size {
+  binoculars   | "Binoculars"  | 6 * 60
+  cameras      | "Cameras"     | 12 * 60
+  telescopes   | "Telescopes"  | 20 * 60
+  observatory  | "Observatory" | 32 * 60
+}
+
+// Packing up goes this many times as fast as unpacking.
+pub const packing_rate = 2
+
+// A drive along one road. `done` and `length` are in meters.
+pub data Leg { road: Size, from: Size, to: Size, done: Size, length: Size } where done <= length
+
+pub fn Leg.reversed(self) -> Leg { Leg { ..self, from: @to, to: @from, done: @length - @done } }
+
+// How long the rest of this road takes, and then the quickest way on to `place`.
+pub fn Leg.seconds_to(self, place: Size, traffic: Traffic) -> Int {
+  (@length - @done).ceil_div(traffic.flows[@road].speed) + traffic.seconds_between(@to, place)
+}
+
+// Only a parked bus takes up a space. `unpacked` counts the seconds of unpacking that it has done.
+pub type Position = driving(Leg) | at_gate(Size) | parked(field: Size, unpacked: Size)
+
+pub data Bus {
+  gear: Gear,
+  position: Position,
+  destination: Size,
+  score: Size = 0,
+  turned_away_from: Size? = none,
+}
+
+pub fn Bus.is_parked_at(self, field: Int) -> Bool {
+  @position is :parked(here, _) and here == field
+}
+
+// A group that has been told to leave has started packing, so it's no longer unpacked.
+pub fn Bus.is_unpacked(self) -> Bool { @position == :parked(@destination, @gear.unpacking) }
+
+pub fn Bus.is_arriving(self) -> Bool { @position == :at_gate(@destination) }
+
+pub fn Bus.point(self, atlas: Atlas) -> Point {
+  match @position {
+    :driving(leg) => atlas.point_along(leg.road, leg.from, F64(leg.done) / F64(leg.length))
+    :at_gate(place) | :parked(place, _) => atlas.places[place].at
+  }
+}
+
+// Where the bus is a second later. It never parks by itself, since only the fleet knows whether
+// there's room.
+pub fn Bus.next_position(self, atlas: Atlas, traffic: Traffic) -> Position {
+  match @position {
+    :parked(field, unpacked) if field == @destination =>
+      :parked(field, min(unpacked + 1, @gear.unpacking))
+    :parked(field, 0) => :at_gate(field)
+    :parked(field, unpacked) => :parked(field, max(unpacked - packing_rate, 0))
+    :at_gate(place) if place == @destination => :at_gate(place)
+    :at_gate(place) => :driving(first_leg(place, @destination, atlas, traffic))
+    :driving(leg) => {
+      done = leg.done + traffic.flows[leg.road].speed
+      if done < leg.length { :driving(Leg { ..leg, done }) } else { :at_gate(leg.to) }
+    }
+  }
+}
+
+pub fn first_leg(from: Size, destination: Size, atlas: Atlas, traffic: Traffic) -> Leg {
+  road = traffic.first_road(from, destination)
+  way = atlas.roads[road]
+  Leg { road, from, to: way.other_end(from), done: 0, length: way.meters }
+}
+
+// The bus as it is once it's told to go to `field`. It turns round on the road if that's quicker.
+pub fn Bus.sent_to(self, field: Size, traffic: Traffic) -> Bus {
+  var position = @position
+  if @position is :driving(leg)
+      and leg.reversed().seconds_to(field, traffic) < leg.seconds_to(field, traffic) {
+    position = :driving(leg.reversed())
+  }
+
+  Bus { ..self, position, destination: field, turned_away_from: none }
+}

@@ -1,0 +1,121 @@
+import random
+import ./eclipse { landfall }
+import ./helpers { county, edge, green, heath, isle, town }
+import ./track { Track }
+
+// Green is dark from this second on, for 444 seconds.
+const green_dusk = landfall - 22
+
+data Trial { fleet: Fleet, weather: Weather, traffic: Traffic }
+
+fn Trial.new(is_clear: Bool = true) -> Trial {
+  Trial {
+    fleet: Fleet(Frozen.of(county())),
+    weather: Weather.uniform(is_clear),
+    traffic: Traffic.open(county()),
+  }
+}
+
+fn Trial.run_until(edit self, second: Int) {
+  while @fleet.now < second { @fleet.tick(@weather, @traffic) }
+}
+
+fn Trial.send(edit self, number: Size, field: Size) { @fleet.redirect(number, field, @traffic) }
+
+// The final score of a bus with telescopes that leaves Town at this time.
+fn score_leaving_at(second: Int, field: Size, is_clear: Bool = true) -> Int {
+  var trial = Trial(is_clear: is_clear)
+  trial.run_until(second)
+  trial.fleet.add(:telescopes, town, field)
+  trial.run_until(day_length)
+  trial.fleet.buses[0].score
+}
+
+test "a group that's ready under clear sky scores all of its darkness, and under cloud none" {
+  expect score_leaving_at(0, green) == 444
+  expect score_leaving_at(0, edge) == 266
+  expect score_leaving_at(0, green, is_clear: false) == 0
+}
+
+test "each second that's still needed for unpacking is lost" {
+  // It takes a second to turn onto the road, 100 to drive, one to park and 1,200 to unpack.
+  expect score_leaving_at(green_dusk - 1302, green) == 444
+  expect score_leaving_at(green_dusk - 1301, green) == 443
+  expect score_leaving_at(green_dusk - 1302 + 443, green) == 1
+  expect score_leaving_at(green_dusk - 50, green) == 0
+}
+
+test "under drifting cloud, just the clear seconds score" {
+  var partly_clear = 0
+  for seed in 0..40 {
+    var rng = random.new(seed)
+    var trial = Trial { ..Trial(), weather: Weather.random(edit rng, Track {}) }
+    trial.fleet.add(:cameras, town, green)
+    trial.run_until(day_length)
+
+    var clear = 0
+    for second in green_dusk..green_dusk + 444 {
+      if trial.weather.cover(county().places[green].at, second) < 0.0 { clear += 1 }
+    }
+
+    expect trial.fleet.buses[0].score == clear
+    if 0 < clear < 444 { partly_clear += 1 }
+  }
+
+  expect partly_clear > 0
+}
+
+test "a group stops scoring when it's told to leave, and has to unpack again if it stays" {
+  var trial = Trial()
+  trial.fleet.add(:telescopes, town, green)
+  trial.run_until(green_dusk + 100)
+  trial.send(0, heath)
+  trial.run_until(green_dusk + 110)
+  trial.send(0, green)
+  trial.run_until(day_length)
+  expect trial.fleet.buses[0].score == 444 - 10 - 20
+}
+
+test "a bus keeps its space until it has packed up" {
+  var trial = Trial()
+  trial.fleet.add(:telescopes, town, green)
+  trial.run_until(2000)
+  trial.send(0, heath)
+  trial.run_until(2600)
+  expect not trial.fleet.has_room(green)
+  trial.run_until(2601)
+  expect trial.fleet.has_room(green)
+}
+
+test "buses that arrive together fill the fields in order of distance by road" {
+  var trial = Trial()
+  for _ in 0..6 { trial.fleet.add(:cameras, town, green) }
+  trial.run_until(102)
+  expect trial.fleet.buses.map(bus => bus.destination) == [green, heath, heath, heath, heath, heath]
+  expect trial.fleet.buses[1].turned_away_from == green
+
+  // There are five spaces in the county, so the sixth bus is left waiting at the last gate.
+  trial.run_until(3000)
+  expect trial.fleet.buses.map(bus => bus.destination) == [green, heath, edge, edge, isle, isle]
+  expect trial.fleet.buses.count(bus => bus.is_unpacked()) == 5
+  expect trial.fleet.buses[5].position == :at_gate(isle)
+}
+
+test "a bus that was turned away can be redirected, and turns round on the road" {
+  var trial = Trial()
+  for _ in 0..2 { trial.fleet.add(:cameras, town, green) }
+  trial.run_until(113)
+  expect trial.fleet.buses[1].position is :driving(leg) and leg.to == heath and leg.done == 280
+  trial.send(1, isle)
+
+  // It's 10 seconds back to Green, 301 on to Isle, and one to park.
+  trial.run_until(113 + 312)
+  expect trial.fleet.buses[1].position == :parked(isle, 0)
+}
+
+test "a jam slows a bus to a quarter of its speed" {
+  var trial = Trial { ..Trial(), traffic: Traffic(county(), [:jammed, :open, :open, :open]) }
+  trial.fleet.add(:cameras, town, green)
+  trial.run_until(402)
+  expect trial.fleet.buses[0].position == :parked(green, 0)
+}
