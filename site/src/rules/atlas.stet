@@ -23,6 +23,7 @@ pub type Atlas {
   pub readonly roads: List<Road>,
   shortest: Routes,
 }
+  claim @shortest.size == @places.size
 
 pub fn Atlas.new(take places: List<Place>, take roads: List<Road>) -> Atlas {
   links = roads.map(road => Link { from: road.from, to: road.to, cost: road.meters })

@@ -1,7 +1,7 @@
 // Every bus on the continent, and the three rules of the game: what scores, that no field is
 // overfilled, and where a bus goes when it's turned away.
 import ./atlas { Atlas }
-import ./bus { Bus, Gear }
+import ./bus { Bus, Gear, Position }
 import ./eclipse { Second, day_length }
 import ./traffic { Traffic }
 import ./weather { Weather }
@@ -48,63 +48,117 @@ pub fn Fleet.redirect(edit self, number: Size, field: Size, traffic: Traffic) {
 // and under clear sky.
 spec fn earns(bus: Bus, atlas: Atlas, weather: Weather, second: Int) -> Bool {
   :parked(field, unpacked) = bus.position else return false
-  place = atlas.places[field]
+  place = atlas.places.get(field) else return false
   field == bus.destination
     and unpacked == bus.gear.unpacking
     and (every instant in 0..=1000 { eclipse.is_shadowed(place.station, second * 1000 + instant) })
     and weather.is_clear(place.at, second)
 }
 
-// The rule for a bus that's turned away from `gate`: no field with room is nearer by road.
+// No field with room is nearer to `gate` by road than this one, which has room too.
 spec fn is_nearest_with_room(fleet: Fleet, gate: Size, field: Size) -> Bool {
-  field < fleet.atlas.places.size
-    and fleet.has_room(field)
-    and every other in 0..fleet.atlas.places.size {
-      not fleet.has_room(other)
-        or fleet.atlas.distance(gate, field) <= fleet.atlas.distance(gate, other)
-    }
+  (atlas, count) = (fleet.atlas, fleet.atlas.places.size)
+  field < count and fleet.has_room(field) and every other in 0..count {
+    not fleet.has_room(other) or atlas.distance(gate, field) <= atlas.distance(gate, other)
+  }
+}
+
+// The rule for a bus that was heading for `wanted`. If it's at that gate and the field is full, it
+// now heads for the nearest one with room, if there is one. Otherwise it keeps its destination.
+spec fn is_headed_rightly(fleet: Fleet, bus: Bus, wanted: Size) -> Bool {
+  is_refused = bus.position == :at_gate(wanted) and not fleet.has_room(wanted)
+  if is_refused and (any field in 0..fleet.atlas.places.size { fleet.has_room(field) }) {
+    is_nearest_with_room(fleet, wanted, bus.destination)
+  } else {
+    bus.destination == wanted
+  }
+}
+
+// Nobody who means to stay loses their space or has to unpack again, and nobody skips unpacking.
+spec fn is_fair_move(before: Bus, after: Position) -> Bool {
+  match before.position {
+    :parked(field, unpacked) if field == before.destination =>
+      after == :parked(field, min(unpacked + 1, before.gear.unpacking))
+    :parked(field, unpacked) => after == :at_gate(field)
+      or (after is :parked(same, left) and same == field and left < unpacked)
+    else => after is not :parked(_, _) or after == :parked(before.destination, 0)
+  }
 }
 
 // Runs one second of the day.
 pub fn Fleet.tick(edit self, weather: Weather, traffic: Traffic) {
   require @now < day_length
-  claim @now == old @now + 1 and @buses.size == old @buses.size
+  claim @now == old @now + 1 and @buses.size == old @buses.size and identical(@atlas, old @atlas)
   claim every number, bus in old @buses {
     @buses[number].score == bus.score + (if earns(bus, @atlas, weather, old @now) { 1 } else { 0 })
   }
 
-  for number in 0..@buses.size { @score(number, weather) }
-  for number in 0..@buses.size { @move(number, traffic) }
-  for number in 0..@buses.size { @turn_away_if_full(number) }
+  claim every number, bus in old @buses { is_headed_rightly(self, @buses[number], bus.destination) }
+  claim every number, bus in old @buses { is_fair_move(bus, @buses[number].position) }
+
+  @advance(weather, traffic)
+  @turn_away()
   @now += 1
 }
 
-fn Fleet.score(edit self, number: Size, weather: Weather) {
-  if not @buses[number].is_unpacked() { return }
-  place = @atlas.places[@buses[number].destination]
-  if place.station.is_dark_through(@now) and weather.is_clear(place.at, @now) {
-    @buses[number].score += 1
+fn Fleet.advance(edit self, weather: Weather, traffic: Traffic) {
+  claim @now == old @now and @buses.size == old @buses.size and identical(@atlas, old @atlas)
+  claim every number, bus in old @buses { has_advanced(bus, @buses[number], @atlas, weather, @now) }
+
+  for number in 0..@buses.size {
+    invariant every done in 0..number {
+      has_advanced((old @buses)[done], @buses[done], @atlas, weather, @now)
+    }
+
+    invariant every rest in number..@buses.size { @buses[rest] == (old @buses)[rest] }
+
+    @buses[number] = @advanced(@buses[number], weather, traffic)
   }
 }
 
-fn Fleet.move(edit self, number: Size, traffic: Traffic) {
-  bus = @buses[number]
+spec fn has_advanced(before: Bus, after: Bus, atlas: Atlas, weather: Weather, second: Int) -> Bool {
+  after.score == before.score + (if earns(before, atlas, weather, second) { 1 } else { 0 })
+    and after.destination == before.destination
+    and is_fair_move(before, after.position)
+}
+
+fn Fleet.advanced(self, bus: Bus, weather: Weather, traffic: Traffic) -> Bus {
+  claim has_advanced(bus, result, @atlas, weather, @now)
+  claim if result.position is :parked(field, _) { bus.is_parked_at(field) or @has_room(field) }
+
   if bus.is_arriving() and @has_room(bus.destination) {
-    @buses[number] = Bus { ..bus, position: :parked(bus.destination, 0), turned_away_from: none }
-  } else {
-    @buses[number].position = bus.next_position(@atlas, traffic)
+    return Bus { ..bus, position: :parked(bus.destination, 0), turned_away_from: none }
+  }
+
+  place = @atlas.places[bus.destination]
+  is_scoring =
+    bus.is_unpacked() and place.station.is_dark_through(@now) and weather.is_clear(place.at, @now)
+  Bus {
+    ..bus,
+    position: bus.next_position(@atlas, traffic),
+    score: bus.score + (if is_scoring { 1 } else { 0 }),
   }
 }
 
-// If every field is full, the bus waits at the gate.
-fn Fleet.turn_away_if_full(edit self, number: Size) {
-  bus = @buses[number]
-  if not bus.is_arriving() or @has_room(bus.destination) { return }
-  field = @nearest_with_room(bus.destination) else return
-  @buses[number] = Bus { ..bus, destination: field, turned_away_from: bus.destination }
+// If every field is full, a bus waits at the gate.
+fn Fleet.turn_away(edit self) {
+  claim @now == old @now and @buses.size == old @buses.size and identical(@atlas, old @atlas)
+  claim every number, bus in old @buses {
+    @buses[number].score == bus.score
+      and @buses[number].position == bus.position
+      and is_headed_rightly(self, @buses[number], bus.destination)
+  }
+
+  for number in 0..@buses.size {
+    bus = @buses[number]
+    if not bus.is_arriving() or @has_room(bus.destination) { continue }
+    field = @nearest_with_room(bus.destination) else continue
+    @buses[number] = Bus { ..bus, destination: field, turned_away_from: bus.destination }
+  }
 }
 
 fn Fleet.nearest_with_room(self, gate: Size) -> Size? {
+  require gate < @atlas.places.size
   claim match result {
     some(field) => is_nearest_with_room(self, gate, field)
     none => every field in 0..@atlas.places.size { not @has_room(field) }

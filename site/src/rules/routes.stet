@@ -6,10 +6,13 @@ pub data Link { from: Size, to: Size, cost: Size }
 pub const unreachable = 1_000_000_000
 
 // Each list is a square table, with a row for each place to start from.
-pub type Routes { size: Size, costs: List<Int>, first_links: List<Size> }
+pub type Routes { pub readonly size: Size, costs: List<Int>, first_links: List<Size> }
+  claim @costs.size == @size * @size
 
 // This is the Floyd-Warshall algorithm, which is quick enough for some sixty places.
 pub fn Routes.new(size: Size, links: [Link]) -> Routes {
+  claim result.size == size
+
   var costs = List.filled(size * size, unreachable)
   var first_links = List<Size>.filled(size * size, 0)
   for place in 0..size { costs[place * size + place] = 0 }
