@@ -1,26 +1,6 @@
 import random
-import ./eclipse { landfall }
-import ./helpers { county, edge, green, heath, isle, town }
+import ./helpers { Trial, county, edge, green, green_dusk, heath, isle, town }
 import ./track { Track }
-
-// Green is dark from this second on, for 444 seconds.
-const green_dusk = landfall - 22
-
-data Trial { fleet: Fleet, weather: Weather, traffic: Traffic }
-
-fn Trial.new(is_clear: Bool = true) -> Trial {
-  Trial {
-    fleet: Fleet(Frozen.of(county())),
-    weather: Weather.uniform(is_clear),
-    traffic: Traffic.open(county()),
-  }
-}
-
-fn Trial.run_until(edit self, second: Int) {
-  while @fleet.now < second { @fleet.tick(@weather, @traffic) }
-}
-
-fn Trial.send(edit self, number: Size, field: Size) { @fleet.redirect(number, field, @traffic) }
 
 // The final score of a bus with telescopes that leaves Town at this time.
 fn score_leaving_at(second: Int, field: Size, is_clear: Bool = true) -> Int {

@@ -8,7 +8,11 @@
 //
 // Isle is the closest to Green as the crow flies, but its road goes the long way round.
 import ./atlas { Atlas, Place, Road }
+import ./eclipse { landfall }
+import ./fleet { Fleet }
 import ./track { Track, point }
+import ./traffic { Traffic }
+import ./weather { Weather }
 
 pub const town = 0
 pub const green = 1
@@ -41,3 +45,22 @@ fn place(name: Str, along: F64, across: F64, spaces: Size = 0) -> Place {
 fn road(from: Size, to: Size, meters: Size) -> Road {
   Road { from, to, meters, bend: point(90.0, 220.0) }
 }
+
+// Green is dark from this second on, for 444 seconds.
+pub const green_dusk = landfall - 22
+
+pub data Trial { fleet: Fleet, weather: Weather, traffic: Traffic }
+
+pub fn Trial.new(is_clear: Bool = true) -> Trial {
+  Trial {
+    fleet: Fleet(Frozen.of(county())),
+    weather: Weather.uniform(is_clear),
+    traffic: Traffic.open(county()),
+  }
+}
+
+pub fn Trial.run_until(edit self, second: Int) {
+  while @fleet.now < second { @fleet.tick(@weather, @traffic) }
+}
+
+pub fn Trial.send(edit self, number: Size, field: Size) { @fleet.redirect(number, field, @traffic) }

@@ -1,0 +1,91 @@
+// What would come of sending a bus to a field, if the roads stay as they are now.
+import ./bus { Bus, packing_rate }
+import ./eclipse { Span }
+import ./fleet { Fleet }
+import ./traffic { Traffic }
+
+// A plan with less than this many seconds to spare could be undone by one jam.
+const safe_margin = 10 * 60
+
+pub type Verdict = in_time | tight | partly_late | too_late | full | outside
+
+// `rivals` counts the other buses that will have a space by the time this one gets there.
+pub data Plan {
+  field: Size,
+  arrives: Int,
+  ready: Int,
+  darkness: Span,
+  spaces: Size,
+  rivals: Size,
+  chance: F64,
+}
+
+pub fn Plan.new(fleet: Fleet, traffic: Traffic, number: Size, field: Size, chance: F64) -> Plan {
+  bus = fleet.buses[number].sent_to(field, traffic)
+  place = fleet.atlas.places[field]
+  arrives = fleet.now + seconds_to_park(bus, traffic)
+  unpacked = if bus.position is :parked(here, done) and here == field { done } else { 0 }
+  Plan {
+    field,
+    arrives,
+    ready: arrives + bus.gear.unpacking - unpacked,
+    darkness: place.station.darkness(),
+    spaces: place.spaces,
+    rivals: count_ahead(fleet, traffic, number, field, arrives - fleet.now),
+    chance,
+  }
+}
+
+pub fn Plan.free_spaces(self) -> Int { max(0, @spaces - @rivals) }
+
+// How long the group would wait, unpacked, for the dark. It's negative if they'd be late.
+pub fn Plan.margin(self) -> Int { @darkness.from - @ready }
+
+// The seconds that are still to be scored under a clear sky.
+pub fn Plan.best_case(self) -> Int {
+  if @free_spaces() == 0 { return 0 }
+  Span { from: max(@ready, @darkness.from), until: @darkness.until }.length()
+}
+
+pub fn Plan.expected(self) -> Int { (F64(@best_case()) * @chance).round().to_int_clamped() }
+
+pub fn Plan.verdict(self, now: Int) -> Verdict {
+  if @darkness.length() == 0 { return :outside }
+  if @ready >= @darkness.until { return :too_late }
+  if @free_spaces() == 0 { return :full }
+  if @ready == now { return :in_time }
+  if @margin() < 0 { return :partly_late }
+  if @margin() < safe_margin and @arrives > now { :tight } else { :in_time }
+}
+
+// How long until the bus has a space at its destination, if there's room for it.
+fn seconds_to_park(bus: Bus, traffic: Traffic) -> Int {
+  to_gate = match bus.position {
+    :parked(field, _) if field == bus.destination => return 0
+    :parked(field, unpacked) =>
+      seconds_to_leave(unpacked) + traffic.seconds_between(field, bus.destination)
+    :at_gate(place) => traffic.seconds_between(place, bus.destination)
+    :driving(leg) => leg.seconds_to(bus.destination, traffic)
+  }
+
+  to_gate + 1
+}
+
+fn seconds_to_leave(unpacked: Size) -> Int { unpacked.ceil_div(packing_rate) + 1 }
+
+// Buses move in the order of their numbers, so that settles who's first within a second.
+fn count_ahead(fleet: Fleet, traffic: Traffic, number: Size, field: Size, wait: Int) -> Size {
+  var count = 0
+  for other, bus in fleet.buses {
+    if other == number { continue }
+    if bus.destination == field {
+      if bus.is_parked_at(field) or (seconds_to_park(bus, traffic), other) < (wait, number) {
+        count += 1
+      }
+    } else if bus.position is :parked(here, unpacked) and here == field {
+      if (seconds_to_leave(unpacked), other) > (wait, number) { count += 1 }
+    }
+  }
+
+  count
+}
