@@ -1,6 +1,8 @@
 // All that's fixed about one eclipse. The same number always gives the same world.
 import random
 import ./atlas { Atlas }
+import ./crowds { Crowds }
+import ./groups { Group }
 import ./land { Land }
 import ./names
 import ./survey
@@ -9,18 +11,30 @@ import ./weather { Weather }
 
 pub type Seed = Int where 1 <= it <= 9999
 
-pub data World { seed: Seed, name: Text, track: Track, land: Land, weather: Weather, atlas: Atlas }
+pub data World {
+  seed: Seed,
+  name: Text,
+  track: Track,
+  land: Land,
+  weather: Weather,
+  atlas: Frozen<Atlas>,
+  groups: List<Group>,
+  crowds: Crowds,
+}
 
 pub fn World.new(seed: Seed) -> World {
   var rng = random.new(seed)
   line = Track.random(edit rng)
   land = Land.random(edit rng, line)
+  atlas = survey.survey(edit rng, line, land)
   World {
     seed,
     name: names.continent(edit rng),
     track: line,
     weather: Weather.random(edit rng, line),
-    atlas: survey.survey(edit rng, line, land),
+    groups: groups.gather(edit rng, atlas),
+    crowds: Crowds.random(edit rng, atlas),
+    atlas: Frozen.of(atlas),
     land,
   }
 }

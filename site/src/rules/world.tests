@@ -19,3 +19,11 @@ test "a number always gives the same world, and another number doesn't" {
   expect World(7).atlas.places == World(7).atlas.places
   expect World(7).atlas.places != World(8).atlas.places
 }
+
+test "twenty groups start in different places, and there's a space for every bus" (seed: Seed) {
+  world = World(seed)
+  expect Set.of(world.groups.map(group => group.start)).size == 20
+  expect Set.of(world.groups.map(group => group.name)).size == 20
+  expect world.groups.all(group => world.atlas.places[group.booked].is_field())
+  expect world.atlas.places.sum(place => place.spaces) > 20 + world.crowds.rivals.size
+}
