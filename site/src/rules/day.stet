@@ -1,0 +1,140 @@
+// One game: the fleet, and all that goes on around it from breakfast until the shadow has left.
+import ./bus { Bus }
+import ./crowds { rival_gear }
+import ./eclipse { day_length, landfall }
+import ./fleet { Fleet }
+import ./groups { group_count }
+import ./log { Log }
+import ./plan { Plan }
+import ./traffic { Traffic }
+import ./weather { Bulletin, bulletin_at }
+import ./world { World }
+
+// The roads change this often, in seconds.
+const traffic_interval = 5 * 60
+
+// The shadow can't be over land before this.
+pub const nightfall = landfall - 4 * 60
+
+pub data Order { second: Int, group: Size, field: Size }
+
+pub type Event = bulletin(Bulletin) | turned_away(group: Size, from: Size, to: Size) | photo(Size)
+
+pub data News { second: Int, event: Event }
+
+// The player's groups are the fleet's first twenty buses, and the rest are rivals. `chances` has
+// the latest forecast for each place.
+pub type Day {
+  pub readonly world: Frozen<World>,
+  pub readonly fleet: Fleet,
+  pub readonly traffic: Traffic,
+  pub readonly chances: List<F64>,
+  pub readonly logs: List<Log>,
+  pub readonly orders: List<Order>,
+  pub readonly news: List<News>,
+}
+
+pub fn Day.new(take world: Frozen<World>) -> Day {
+  var fleet = Fleet(world.atlas)
+  for group in world.groups { fleet.add(group.gear, group.start, group.booked) }
+  Day {
+    fleet,
+    traffic: Traffic.open(world.atlas),
+    chances: forecast(world, 0),
+    logs: List.filled(group_count, Log {}),
+    orders: [],
+    news: [],
+    world,
+  }
+}
+
+// Nothing but the player's orders is left to chance, so they're enough to play a day again.
+pub fn Day.replay(take world: Frozen<World>, orders: [Order], until: Int) -> Day {
+  var day = Day(world)
+  for order in orders {
+    day.run_until(order.second)
+    _ = day.order(order.group, order.field)
+  }
+
+  day.run_until(until)
+  day
+}
+
+fn forecast(world: World, bulletin: Bulletin) -> List<F64> {
+  world.atlas.places.map(place => world.weather.forecast(place.at, bulletin))
+}
+
+pub fn Day.now(self) -> Int { @fleet.now }
+pub fn Day.is_over(self) -> Bool { @fleet.now == day_length }
+pub fn Day.bulletin(self) -> Bulletin { bulletin_at(@fleet.now) }
+pub fn Day.score(self) -> Int { @fleet.buses[..group_count].sum(bus => bus.score) }
+
+pub fn Day.plan(self, group: Size, field: Size) -> Plan {
+  Plan(@fleet, @traffic, group, field, @chances[field])
+}
+
+pub fn Day.current_plan(self, group: Size) -> Plan { @plan(group, @fleet.buses[group].destination) }
+
+// What a group has scored so far, and what the forecast says that it can expect on top of that.
+pub fn Day.outlook(self, group: Size) -> Int {
+  @fleet.buses[group].score
+    + (if @logs[group].is_sent { 0 } else { @current_plan(group).expected() })
+}
+
+// Returns false, and does nothing, unless it's one of the player's groups, its eclipse is still to
+// come, and the place is a field.
+pub fn Day.order(edit self, group: Size, field: Size) -> Bool {
+  if group >= group_count or @logs[group].is_sent { return false }
+  if @world.atlas.places.get(field)?.is_field() != true { return false }
+  @fleet.redirect(group, field, @traffic)
+  @orders.push(Order { second: @now(), group, field })
+  true
+}
+
+pub fn Day.run_until(edit self, second: Int) {
+  while @now() < min(second, day_length) { @tick() }
+}
+
+fn Day.tick(edit self) {
+  second = @now()
+  before = @fleet.buses[..group_count].map(bus => bus)
+  @fleet.tick(@world.weather, @traffic)
+  for group, bus in before {
+    @report_turning_away(group, bus.destination)
+    if second >= nightfall { @keep_log(group, bus, second) }
+  }
+
+  if @bulletin() != bulletin_at(second) { @issue_bulletin() }
+  if @now() % traffic_interval == 0 { @update_traffic() }
+  @dispatch_rivals()
+}
+
+fn Day.report_turning_away(edit self, group: Size, wanted: Size) {
+  destination = @fleet.buses[group].destination
+  if destination != wanted { @announce(:turned_away(group, wanted, destination)) }
+}
+
+fn Day.keep_log(edit self, group: Size, before: Bus, second: Int) {
+  if @logs[group].is_sent { return }
+  @logs[group].note(@world, before, second, @fleet.buses[group].score > before.score)
+  if @logs[group].is_sent { @announce(:photo(group)) }
+}
+
+fn Day.issue_bulletin(edit self) {
+  @chances = forecast(@world, @bulletin())
+  @announce(:bulletin(@bulletin()))
+}
+
+fn Day.update_traffic(edit self) {
+  flows = @world.crowds.flows(@fleet)
+  if flows != @traffic.flows { @traffic = Traffic(@world.atlas, flows) }
+}
+
+fn Day.dispatch_rivals(edit self) {
+  for rival in @world.crowds.rivals {
+    if rival.leaves != @now() { continue }
+    @fleet.add(rival_gear, rival.town, rival.choose_field(@fleet, @traffic, @chances))
+  }
+}
+
+fn Day.announce(edit self, event: Event) { @news.push(News { second: @now(), event }) }

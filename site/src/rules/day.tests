@@ -1,0 +1,90 @@
+import random
+import ./weather { bulletin_count, bulletin_interval }
+import ./world { Seed }
+
+fn new_day(seed: Seed) -> Day { Day(Frozen.of(World(seed))) }
+
+// At each bulletin, sends each group wherever the forecast promises it most.
+fn chase_the_gaps(seed: Seed) -> Day {
+  var day = new_day(seed)
+  for bulletin in 0..bulletin_count {
+    day.run_until(bulletin * bulletin_interval)
+    for group in 0..group_count {
+      best = day.world.atlas.fields().max_by(field => day.plan(group, field).expected()) else 0
+      if day.plan(group, best).expected() > day.outlook(group) + 20 { _ = day.order(group, best) }
+    }
+  }
+
+  day.run_until(day_length)
+  day
+}
+
+fn expect_true_logs(day: Day) {
+  for group, log in day.logs {
+    score = day.fleet.buses[group].score
+    expect log.is_sent and log.seconds(:seen) == score and score <= 444
+
+    // A bus that drives east keeps up with the shadow a little: 200 km at 450 - 28 meters a second.
+    expect log.dark_seconds() <= 474
+    expect day.news.count(news => news.event == :photo(group)) == 1
+
+    // The photograph shows a clear totality through the group's gear just when it scored.
+    sighting = log.sighting else panic("a log that's sent has a sighting")
+    expect (sighting.is_dark and sighting.is_clear() and sighting.pose == :unpacked) == (score > 0)
+  }
+}
+
+test "following the forecasts beats following the brochure" {
+  seed = each(1..=8)
+  idle = Day.replay(Frozen.of(World(seed)), [], day_length)
+  chased = chase_the_gaps(seed)
+  expect chased.score() > idle.score()
+  expect_true_logs(idle)
+  expect_true_logs(chased)
+}
+
+test "whatever the orders, every group reports truly and the day can be replayed" {
+  seed = each(1..=12)
+  var day = new_day(seed), rng = random.new(seed)
+  while not day.is_over() {
+    _ = day.order(rng.below(group_count), rng.below(54))
+    day.run_until(day.now() + rng.below(if day.now() < nightfall { 600 } else { 40 }))
+  }
+
+  expect_true_logs(day)
+  again = Day.replay(day.world, day.orders, day_length)
+  expect again.fleet.buses == day.fleet.buses and again.news == day.news
+}
+
+test "a town, a rival and a group that has finished take no orders" {
+  var day = new_day(1)
+  field = day.world.atlas.fields()[0]
+  day.run_until(nightfall)
+  expect not day.order(0, day.world.atlas.towns()[0]) and not day.order(0, 54)
+  expect not day.order(group_count, field)
+  expect day.order(0, field)
+  day.run_until(day_length)
+  expect not day.order(19, field) and day.orders.size == 1
+}
+
+test "when the whole tour makes for one field, the latecomers are reported as turned away" {
+  var day = new_day(1)
+  field = day.world.atlas.fields()[23]
+  for group in 0..group_count { _ = day.order(group, field) }
+  day.run_until(day_length)
+  refused = day.news.count(news => news.event is :turned_away(_, from, _) and from == field)
+  expect refused >= 12
+  expect day.fleet.buses.count(bus => bus.is_parked_at(field))
+    == day.world.atlas.places[field].spaces
+}
+
+test "the forecast changes at each bulletin, and the roads clog" {
+  var day = new_day(1)
+  first = copy day.chances
+  day.run_until(bulletin_interval - 1)
+  expect day.chances == first and day.news.is_empty()
+  day.run_until(bulletin_interval)
+  expect day.chances != first and day.news == [News { second: 2700, event: :bulletin(1) }]
+  day.run_until(nightfall)
+  expect day.traffic.flows.has(:jammed) and day.fleet.buses.size == 76
+}
