@@ -34,13 +34,18 @@ fn expect_true_logs(day: Day) {
   }
 }
 
-test "following the forecasts beats following the brochure" {
-  seed = each(1..=8)
-  idle = Day.replay(Frozen.of(World(seed)), [], day_length)
-  chased = chase_the_gaps(seed)
-  expect chased.score() > idle.score()
-  expect_true_logs(idle)
-  expect_true_logs(chased)
+// Forecasts are only odds, so on any one day the brochure may get lucky.
+test "over many days, following the forecasts scores half as much again as the brochure" {
+  var idle_total = 0, chased_total = 0
+  for seed in 1..=16 {
+    (idle, chased) = (Day.replay(Frozen.of(World(seed)), [], day_length), chase_the_gaps(seed))
+    expect_true_logs(idle)
+    expect_true_logs(chased)
+    idle_total += idle.score()
+    chased_total += chased.score()
+  }
+
+  expect chased_total * 2 > idle_total * 3
 }
 
 test "whatever the orders, every group reports truly and the day can be replayed" {

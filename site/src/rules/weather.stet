@@ -15,12 +15,13 @@ pub type Bulletin = Int where 0 <= it < bulletin_count
 
 // How many kilometers apart each layer's bumps are, and how much it counts for.
 const layer_shapes: [(F64, F64)] = [
-  (300.0, 0.8), (210.0, 0.55), (160.0, 0.5), (120.0, 0.45), (90.0, 0.4), (62.0, 0.36), (30.0, 0.42),
+  (420.0, 0.62), (330.0, 0.5), (250.0, 0.45), (190.0, 0.42), (140.0, 0.38), (100.0, 0.34),
+  (34.0, 0.8),
 ]
 
 // These are the measured standard deviations of one octave of noise, and of the finest layer's.
 const plain_spread = 0.54
-const puffy_spread = 0.32
+const puffy_spread = 0.31
 
 // Cloud is a little thicker over the center line, so the longest darkness is seldom the safest.
 const center_bias = 0.22
@@ -48,7 +49,7 @@ pub fn Weather.random(edit rng: Rng, track: Track) -> Weather {
         grid_spacing: spacing,
         seed: rng.next(),
         octaves: if is_puffy { 4 } else { 1 },
-        gain: 0.55,
+        gain: 0.6,
       },
       weight,
       spread: weight * (if is_puffy { puffy_spread } else { plain_spread }),
