@@ -17,10 +17,11 @@ pub fn Land.random(edit rng: Rng, track: Track) -> Land {
 
 // The sea is below 0, and the highest peaks are near 1.
 pub fn Land.height(self, at: Point) -> F64 {
-  east = (at.x - track.map_width / 2.0) / 335.0
-  south = (@track.across(at) * 0.6 + (at.y - track.map_height / 2.0) * 0.4) / 165.0
+  bumps = @coast.sample(at.x, at.y)
+  east = (at.x - track.map_width / 2.0).abs() / 316.0 - 0.07 * bumps
+  south = (@track.across(at) * 0.6 + (at.y - track.map_height / 2.0) * 0.4) / 156.0
   plateau = min(0.5 * (1.0 - east.powi(6) - south.powi(2)), 0.33)
-  ground = plateau + 0.42 * @coast.sample(at.x, at.y)
+  ground = plateau + 0.42 * bumps
   if ground <= 0.0 { return ground }
 
   // Mountains follow the lines where their noise crosses zero, and fade out toward the coast.

@@ -1,0 +1,42 @@
+// The day that's being played, and the clock that runs it.
+import ./rules/day { Day, nightfall }
+import ./rules/world { World }
+
+// `rate` is how many of the day's seconds pass in a real one.
+pub table Pace | label: Str | rate: F64 {
+  slow         | "Slow"     | 60.0
+  steady       | "Steady"   | 180.0
+  fast         | "Fast"     | 600.0
+}
+
+// The clock runs this many times slower while the shadow is crossing.
+const suspense = 6.0
+
+pub var day = Day(Frozen.of(World(1)))
+pub var pace = Pace.steady
+pub var is_running = false
+
+pub fn set_pace(chosen: Pace) { @pace = chosen }
+pub fn toggle_clock() { @is_running = not @is_running and not @day.is_over() }
+
+task run_clock {
+  run while @is_running
+
+  var last_frame = await Window.next_frame(), owed = 0.0
+  loop {
+    frame = await Window.next_frame()
+
+    // A hidden tab gets no frames, so a long gap counts as a short one.
+    elapsed = min(frame - last_frame, 250.0) / 1000.0
+    last_frame = frame
+    owed += elapsed * @pace.rate / (if @day.now() < nightfall { 1.0 } else { suspense })
+    seconds = owed.to_int_clamped(0, 1000)
+    owed -= F64(seconds)
+    advance(seconds)
+  }
+}
+
+fn advance(seconds: Int) {
+  @day.run_until(@day.now() + seconds)
+  if @day.is_over() { @is_running = false }
+}

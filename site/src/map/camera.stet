@@ -1,0 +1,52 @@
+// Which part of the map is on the screen.
+import extra/gestures { Motion }
+import extra/zoomable/zoom { Extent, Zoom }
+import ../rules/track { Point, map_height, map_width, point }
+
+// Zooming in stops at this many pixels to a kilometer.
+const closest = 3.2
+
+// The size is the canvas's, in CSS pixels.
+pub data Camera { width: F64 = map_width, height: F64 = map_height, zoom: Zoom = Zoom.new() }
+
+fn Camera.fit(self) -> F64 { min(@width / map_width, @height / map_height) }
+fn Camera.across(self) -> Extent { Extent(@width, map_width * @fit()) }
+fn Camera.down(self) -> Extent { Extent(@height, map_height * @fit()) }
+fn Camera.most(self) -> F64 { max(closest / @fit(), 1.5) }
+
+// How many pixels there are to a kilometer.
+pub fn Camera.scale(self) -> F64 { @fit() * @zoom.scale }
+
+pub fn Camera.to_screen(self, at: Point) -> Point {
+  point(
+    zoom.drawn_at(at.x / map_width, @zoom.x, @zoom.scale, @across()),
+    zoom.drawn_at(at.y / map_height, @zoom.y, @zoom.scale, @down()),
+  )
+}
+
+pub fn Camera.can_zoom_in(self) -> Bool { @zoom.scale < @most() }
+pub fn Camera.can_zoom_out(self) -> Bool { @zoom.scale > 1.0 }
+
+pub fn Camera.follow(edit self, motion: Motion) {
+  @zoom.follow(motion, @across(), @down(), @most())
+}
+
+pub fn Camera.zoom_by(edit self, factor: F64) {
+  @follow(Motion { x: @width / 2.0, y: @height / 2.0, scale: max(factor, 0.01) })
+}
+
+test "the whole map fits, in the middle of the canvas" {
+  camera = Camera { width: 1440.0, height: 1000.0 }
+  expect camera.to_screen(point(0.0, 0.0)) == point(0.0, 60.0)
+  expect camera.to_screen(point(720.0, 440.0)) == point(1440.0, 940.0)
+}
+
+test "zooming keeps the middle still, and stops at both ends" {
+  var camera = Camera {}
+  camera.zoom_by(2.0)
+  expect camera.to_screen(point(370.0, 220.0)).x.is_near(380.0, 0.01)
+  camera.zoom_by(100.0)
+  expect camera.scale() == closest and not camera.can_zoom_in()
+  camera.zoom_by(0.0)
+  expect camera.scale() == 1.0 and not camera.can_zoom_out()
+}

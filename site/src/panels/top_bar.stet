@@ -1,0 +1,64 @@
+// The clock, its controls and the score.
+import icons { Icon }
+import ../game { Pace }
+import ../rules/day { nightfall }
+import ../rules/eclipse { day_length }
+import ../rules/weather { bulletin_count, bulletin_interval }
+import ../words
+
+pub view TopBar() {
+  <header>
+    <div class="title">
+      <span class="corona"></span>
+      <div>
+        <h1>"Buses to the Shadow"</h1>
+        <p>"Eclipse {game.day.world.seed}, over {game.day.world.name}"</p>
+      </div>
+    </div>
+    <div class="controls">
+      <button class="primary play" disabled={game.day.is_over()} on.click={game.toggle_clock()}>
+        if game.is_running {
+          <Icon name={icons.pause}/>"Pause"
+        } else {
+          <Icon name={icons.play}/>"Play"
+        }
+      </button>
+      <div class="segmented" role="group" aria-label="Pace">
+        for pace in Pace.all {
+          <button aria-pressed={game.pace == pace} on.click={game.set_pace(pace)}>
+            {pace.label}
+          </button>
+        }
+      </div>
+    </div>
+    <Timeline/>
+    <p class="score"><strong id="score">{game.day.score().with_commas()}</strong>"seconds seen"</p>
+  </header>
+}
+
+view Timeline() {
+  live coming = next_event(game.day.now())
+
+  <div class="timeline">
+    <p><time id="clock">{words.clock(game.day.now())}</time><span id="coming">{@coming}</span></p>
+    <div class="rail" aria-hidden="true">
+      <div class="night" style.left="{share(nightfall)}%"></div>
+      <div class="past" style.width="{share(game.day.now())}%"></div>
+      for bulletin in 1..bulletin_count {
+        <i style.left="{share(bulletin * bulletin_interval)}%"></i>
+      }
+    </div>
+  </div>
+}
+
+fn share(second: Int) -> F64 { (F64(second) * 100.0 / F64(day_length)).round_to(1) }
+
+fn next_event(now: Int) -> Text {
+  next = now / bulletin_interval + 1
+  if next < bulletin_count {
+    return "Next forecast at {words.clock(next * bulletin_interval)}"
+  }
+
+  if now < nightfall { return "The shadow nears at {words.clock(nightfall)}" }
+  if now < day_length { "The shadow is crossing" } else { "The shadow has gone" }
+}

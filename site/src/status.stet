@@ -1,0 +1,28 @@
+// What a group is doing, in the words and the color that the map and the panels share.
+import ./rules/day { Day }
+
+pub table Status | label: Str    | color: Literal {
+  driving        | "Driving"     | "#ffc53d"
+  turned_away    | "Turned away" | "#ff8a65"
+  packing        | "Packing"     | "#ffc53d"
+  unpacking      | "Unpacking"   | "#ffc53d"
+  ready          | "Ready"       | "#6ee7b7"
+  finished       | "Finished"    | "#aab4c8"
+}
+
+pub fn status_of(day: Day, group: Size) -> Status {
+  bus = day.fleet.buses[group]
+  if day.logs[group].is_sent { return :finished }
+  if bus.is_unpacked() { return :ready }
+  if bus.position is :parked(field, _) {
+    return if field == bus.destination { :unpacking } else { :packing }
+  }
+
+  if bus.turned_away_from is none { :driving } else { :turned_away }
+}
+
+// How much of a group's gear is set up, from 0 to 1.
+pub fn unpacked_share(day: Day, group: Size) -> F64 {
+  bus = day.fleet.buses[group]
+  if bus.position is :parked(_, unpacked) { F64(unpacked) / F64(bus.gear.unpacking) } else { 0.0 }
+}
