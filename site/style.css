@@ -2,17 +2,22 @@
 
 @palette { color: #ffc53d; gray: cool }
 
-/* The page is always dark, like the inside of the shadow. */
 :root {
   --sun: #ffc53d;
   --sky: #5cb3ff;
+  --font-size: 14px;
+  --font-heading: "Iowan Old Style", Palatino, Georgia, "Liberation Serif", serif;
+}
+
+/* The page is always dark, like the inside of the shadow. */
+html.dark {
   --background: #0b1120;
   --card: #131c31;
   --popover: #131c31;
   --muted: #1b2640;
+  --secondary: #1b2640;
+  --accent: #223052;
   --border: #243150;
-  --font-size: 14px;
-  --font-heading: "Iowan Old Style", Palatino, Georgia, "Liberation Serif", serif;
 }
 
 .game {

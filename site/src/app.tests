@@ -1,14 +1,5 @@
 import test_tabs { css, open_tab, wait }
 
-test "the map shows land in the middle of a dark blue sea" with test_tabs {
-  tab = open_tab("/")
-  sea = tab.color_at(css("#map"), 2.0, 2.0)
-  expect (sea.r, sea.g, sea.b) == (15, 40, 66)
-  box = tab.bounding_box(css("#map"))
-  land = tab.color_at(css("#map"), box.width / 2.0, box.height / 2.0)
-  expect land.g > land.b
-}
-
 test "the clock runs at the chosen pace, and only while it's playing" with test_tabs {
   tab = open_tab("/")
   tab.set_frame_rate(10)

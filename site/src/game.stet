@@ -1,4 +1,5 @@
 // The day that's being played, and the clock that runs it.
+import ./map/backdrop { Overlay }
 import ./rules/day { Day, nightfall }
 import ./rules/world { World }
 
@@ -15,8 +16,10 @@ const suspense = 6.0
 pub var day = Day(Frozen.of(World(1)))
 pub var pace = Pace.steady
 pub var is_running = false
+pub var overlay = Overlay.forecast
 
 pub fn set_pace(chosen: Pace) { @pace = chosen }
+pub fn set_overlay(chosen: Overlay) { @overlay = chosen }
 pub fn toggle_clock() { @is_running = not @is_running and not @day.is_over() }
 
 task run_clock {
@@ -37,6 +40,8 @@ task run_clock {
 }
 
 fn advance(seconds: Int) {
-  @day.run_until(@day.now() + seconds)
+  before = @day.now()
+  @day.run_until(before + seconds)
+  if before < nightfall <= @day.now() { @overlay = :live_sky }
   if @day.is_over() { @is_running = false }
 }

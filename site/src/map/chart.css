@@ -13,3 +13,5 @@ canvas {
   height: 100%;
   touch-action: none;
 }
+
+.overlays { position: absolute; top: 0.6rem; left: 0.6rem }

@@ -1,0 +1,34 @@
+// What the page tests share.
+import test_tabs { BrowserTab, TestColor, css, open_blank_tab, wait }
+import ./map/camera { Camera }
+import ./rules/day { Day, Order }
+import ./rules/track { Point }
+import ./rules/world { World }
+
+// The first eclipse, played by the rules alone, to hold the page up against.
+pub fn day_at(second: Int, orders: [Order] = []) -> Day {
+  Day.replay(Frozen.of(World(1)), orders, second)
+}
+
+pub fn open_game() -> BrowserTab {
+  tab = open_blank_tab()
+  tab.resize(1380, 860)
+  tab.set_frame_rate(4)
+  tab.visit("/")
+  wait(1s)
+  tab
+}
+
+pub fn text_of(tab: BrowserTab, selector: Str) -> Text { tab.texts(css(selector)).join("|") }
+
+pub fn camera_of(tab: BrowserTab) -> Camera {
+  box = tab.bounding_box(css("#map"))
+  Camera { width: box.width.round(), height: box.height.round() }
+}
+
+pub fn map_color(tab: BrowserTab, at: Point) -> TestColor {
+  pixel = camera_of(tab).to_screen(at)
+  tab.color_at(css("#map"), pixel.x, pixel.y)
+}
+
+pub fn brightness(color: TestColor) -> Int { (color.r + color.g + color.b) / 3 }

@@ -1,0 +1,66 @@
+import test_tabs { BrowserTab, css, wait }
+import ../helpers { brightness, day_at, map_color, open_game, text_of }
+import ../rules/day { Day }
+import ../rules/track { Point, distance, point }
+
+with test_tabs
+
+// Spots in the track that no marker or road covers.
+fn open_country(day: Day) -> List<Point> {
+  atlas = day.world.atlas
+  var spots = List<Point>()
+  for along in 70..650 by 15 {
+    for across in [-80.0, -55.0, -30.0, 20.0, 45.0, 80.0] {
+      spots.push(day.world.track.point_at(F64(along), across))
+    }
+  }
+
+  for index, road in atlas.roads {
+    for step in 0..=20 {
+      on_road = atlas.point_along(index, road.from, F64(step) / 20.0)
+      spots.retain(spot => distance(spot, on_road) > 6.0)
+    }
+  }
+
+  spots.filter(spot => {
+    atlas.places.all(
+      place => (spot.x - place.at.x).abs() > 30.0 or (spot.y - place.at.y).abs() > 26.0
+    )
+  })
+}
+
+// The land has little blue in it, and cloud has a lot.
+fn expect_cloud(tab: BrowserTab, cloudy: [Point], clear: [Point]) {
+  expect cloudy.size >= 2 and clear.size >= 2
+  for spot in cloudy { expect map_color(tab, spot).b > 165 }
+  for spot in clear { expect map_color(tab, spot).b < 160 }
+}
+
+test "the map shows land in the middle of a dark blue sea" {
+  tab = open_game()
+  sea = map_color(tab, point(2.0, 2.0))
+  expect sea.b > sea.g > sea.r and brightness(sea) < 45
+  expect map_color(tab, point(400.0, 350.0)).g > map_color(tab, point(400.0, 350.0)).b
+}
+
+test "Sky now shows cloud just where the rules have it" {
+  (tab, day) = (open_game(), day_at(0))
+  tab.click("Sky now")
+  wait(1s)
+  spots = open_country(day)
+  expect_cloud(
+    tab,
+    spots.filter(spot => day.world.weather.cover(spot, 0) > 0.4),
+    spots.filter(spot => day.world.weather.cover(spot, 0) < -0.3),
+  )
+}
+
+test "the forecast veils what's likely to be cloudy" {
+  (tab, day) = (open_game(), day_at(0))
+  spots = open_country(day)
+  expect_cloud(
+    tab,
+    spots.filter(spot => day.world.weather.forecast(spot, 0) < 0.35),
+    spots.filter(spot => day.world.weather.forecast(spot, 0) > 0.65),
+  )
+}
