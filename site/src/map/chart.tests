@@ -5,16 +5,17 @@ import ../rules/track { Point, distance, point }
 
 with test_tabs
 
-// Spots in the track that no marker or road covers.
+// Lowland spots in the track that no marker or road covers.
 fn open_country(day: Day) -> List<Point> {
   atlas = day.world.atlas
   var spots = List<Point>()
-  for along in 70..650 by 15 {
-    for across in [-80.0, -55.0, -30.0, 20.0, 45.0, 80.0] {
-      spots.push(day.world.track.point_at(F64(along), across))
+  for along in 70..650 by 4 {
+    for across in -90..=90 by 12 {
+      spots.push(day.world.track.point_at(F64(along), F64(across)))
     }
   }
 
+  spots.retain(spot => 0.04 < day.world.land.height(spot) < 0.26)
   for index, road in atlas.roads {
     for step in 0..=20 {
       on_road = atlas.point_along(index, road.from, F64(step) / 20.0)
@@ -29,11 +30,12 @@ fn open_country(day: Day) -> List<Point> {
   })
 }
 
-// The land has little blue in it, and cloud has a lot.
+// The lowlands' blue is from 52 to 107, and cloud's is over 220. A cloudy spot is at least 56%
+// cloud, and a clear one at most 10%.
 fn expect_cloud(tab: BrowserTab, cloudy: [Point], clear: [Point]) {
   expect cloudy.size >= 2 and clear.size >= 2
-  for spot in cloudy { expect map_color(tab, spot).b > 165 }
-  for spot in clear { expect map_color(tab, spot).b < 160 }
+  for spot in cloudy[..min(cloudy.size, 15)] { expect map_color(tab, spot).b > 150 }
+  for spot in clear[..min(clear.size, 15)] { expect map_color(tab, spot).b < 125 }
 }
 
 test "the map shows land in the middle of a dark blue sea" {

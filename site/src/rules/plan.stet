@@ -7,7 +7,7 @@ import ./traffic { Traffic }
 // A plan with less than this many seconds to spare could be undone by one jam.
 const safe_margin = 10 * 60
 
-pub type Verdict = in_time | tight | partly_late | too_late | full | outside
+pub type Verdict = in_time | tight | partly_late | too_late | full
 
 // `rivals` counts the other buses that will have a space by the time this one gets there.
 pub data Plan {
@@ -50,7 +50,6 @@ pub fn Plan.best_case(self) -> Int {
 pub fn Plan.expected(self) -> Int { (F64(@best_case()) * @chance).round().to_int_clamped() }
 
 pub fn Plan.verdict(self, now: Int) -> Verdict {
-  if @darkness.length() == 0 { return :outside }
   if @ready >= @darkness.until { return :too_late }
   if @free_spaces() == 0 { return :full }
   if @ready == now { return :in_time }

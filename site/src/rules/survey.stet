@@ -8,8 +8,8 @@ import ./track { Point, Track, distance }
 const place_count = 54
 const town_count = 7
 
-// A few fields lie just outside the track, where the sun is never quite covered.
-const widest_reach = 106.0
+// Every field is inside the track, though some are so near its edge that they get only two minutes.
+const widest_reach = 96.0
 
 pub fn survey(edit rng: Rng, line: Track, land: Land) -> Atlas {
   points = scatter(edit rng, line, land)

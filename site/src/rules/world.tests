@@ -9,6 +9,7 @@ test "every place is on dry land, has its own name, and can be reached" (seed: S
     expect world.land.height(place.at) > 0.0
     expect world.atlas.distance(0, index) < routes.unreachable
     expect place.station.darkness().until < eclipse.day_length
+    expect place.station.darkness().length() >= 120
   }
 
   expect world.atlas.towns().size == 7
