@@ -1,7 +1,7 @@
 // The day that's being played, and the clock that runs it.
 import ./map/backdrop { Overlay }
 import ./rules/day { Day, nightfall }
-import ./rules/world { World }
+import ./saved
 
 // `rate` is how many of the day's seconds pass in a real one.
 pub table Pace | label: Str | rate: F64 {
@@ -13,14 +13,20 @@ pub table Pace | label: Str | rate: F64 {
 // The clock runs this many times slower while the shadow is crossing.
 const suspense = 6.0
 
-pub var day = Day(Frozen.of(World(1)))
+const saving_interval = 5 * 60
+
+pub var day = saved.resume()
 pub var pace = Pace.steady
 pub var is_running = false
-pub var overlay = Overlay.forecast
+pub var overlay = if @day.now() < nightfall { Overlay.forecast } else { Overlay.live_sky }
 
 pub fn set_pace(chosen: Pace) { @pace = chosen }
 pub fn set_overlay(chosen: Overlay) { @overlay = chosen }
-pub fn toggle_clock() { @is_running = not @is_running and not @day.is_over() }
+
+pub fn toggle_clock() {
+  @is_running = not @is_running and not @day.is_over()
+  saved.keep(@day)
+}
 
 task run_clock {
   run while @is_running
@@ -44,4 +50,7 @@ fn advance(seconds: Int) {
   @day.run_until(before + seconds)
   if before < nightfall <= @day.now() { @overlay = :live_sky }
   if @day.is_over() { @is_running = false }
+  if not @is_running or before / saving_interval != @day.now() / saving_interval {
+    saved.keep(@day)
+  }
 }

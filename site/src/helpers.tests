@@ -1,4 +1,5 @@
 // What the page tests share.
+import json
 import test_tabs { BrowserTab, TestColor, css, open_blank_tab, wait }
 import ./map/camera { Camera }
 import ./rules/day { Day, Order }
@@ -10,10 +11,20 @@ pub fn day_at(second: Int, orders: [Order] = []) -> Day {
   Day.replay(Frozen.of(World(1)), orders, second)
 }
 
-pub fn open_game() -> BrowserTab {
+// Opens the first eclipse as if it had been played up to this second, with these orders.
+pub fn open_game(second: Int = 0, orders: [Order] = []) -> BrowserTab {
   tab = open_blank_tab()
   tab.resize(1380, 860)
   tab.set_frame_rate(4)
+  tab.store(
+    :local,
+    "progress",
+    `{"seed":1,"second":`
+      + "{second}"
+      + `,"orders":`
+      + json.encode(orders.map(order => order))
+      + "}",
+  )
   tab.visit("/")
   wait(1s)
   tab

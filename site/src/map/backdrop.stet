@@ -18,7 +18,7 @@ const fade_time = 700.0
 
 // The satellite picture drifts with the wind until it's this many seconds old, and is then scanned
 // again. One that's older than `stalest` is replaced at once.
-const freshest = 20
+const freshest = 60
 const stalest = 900
 const rows_per_frame = 14
 

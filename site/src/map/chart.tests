@@ -1,6 +1,7 @@
 import test_tabs { BrowserTab, css, wait }
 import ../helpers { brightness, day_at, map_color, open_game, text_of }
-import ../rules/day { Day }
+import ../rules/day { Day, nightfall }
+import ../rules/eclipse { landfall }
 import ../rules/track { Point, distance, point }
 
 with test_tabs
@@ -39,6 +40,7 @@ fn expect_cloud(tab: BrowserTab, cloudy: [Point], clear: [Point]) {
 }
 
 test "the map shows land in the middle of a dark blue sea" {
+  set_time_limit(120s)
   tab = open_game()
   sea = map_color(tab, point(2.0, 2.0))
   expect sea.b > sea.g > sea.r and brightness(sea) < 45
@@ -46,6 +48,7 @@ test "the map shows land in the middle of a dark blue sea" {
 }
 
 test "Sky now shows cloud just where the rules have it" {
+  set_time_limit(120s)
   (tab, day) = (open_game(), day_at(0))
   tab.click("Sky now")
   wait(1s)
@@ -58,6 +61,7 @@ test "Sky now shows cloud just where the rules have it" {
 }
 
 test "the forecast veils what's likely to be cloudy" {
+  set_time_limit(120s)
   (tab, day) = (open_game(), day_at(0))
   spots = open_country(day)
   expect_cloud(
@@ -65,4 +69,23 @@ test "the forecast veils what's likely to be cloudy" {
     spots.filter(spot => day.world.weather.forecast(spot, 0) < 0.35),
     spots.filter(spot => day.world.weather.forecast(spot, 0) > 0.65),
   )
+}
+
+test "the shadow is drawn where it is, and the map turns to the live sky as it comes" {
+  set_time_limit(120s)
+  (tab, day) = (open_game(second: nightfall - 100), day_at(0))
+  expect tab.texts(css(".overlays [aria-pressed=true]")) == ["Forecast"]
+  tab.click("Play")
+  wait(2s)
+  expect tab.texts(css(".overlays [aria-pressed=true]")) == ["Sky now"]
+
+  // 800 seconds after landfall, the shadow's center is 360 km from the west edge.
+  later = open_game(second: landfall + 800)
+  for spot in open_country(day) {
+    from_center = (spot.x - 360.0).hypot(day.world.track.across(spot))
+    if 70.0 < from_center < 90.0 { expect brightness(map_color(later, spot)) < 72 }
+    if 110.0 < from_center < 130.0 and day.world.weather.cover(spot, landfall + 800) > 0.3 {
+      expect brightness(map_color(later, spot)) > 90
+    }
+  }
 }

@@ -1,4 +1,5 @@
 // One game: the fleet, and all that goes on around it from breakfast until the shadow has left.
+import json { Json }
 import ./bus { Bus }
 import ./crowds { rival_gear }
 import ./eclipse { day_length, landfall }
@@ -17,6 +18,7 @@ const traffic_interval = 5 * 60
 pub const nightfall = landfall - 4 * 60
 
 pub data Order { second: Int, group: Size, field: Size }
+pub Order is Json
 
 pub type Event = bulletin(Bulletin) | turned_away(group: Size, from: Size, to: Size) | photo(Size)
 

@@ -1,0 +1,41 @@
+import test_tabs { css, open_tab, wait }
+import ./helpers { open_game, text_of }
+
+with test_tabs
+
+test "a reload comes back to the same moment, with the clock stopped" {
+  set_time_limit(120s)
+  tab = open_game(second: 3600)
+  tab.click("Play")
+  wait(1300ms)
+  tab.click("Pause")
+  paused_at = text_of(tab, "#clock")
+  expect "09:00" < paused_at < "09:05"
+  tab.reload()
+  expect text_of(tab, "#clock") == paused_at and tab.is_visible("Play")
+}
+
+test "a link opens its own eclipse, and a bad one opens the day that was being played" {
+  set_time_limit(120s)
+  tab = open_game(second: 3600)
+  tab.visit("/?eclipse=42")
+  expect tab.has_text(css(".title"), "Eclipse 42, over") and text_of(tab, "#clock") == "08:00"
+  for address in ["/?eclipse=0", "/?eclipse=moon", "/?eclipse=1"] {
+    tab.visit(address)
+    expect tab.has_text(css(".title"), "Eclipse 1, over") and text_of(tab, "#clock") == "09:00"
+  }
+}
+
+test "a save that has been tampered with does no harm" {
+  set_time_limit(120s)
+  tab = open_game()
+  for text in [
+    "nonsense",
+    `{"seed":0}`,
+    `{"seed":1,"second":-5,"orders":[{"second":-9,"group":70,"field":999}]}`,
+  ] {
+    tab.store(:local, "progress", text)
+    tab.reload()
+    expect text_of(tab, "#clock") == "08:00"
+  }
+}
