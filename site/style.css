@@ -29,3 +29,8 @@ html.dark {
 .game > main {
   display: grid;
 }
+
+/* How good a plan is, wherever it's shown. */
+.verdict-in_time { --tone: #6ee7b7 }
+.verdict-tight { --tone: #ffc53d }
+.verdict-partly_late, .verdict-too_late, .verdict-full { --tone: #ff8a80 }

@@ -1,5 +1,6 @@
 // The day that's being played, and the clock that runs it.
 import ./map/backdrop { Overlay }
+import ./map/pointing
 import ./rules/day { Day, nightfall }
 import ./saved
 
@@ -20,6 +21,24 @@ pub var pace = Pace.steady
 pub var is_running = false
 pub var overlay = if @day.now() < nightfall { Overlay.forecast } else { Overlay.live_sky }
 
+// The group that's picked, and the field that's being pointed at.
+pub var selected: Size? = none
+pub var considered: Size? = none
+
+// The picked group, if it can still be sent somewhere.
+pub live steered: Size? = if @selected is some(group) and not @day.logs[group].is_sent {
+  group
+} else {
+  none
+}
+
+pub fn select(group: Size?) { @selected = group }
+pub fn consider(field: Size?) { @considered = field }
+
+pub fn send(group: Size, field: Size) {
+  if @day.fleet.buses[group].destination != field and @day.order(group, field) { saved.keep(@day) }
+}
+
 pub fn set_pace(chosen: Pace) { @pace = chosen }
 pub fn set_overlay(chosen: Overlay) { @overlay = chosen }
 
@@ -29,7 +48,8 @@ pub fn toggle_clock() {
 }
 
 task run_clock {
-  run while @is_running
+  // The world waits while a bus is in the player's hand.
+  run while @is_running and pointing.drag is none
 
   var last_frame = await Window.next_frame(), owed = 0.0
   loop {

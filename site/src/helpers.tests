@@ -43,3 +43,20 @@ pub fn map_color(tab: BrowserTab, at: Point) -> TestColor {
 }
 
 pub fn brightness(color: TestColor) -> Int { (color.r + color.g + color.b) / 3 }
+
+data Kept { seed: Int, second: Int, orders: List<Order> }
+Kept is json.Json
+
+// The orders that the page has given, as pairs of a group and a field.
+pub fn orders_given(tab: BrowserTab) -> List<(Int, Int)> {
+  kept = json.decode<Kept>(tab.stored(:local, "progress") else "")
+  kept.orders.map(order => (Int(order.group), Int(order.field)))
+}
+
+pub fn point_at(tab: BrowserTab, pixel: Point) { tab.point_at(css("#map"), pixel.x, pixel.y) }
+
+pub fn click_at(tab: BrowserTab, pixel: Point) {
+  point_at(tab, pixel)
+  tab.pointer_down()
+  tab.pointer_up()
+}

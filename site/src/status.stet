@@ -1,5 +1,7 @@
 // What a group is doing, in the words and the color that the map and the panels share.
 import ./rules/day { Day }
+import ./rules/plan { Plan }
+import ./words
 
 pub table Status | label: Str    | color: Literal {
   driving        | "Driving"     | "#ffc53d"
@@ -25,4 +27,17 @@ pub fn status_of(day: Day, group: Size) -> Status {
 pub fn unpacked_share(day: Day, group: Size) -> F64 {
   bus = day.fleet.buses[group]
   if bus.position is :parked(_, unpacked) { F64(unpacked) / F64(bus.gear.unpacking) } else { 0.0 }
+}
+
+// What to make of a plan, in a sentence.
+pub fn advice(plan: Plan, now: Int) -> Text {
+  ready = words.clock(plan.ready)
+  match plan.verdict(now) {
+    :in_time if plan.ready == now => "Unpacked and ready."
+    :in_time => "Ready at {ready}, with {words.wait(plan.margin())} to spare."
+    :tight => "Ready at {ready}, with only {words.wait(plan.margin())} to spare."
+    :partly_late => "Ready at {ready}, in time for just {words.length(plan.best_case())}."
+    :too_late => "Not ready until {ready}, which is too late."
+    :full => "Other buses will fill it first."
+  }
 }

@@ -15,3 +15,4 @@ canvas {
 }
 
 .overlays { position: absolute; top: 0.6rem; left: 0.6rem }
+.over-marker { cursor: pointer }

@@ -1,14 +1,19 @@
-// The map's canvas, and what the pointer does on it.
+// The map's canvas and its controls.
 import browser
-import extra/gestures
 import extra/zoomable/buttons
 import ../game
 import ./backdrop { Backdrop, Overlay }
-import ./camera { Camera }
+import ./field_card { FieldCard }
+import ./pointing
 import ./scene { Scene }
 
-var camera = Camera {}
-var pointers = gestures.Pointers.new()
+live current_scene = Scene {
+  camera: pointing.camera,
+  overlay: game.overlay,
+  selected: game.selected,
+  considered: game.considered,
+  hand: if pointing.drag is some(drag) and drag.has_moved { drag.at } else { none },
+}
 
 pub view Chart() {
   <div class="chart">
@@ -16,12 +21,14 @@ pub view Chart() {
       id="map"
       role="img"
       aria-label="Map of {game.day.world.name}"
+      class.over-marker={pointing.is_over_marker}
       on.mount={await keep_drawn(element)}
-      on.pointerdown={@pointers.press(event)}
-      on.pointermove={if @pointers.move(event) is some(motion) { @camera.follow(motion) }}
-      on.pointerup={@pointers.lift(event)}
-      on.pointercancel={@pointers.cancel(event)}
-      on.wheel.prevent={@camera.follow(gestures.wheel(event, always_zooms: true))}
+      on.pointerdown={pointing.press(event)}
+      on.pointermove={pointing.move(event)}
+      on.pointerup={pointing.lift(event)}
+      on.pointercancel={pointing.cancel(event)}
+      on.pointerleave={pointing.leave(event)}
+      on.wheel.prevent={pointing.wheel(event)}
     ></canvas>
     <div class="segmented overlays" role="group" aria-label="Clouds to show">
       for overlay in Overlay.all {
@@ -31,28 +38,31 @@ pub view Chart() {
       }
     </div>
     <buttons.Buttons
-      can_zoom_in={@camera.can_zoom_in()}
-      can_zoom_out={@camera.can_zoom_out()}
-      on.zoom={@camera.zoom_by(value)}
+      can_zoom_in={pointing.camera.can_zoom_in()}
+      can_zoom_out={pointing.camera.can_zoom_out()}
+      on.zoom={pointing.zoom_by(value)}
     />
+    if game.considered is some(field) { <FieldCard field={field} camera={pointing.camera}/> }
   </div>
 }
 
 // Draws a frame whenever there's something new in it.
 fn keep_drawn(canvas: HTMLCanvasElement) {
   pen = canvas.get_context("2d") else return
+
+  // The land takes a moment to paint, so the rest of the page is given a frame to appear first.
+  _ = await Window.next_frame()
+  var last_frame = await Window.next_frame()
   var backdrop = Backdrop(game.day)
   var drawn: (Scene, Int, Size)? = none
-  var last_frame = await Window.next_frame()
   loop {
     frame = await Window.next_frame()
     was_wiped = fit_to_screen(canvas, pen)
     has_changed = backdrop.refresh(game.day, game.overlay, frame - last_frame)
     last_frame = frame
 
-    scene = Scene { camera: @camera, overlay: game.overlay }
-    wanted = (scene, game.day.now(), game.day.orders.size)
-    if was_wiped or has_changed or drawn != wanted { scene.draw(pen, game.day, backdrop) }
+    wanted = (@current_scene, game.day.now(), game.day.orders.size)
+    if was_wiped or has_changed or drawn != wanted { @current_scene.draw(pen, game.day, backdrop) }
     drawn = wanted
   }
 }
@@ -70,10 +80,7 @@ fn fit_to_screen(canvas: HTMLCanvasElement, pen: CanvasRenderingContext2D) -> Bo
     canvas.height = rows
   }
 
-  if (@camera.width, @camera.height) != (width, height) {
-    @camera = Camera { ..@camera, width, height }
-  }
-
+  pointing.resize(width, height)
   pen.set_transform(ratio, 0, 0, ratio, 0, 0)
   is_resized
 }

@@ -15,13 +15,20 @@ pub const tag_height = 16.0
 pub data Tag { spot: Point, center: Point }
 
 // `unit` shrinks the markers when the map is small.
-pub data Layout { camera: Camera, unit: F64, places: List<Point>, tags: List<Tag> }
+pub data Layout {
+  camera: Camera,
+  unit: F64,
+  places: List<Point>,
+  fields: List<Size>,
+  tags: List<Tag>,
+}
 
 pub fn Layout.new(day: Day, camera: Camera) -> Layout {
   var layout = Layout {
     camera,
     unit: (camera.scale() / 1.4).clamp(0.5, 1.2),
     places: day.world.atlas.places.map(place => camera.to_screen(place.at)),
+    fields: day.world.atlas.fields(),
     tags: [],
   }
 
@@ -53,4 +60,17 @@ fn Layout.tag_for(self, bus: Bus, spot: Point) -> Tag {
 
 fn Layout.overlap(self, a: Point, b: Point) -> Bool {
   (a.x - b.x).abs() < tag_width * @unit and (a.y - b.y).abs() < tag_height * @unit
+}
+
+pub fn Layout.group_at(self, pixel: Point) -> Size? {
+  @tags.find_where(tag => {
+    gap = (tag.center - pixel).abs()
+    gap.x <= (tag_width / 2.0 + 0.5) * @unit and gap.y <= (tag_height / 2.0 + 2.0) * @unit
+  })
+}
+
+// The nearest field, if the pixel is on its marker or close to it.
+pub fn Layout.field_at(self, pixel: Point) -> Size? {
+  field = try @fields.min_by(field => distance(@places[field], pixel).ordered_bits())
+  if distance(@places[field], pixel) <= field_radius * @unit + 8.0 { field } else { none }
 }

@@ -9,11 +9,11 @@ import ../rules/track { Point, point }
 import ../rules/traffic { Flow }
 import ../status { Status, status_of, unpacked_share }
 import ../words
-import ./layout { Layout, field_radius, tag_height, tag_width }
+import ./layout { Layout, Tag, field_radius, tag_height, tag_width }
 
 pub const ink = "#0d1424"
 
-const our_color = "#ffc53d"
+pub const our_color = "#ffc53d"
 const rival_color = "#b79cff"
 const vacant_color = "#3b4760"
 
@@ -90,8 +90,8 @@ fn space_colors(day: Day, field: Size) -> List<Str> {
 }
 
 // A tag is a little bus, which turns green from the left as its group unpacks.
-pub fn draw_tag(pen: Pen, layout: Layout, day: Day, group: Size) {
-  (tag, unit, status) = (layout.tags[group], layout.unit, status_of(day, group))
+pub fn draw_tag(pen: Pen, day: Day, group: Size, tag: Tag, unit: F64) {
+  status = status_of(day, group)
   (width, height) = ((tag_width - 1.0) * unit, (tag_height - 2.0) * unit)
   if day.fleet.buses[group].position is :driving(_) {
     trace_line(pen, [tag.spot, tag.center])

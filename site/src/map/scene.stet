@@ -1,16 +1,25 @@
 // Draws the whole map, from the sea up.
 import browser
-import ../paint/pen { Pen }
+import ../paint/pen { Pen, disc, fill, outline, trace_box, trace_line }
+import ../rules/bus { Bus }
 import ../rules/day { Day }
 import ../rules/groups { group_count }
+import ../rules/track { Point, point }
 import ./backdrop { Backdrop, Overlay }
 import ./camera { Camera }
-import ./layout { Layout }
+import ./layout { Layout, Tag, field_radius, tag_height, tag_width }
 import ./markers
+import ./route { route_of }
 import ./shadow
 
-// How the player is looking at the day.
-pub data Scene { camera: Camera, overlay: Overlay }
+// How the player is looking at the day. `hand` is where the selected bus has been dragged to.
+pub data Scene {
+  camera: Camera,
+  overlay: Overlay,
+  selected: Size?,
+  considered: Size?,
+  hand: Point?,
+}
 
 pub fn Scene.draw(self, pen: Pen, day: Day, backdrop: Backdrop) {
   layout = Layout(day, @camera)
@@ -19,8 +28,77 @@ pub fn Scene.draw(self, pen: Pen, day: Day, backdrop: Backdrop) {
   shadow.draw_track(pen, @camera, day.world.track)
   markers.draw_roads(pen, layout, day)
   shadow.draw_shadow(pen, @camera, day)
+  @draw_routes(pen, day)
   markers.draw_rivals(pen, layout, day)
   markers.draw_towns(pen, layout, day)
-  for field in day.world.atlas.fields() { markers.draw_field(pen, layout, day, field) }
-  for group in 0..group_count { markers.draw_tag(pen, layout, day, group) }
+  @draw_fields(pen, layout, day)
+  @draw_tags(pen, layout, day)
+}
+
+fn Scene.steered(self, day: Day) -> Size? {
+  group = try @selected
+  if day.logs[group].is_sent { none } else { group }
+}
+
+fn Scene.draw_routes(self, pen: Pen, day: Day) {
+  for bus in day.fleet.buses[..group_count] {
+    @trace_route(pen, day, bus)
+    outline(pen, "rgb(255 197 61 / 0.75)", 1.6)
+  }
+
+  bus = day.fleet.buses[@steered(day) else return]
+  @trace_route(pen, day, bus)
+  outline(pen, markers.ink, 7.0)
+  outline(pen, markers.our_color, 4.0)
+
+  @trace_route(pen, day, bus.sent_to(@considered else return, day.traffic))
+  outline(pen, markers.ink, 6.0)
+  pen.set_line_dash([7, 4])
+  outline(pen, "white", 3.0)
+  pen.set_line_dash(List<F64>())
+}
+
+fn Scene.trace_route(self, pen: Pen, day: Day, bus: Bus) {
+  trace_line(pen, route_of(bus, day.world.atlas, day.traffic).map(at => @camera.to_screen(at)))
+}
+
+// While a bus is being steered, the fields where it could score nothing are faint.
+fn Scene.draw_fields(self, pen: Pen, layout: Layout, day: Day) {
+  for field in layout.fields {
+    (at, radius) = (layout.places[field], (field_radius + 2.0) * layout.unit)
+    if @steered(day) is some(group) {
+      if day.fleet.buses[group].destination == field {
+        disc(pen, at, radius + 1.0, markers.our_color)
+      }
+
+      if day.plan(group, field).best_case() == 0 and field != @considered {
+        pen.global_alpha = 0.38
+      }
+    }
+
+    if field == @considered { disc(pen, at, radius, "white") }
+    markers.draw_field(pen, layout, day, field)
+    pen.global_alpha = 1
+  }
+}
+
+fn Scene.draw_tags(self, pen: Pen, layout: Layout, day: Day) {
+  for group, tag in layout.tags { markers.draw_tag(pen, day, group, tag, layout.unit) }
+  group = @selected else return
+  tag = if @hand is some(hand) {
+    Tag { spot: layout.tags[group].spot, center: hand - point(0.0, 30.0) }
+  } else {
+    layout.tags[group]
+  }
+
+  unit = layout.unit * 1.25
+  trace_box(
+    pen,
+    tag.center + point(0.0, unit),
+    (tag_width + 4.0) * unit,
+    (tag_height + 6.0) * unit,
+    7.0 * unit,
+  )
+  fill(pen, "white")
+  markers.draw_tag(pen, day, group, tag, unit)
 }

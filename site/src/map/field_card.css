@@ -1,0 +1,19 @@
+#field-card {
+  position: absolute;
+  padding: 0.5rem 0.7rem;
+  border: 1px solid var(--border);
+  border-radius: 8px;
+  background: #0b1120ee;
+  box-shadow: 0 6px 20px #0008;
+  color: var(--muted-foreground);
+  font-size: 0.8rem;
+  pointer-events: none;
+  translate: 0 26px;
+}
+
+#field-card.above { translate: 0 calc(-100% - 42px) }
+
+p { margin: 0 }
+.name { display: flex; align-items: baseline; justify-content: space-between; color: var(--sky) }
+.name strong { color: var(--foreground); font-size: 0.92rem }
+.advice { margin-top: 0.35rem; padding-top: 0.35rem; border-top: 1px solid var(--border); color: var(--tone) }

@@ -1,0 +1,34 @@
+// The card beside a field that's being pointed at.
+import ../game
+import ../status { advice }
+import ../words
+import ./camera { Camera }
+
+const card_width = 224.0
+
+pub view FieldCard(field: Size, camera: Camera) {
+  live place = game.day.world.atlas.places[field]
+  live darkness = @place.station.darkness()
+  live free = @place.spaces - game.day.fleet.buses.count(bus => bus.is_parked_at(field))
+  live at = camera.to_screen(@place.at)
+  live left = (@at.x - card_width / 2.0).clamp(6.0, max(camera.width - card_width - 6.0, 6.0))
+
+  <div
+    id="field-card"
+    class.above={@at.y > camera.height * 0.55}
+    style.left="{@left}px"
+    style.top="{@at.y}px"
+    style.width="{card_width}px"
+  >
+    <p class="name">
+      <strong>{@place.name}</strong><span>"{words.percent(game.day.chances[field])}% clear"</span>
+    </p>
+    <p>"Dark for {words.length(@darkness.length())} from {words.clock(@darkness.from)}"</p>
+    <p>"{@free} of {@place.spaces} spaces free now"</p>
+    if game.steered is some(group) {
+      plan = game.day.plan(group, field)
+      verdict = plan.verdict(game.day.now())
+      <p class="advice verdict-{verdict.name}">"Bus {group + 1}: {advice(plan, game.day.now())}"</p>
+    }
+  </div>
+}

@@ -1,0 +1,95 @@
+import test_tabs { BrowserTab, css, wait }
+import ../helpers { camera_of, click_at, day_at, open_game, orders_given, point_at, text_of }
+
+with test_tabs
+
+// These are places on the first continent. Bus 4 is booked at Miller Point.
+const farrow = 2
+const miller_point = 12
+const damson_acre = 13
+const fallow_meadow = 53
+
+fn layout_at_dawn(tab: BrowserTab) -> Layout { Layout(day_at(0), camera_of(tab)) }
+
+fn pick_up_bus_4(tab: BrowserTab, over: Point) {
+  point_at(tab, layout_at_dawn(tab).tags[3].center)
+  tab.pointer_down()
+  point_at(tab, over)
+}
+
+test "pointing at a field tells its odds, its darkness and its spaces" {
+  tab = open_game()
+  point_at(tab, layout_at_dawn(tab).places[damson_acre])
+
+  // It's 50.8 km off center, so the shadow reaches 86.1 km each way, and comes at 12:43:54.
+  expect text_of(tab, "#field-card p span") == "46% clear"
+  expect tab.texts(css("#field-card p"))[1..]
+    == ["Dark for 6m 22s from 12:43", "4 of 4 spaces free now"]
+  point_at(tab, point(300.0, 5.0))
+  expect tab.count(css("#field-card")) == 0
+}
+
+test "clicking a bus and then a field sends it there, once" {
+  tab = open_game()
+  layout = layout_at_dawn(tab)
+  click_at(tab, layout.places[damson_acre])
+  expect orders_given(tab).is_empty()
+  click_at(tab, layout.tags[3].center)
+  click_at(tab, layout.places[damson_acre])
+  click_at(tab, layout.places[damson_acre])
+  expect orders_given(tab) == [(3, damson_acre)]
+
+  // A click on the sea lets go of the bus.
+  click_at(tab, point(300.0, 5.0))
+  click_at(tab, layout.places[miller_point])
+  expect orders_given(tab) == [(3, damson_acre)]
+}
+
+test "a bus can be dragged to a field, with a warning if that's too far" {
+  tab = open_game()
+  layout = layout_at_dawn(tab)
+  pick_up_bus_4(tab, layout.places[fallow_meadow])
+  expect text_of(tab, ".advice").ends_with("which is too late.")
+  point_at(tab, layout.places[damson_acre])
+  expect text_of(tab, ".advice").starts_with("Bus 4: Ready at 0")
+  tab.pointer_up()
+  expect orders_given(tab) == [(3, damson_acre)]
+}
+
+test "a drag that ends on a town, or is called off with Escape, sends nothing" {
+  tab = open_game()
+  layout = layout_at_dawn(tab)
+  pick_up_bus_4(tab, layout.places[farrow])
+  tab.pointer_up()
+  pick_up_bus_4(tab, layout.places[damson_acre])
+  tab.press("escape")
+  tab.pointer_up()
+  expect orders_given(tab).is_empty()
+}
+
+test "the clock waits while a bus is held" {
+  tab = open_game()
+  tab.click("Play")
+  pick_up_bus_4(tab, point(300.0, 5.0))
+  wait(2s)
+  expect text_of(tab, "#clock") == "08:00"
+  tab.pointer_up()
+  wait(2s)
+  expect text_of(tab, "#clock") > "08:03"
+}
+
+test "a field is still found after zooming, and panning from it sends nothing" {
+  tab = open_game()
+  click_at(tab, layout_at_dawn(tab).tags[3].center)
+  tab.click("Zoom in")
+  var zoomed = camera_of(tab)
+  zoomed.zoom_by(2.0)
+  marten_pass = Layout(day_at(0), zoomed).places[23]
+  point_at(tab, marten_pass)
+  tab.pointer_down()
+  point_at(tab, marten_pass + point(60.0, 0.0))
+  tab.pointer_up()
+  expect orders_given(tab).is_empty()
+  click_at(tab, marten_pass + point(60.0, 0.0))
+  expect orders_given(tab) == [(3, 23)]
+}
