@@ -1,6 +1,7 @@
 import ./game
 import ./map/chart { Chart }
 import ./map/pointing
+import ./panels/strip { Strip }
 import ./panels/top_bar { TopBar }
 
 view Page() {
@@ -13,5 +14,6 @@ view Page() {
   >
     <TopBar/>
     <main><Chart/></main>
+    <Strip/>
   </div>
 }

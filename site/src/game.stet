@@ -35,6 +35,13 @@ pub live steered: Size? = if @selected is some(group) and not @day.logs[group].i
 pub fn select(group: Size?) { @selected = group }
 pub fn consider(field: Size?) { @considered = field }
 
+// Picks a group, and brings its bus into view.
+pub fn show(group: Size) {
+  @selected = group
+  @considered = none
+  pointing.look_at(@day.fleet.buses[group].point(@day.world.atlas))
+}
+
 pub fn send(group: Size, field: Size) {
   if @day.fleet.buses[group].destination != field and @day.order(group, field) { saved.keep(@day) }
 }

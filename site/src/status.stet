@@ -3,13 +3,13 @@ import ./rules/day { Day }
 import ./rules/plan { Plan }
 import ./words
 
-pub table Status | label: Str    | color: Literal {
-  driving        | "Driving"     | "#ffc53d"
-  turned_away    | "Turned away" | "#ff8a65"
-  packing        | "Packing"     | "#ffc53d"
-  unpacking      | "Unpacking"   | "#ffc53d"
-  ready          | "Ready"       | "#6ee7b7"
-  finished       | "Finished"    | "#aab4c8"
+pub table Status | label: Str  | color: Literal {
+  driving        | "Driving"   | "#ffc53d"
+  turned_away    | "Diverted"  | "#ff8a65"
+  packing        | "Packing"   | "#ffc53d"
+  unpacking      | "Unpacking" | "#ffc53d"
+  ready          | "Ready"     | "#6ee7b7"
+  finished       | "Finished"  | "#aab4c8"
 }
 
 pub fn status_of(day: Day, group: Size) -> Status {

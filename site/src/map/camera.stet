@@ -6,6 +6,9 @@ import ../rules/track { Point, map_height, map_width, point }
 // Zooming in stops at this many pixels to a kilometer.
 const closest = 3.2
 
+// The markers are hard to read with fewer pixels than this to a kilometer.
+const legible = 0.9
+
 // The size is the canvas's, in CSS pixels.
 pub data Camera { width: F64 = map_width, height: F64 = map_height, zoom: Zoom = Zoom.new() }
 
@@ -37,6 +40,24 @@ pub fn Camera.follow(edit self, motion: Motion) {
 
 pub fn Camera.zoom_by(edit self, factor: F64) {
   @follow(Motion { x: @width / 2.0, y: @height / 2.0, scale: max(factor, 0.01) })
+}
+
+// Centers a point if the map is zoomed in. On a small screen, it zooms in first.
+pub fn Camera.look_at(edit self, at: Point) {
+  scale = if @scale() < legible { 1.25 / @fit() } else { @zoom.scale }
+  @zoom = Zoom(scale: scale, x: at.x / map_width, y: at.y / map_height)
+
+  // A motion of nothing pulls the map back to the canvas's edges.
+  @zoom_by(1.0)
+}
+
+test "looking at a point moves nothing on a large screen, and closes in on a small one" {
+  var large = Camera {}, small = Camera { width: 360.0, height: 300.0 }
+  large.look_at(point(200.0, 200.0))
+  small.look_at(point(200.0, 200.0))
+  expect large.to_screen(point(200.0, 200.0)) == point(200.0, 200.0)
+  expect (small.to_screen(point(200.0, 200.0)) - point(180.0, 150.0)).length() < 0.01
+  expect small.scale() == 1.25
 }
 
 test "the whole map fits, in the middle of the canvas" {

@@ -22,6 +22,7 @@ pub fn resize(width: F64, height: F64) {
   }
 }
 
+pub fn look_at(at: Point) { @camera.look_at(at) }
 pub fn zoom_by(factor: F64) { @camera.zoom_by(factor) }
 pub fn wheel(event: PointerEvent) { @camera.follow(gestures.wheel(event, always_zooms: true)) }
 

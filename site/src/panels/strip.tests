@@ -1,0 +1,29 @@
+import test_tabs { css }
+import ../helpers { day_at, open_game, text_of }
+import ../rules/day { Order }
+import ../rules/eclipse { landfall }
+
+with test_tabs
+
+test "each tile has the odds at its bus's field, and what its group is doing" {
+  tab = open_game()
+  expect tab.texts(css(".odds"))[..7] == ["12%", "10%", "10%", "34%", "34%", "50%", "50%"]
+  expect tab.texts(css(".caption")) == List.filled(20, "Driving")
+}
+
+test "a tile warns of a field that's too far, or that others will fill first" {
+  // Bus 1 is sent across the continent, and bus 2 to a field whose two spaces are both booked.
+  tab = open_game(second: 3600, orders: [
+    Order { second: 3600, group: 0, field: 53 },
+    Order { second: 3600, group: 1, field: 17 },
+  ])
+  expect tab.texts(css(".caption"))[..3] == ["Too late", "No room", "Ready"]
+}
+
+test "the tiles count the seconds as the shadow passes, and they add up to the score" {
+  (tab, day) = (open_game(second: landfall + 700), day_at(landfall + 700))
+  tallies = tab.texts(css(".tally")).map(text => text.replace(" s", "").to_int() else -1)
+  expect 8 <= tallies.size < 20 and tallies.sum() > 0
+  expect tallies == day.fleet.buses[..tallies.size].map(bus => Int(bus.score))
+  expect text_of(tab, "#score") == tallies.sum().with_commas()
+}
