@@ -28,7 +28,20 @@ html.dark {
 
 .game > main {
   display: grid;
+  grid-template: minmax(0, 1fr) / minmax(0, 1fr) 24rem;
 }
+
+.game aside {
+  display: flex;
+  flex-direction: column;
+  gap: 0.7rem;
+  padding: 0.85rem;
+  overflow-y: auto;
+  border-left: 1px solid var(--border);
+  background: var(--card);
+}
+
+h2 { font-family: var(--font-heading) }
 
 /* How good a plan is, wherever it's shown. */
 .verdict-in_time { --tone: #6ee7b7 }

@@ -1,6 +1,8 @@
 import ./game
 import ./map/chart { Chart }
 import ./map/pointing
+import ./panels/briefing { Briefing }
+import ./panels/bus_panel { BusPanel }
 import ./panels/strip { Strip }
 import ./panels/top_bar { TopBar }
 
@@ -13,7 +15,12 @@ view Page() {
     }
   >
     <TopBar/>
-    <main><Chart/></main>
+    <main>
+      <Chart/>
+      <aside aria-label="Dispatch desk">
+        if game.selected is some(group) { <BusPanel group={group}/> } else { <Briefing/> }
+      </aside>
+    </main>
     <Strip/>
   </div>
 }

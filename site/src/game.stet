@@ -2,6 +2,7 @@
 import ./map/backdrop { Overlay }
 import ./map/pointing
 import ./rules/day { Day, nightfall }
+import ./rules/groups { group_count }
 import ./saved
 
 // `rate` is how many of the day's seconds pass in a real one.
@@ -40,6 +41,12 @@ pub fn show(group: Size) {
   @selected = group
   @considered = none
   pointing.look_at(@day.fleet.buses[group].point(@day.world.atlas))
+}
+
+// Goes `step` groups along the strip, round its ends.
+pub fn show_next(step: Int) {
+  from = @selected else (if step > 0 { group_count - 1 } else { 0 })
+  show((from + step).floor_mod(group_count))
 }
 
 pub fn send(group: Size, field: Size) {

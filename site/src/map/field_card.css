@@ -1,5 +1,6 @@
 #field-card {
   position: absolute;
+  bottom: 0.6rem;
   padding: 0.5rem 0.7rem;
   border: 1px solid var(--border);
   border-radius: 8px;
@@ -8,10 +9,9 @@
   color: var(--muted-foreground);
   font-size: 0.8rem;
   pointer-events: none;
-  translate: 0 26px;
 }
 
-#field-card.above { translate: 0 calc(-100% - 42px) }
+#field-card.at-top { top: 0.6rem; bottom: auto }
 
 p { margin: 0 }
 .name { display: flex; align-items: baseline; justify-content: space-between; color: var(--sky) }

@@ -1,10 +1,11 @@
-// The card beside a field that's being pointed at.
+// The card for a field that's being pointed at. It keeps to the map's edge, off the roads.
 import ../game
 import ../status { advice }
 import ../words
 import ./camera { Camera }
 
 const card_width = 224.0
+const card_height = 130.0
 
 pub view FieldCard(field: Size, camera: Camera) {
   live place = game.day.world.atlas.places[field]
@@ -15,9 +16,8 @@ pub view FieldCard(field: Size, camera: Camera) {
 
   <div
     id="field-card"
-    class.above={@at.y > camera.height * 0.55}
+    class.at-top={@at.y > camera.height - card_height - 40.0}
     style.left="{@left}px"
-    style.top="{@at.y}px"
     style.width="{card_width}px"
   >
     <p class="name">

@@ -43,7 +43,10 @@ fn Scene.steered(self, day: Day) -> Size? {
 fn Scene.draw_routes(self, pen: Pen, day: Day) {
   for bus in day.fleet.buses[..group_count] {
     @trace_route(pen, day, bus)
-    outline(pen, "rgb(255 197 61 / 0.75)", 1.6)
+    outline(pen, "rgb(13 20 36 / 0.7)", 3.6)
+    pen.set_line_dash([3, 3])
+    outline(pen, markers.our_color, 1.8)
+    pen.set_line_dash(List<F64>())
   }
 
   bus = day.fleet.buses[@steered(day) else return]

@@ -1,0 +1,20 @@
+header { display: flex; align-items: center; gap: 0.1rem }
+header div { flex: 1; min-width: 0 }
+h2 { margin: 0; font-size: 1.1rem; line-height: 1.15 }
+p { margin: 0 }
+
+b {
+  flex: none;
+  width: 2.2rem;
+  margin-right: 0.55rem;
+  border-radius: 7px;
+  color: #0d1424;
+  line-height: 1.8rem;
+  text-align: center;
+}
+
+#gear, .hint { color: var(--muted-foreground); font-size: 0.78rem }
+
+/* A fixed height keeps the table still when an order changes these words. */
+#doing { flex: none; height: 4.3rem; padding: 0.45rem 0.7rem; border-radius: 8px; background: var(--muted); font-size: 0.88rem; line-height: 1.28; align-content: center }
+#doing span { color: var(--tone) }

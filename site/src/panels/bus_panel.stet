@@ -1,0 +1,52 @@
+// Everything about the picked group.
+import icons { Icon }
+import ../game
+import ../rules/day { Day }
+import ../status { advice, status_of }
+import ./choices { Choices }
+
+pub view BusPanel(group: Size) {
+  live bus = game.day.fleet.buses[group]
+
+  <header>
+    <b style.background-color={status_of(game.day, group).color}>"{group + 1}"</b>
+    <div>
+      <h2>{game.day.world.groups[group].name}</h2>
+      <p id="gear">"{@bus.gear.label}: {@bus.gear.unpacking / 60} min to unpack"</p>
+    </div>
+    <button class="ghost icon small" aria-label="Previous bus" on.click={game.show_next(-1)}>
+      <Icon name={icons.chevron_left}/>
+    </button>
+    <button class="ghost icon small" aria-label="Next bus" on.click={game.show_next(1)}>
+      <Icon name={icons.chevron_right}/>
+    </button>
+    <button class="ghost icon small" aria-label="Let go of this bus" on.click={game.select(none)}>
+      <Icon name={icons.x}/>
+    </button>
+  </header>
+  if game.steered is not none {
+    plan = game.day.current_plan(group)
+    <p id="doing" class="verdict-{plan.verdict(game.day.now()).name}">
+      "{doing(game.day, group)} " <span>{advice(plan, game.day.now())}</span>
+    </p>
+    <Choices group={group} key={group}/>
+    <p class="hint">
+      "Pick a field here or on the map. Its worth is the seconds that this group could watch there, times the odds of a clear sky."
+    </p>
+  }
+}
+
+fn doing(day: Day, group: Size) -> Text {
+  bus = day.fleet.buses[group]
+  destination = day.world.atlas.places[bus.destination].name
+  if bus.turned_away_from is some(gate) {
+    return "Turned away from {day.world.atlas.places[gate].name}, and driving to {destination}."
+  }
+
+  match status_of(day, group) {
+    :driving | :turned_away => "Driving to {destination}."
+    :packing => "Packing up to go to {destination}."
+    :unpacking => "Unpacking at {destination}."
+    :ready | :finished => "At {destination}."
+  }
+}
