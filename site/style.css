@@ -43,6 +43,8 @@ html.dark {
 
 h2 { font-family: var(--font-heading) }
 
+.toasts { --toasts-inset: 4.4rem 25rem auto auto }
+
 /* How good a plan is, wherever it's shown. */
 .verdict-in_time { --tone: #6ee7b7 }
 .verdict-tight { --tone: #ffc53d }

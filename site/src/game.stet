@@ -1,9 +1,11 @@
 // The day that's being played, and the clock that runs it.
+import widgets/toasts
 import ./map/backdrop { Overlay }
 import ./map/pointing
-import ./rules/day { Day, nightfall }
+import ./rules/day { Day, Event, nightfall }
 import ./rules/groups { group_count }
 import ./saved
+import ./status { headline }
 
 // `rate` is how many of the day's seconds pass in a real one.
 pub table Pace | label: Str | rate: F64 {
@@ -20,6 +22,7 @@ const saving_interval = 5 * 60
 pub var day = saved.resume()
 pub var pace = Pace.steady
 pub var is_running = false
+pub var stops_for_news = true
 pub var overlay = if @day.now() < nightfall { Overlay.forecast } else { Overlay.live_sky }
 
 // The group that's picked, and the field that's being pointed at.
@@ -54,6 +57,7 @@ pub fn send(group: Size, field: Size) {
 }
 
 pub fn set_pace(chosen: Pace) { @pace = chosen }
+pub fn set_stops_for_news(is_on: Bool) { @stops_for_news = is_on }
 pub fn set_overlay(chosen: Overlay) { @overlay = chosen }
 
 pub fn toggle_clock() {
@@ -79,12 +83,39 @@ task run_clock {
   }
 }
 
+// This goes a second at a time, so that the clock can stop at the very moment of the news.
 fn advance(seconds: Int) {
   before = @day.now()
-  @day.run_until(before + seconds)
-  if before < nightfall <= @day.now() { @overlay = :live_sky }
-  if @day.is_over() { @is_running = false }
+  for _ in 0..seconds {
+    if not @is_running { break }
+    heard = @day.news.size
+    @day.run_until(@day.now() + 1)
+    for news in @day.news[heard..].map(news => news) { break_news(news.event) }
+    if @day.now() == nightfall { @overlay = :live_sky }
+    if @day.is_over() { @is_running = false }
+  }
+
   if not @is_running or before / saving_interval != @day.now() / saving_interval {
     saved.keep(@day)
   }
+}
+
+// Once the shadow is crossing, it's too late to do much about any news, so nothing stops the clock.
+fn break_news(event: Event) {
+  match event {
+    :bulletin(_) => {
+      @overlay = :forecast
+      toasts.show(headline(@day, event), duration: 3s)
+    }
+    :turned_away(group, _, _) => offer_to_show(group, headline(@day, event))
+    :photo(_) => return
+  }
+
+  if @stops_for_news and @day.now() < nightfall { @is_running = false }
+}
+
+action offer_to_show(group: Size, text: Text) {
+  overlap if running
+
+  if await toasts.show_with_button(text, "Show bus {group + 1}", kind: :warning, duration: 6s) { show(group) }
 }

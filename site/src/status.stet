@@ -1,6 +1,7 @@
 // What a group is doing, in the words and the color that the map and the panels share.
-import ./rules/day { Day }
+import ./rules/day { Day, Event }
 import ./rules/plan { Plan }
+import ./rules/weather { bulletin_count }
 import ./words
 
 pub table Status | label: Str  | color: Literal {
@@ -39,5 +40,15 @@ pub fn advice(plan: Plan, now: Int) -> Text {
     :partly_late => "Ready at {ready}, in time for just {words.length(plan.best_case())}."
     :too_late => "Not ready until {ready}, which is too late."
     :full => "Other buses will fill it first."
+  }
+}
+
+pub fn headline(day: Day, event: Event) -> Text {
+  places = day.world.atlas.places
+  match event {
+    :bulletin(number) if number == bulletin_count - 1 => "The last forecast is in."
+    :bulletin(number) => "Forecast {number + 1} of {bulletin_count} is in."
+    :turned_away(group, from, to) => "{places[from].name} is full. Bus {group + 1} is heading for {places[to].name}."
+    :photo(group) => "Bus {group + 1} sent a photograph, and scored {day.fleet.buses[group].score} s."
   }
 }

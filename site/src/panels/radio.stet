@@ -1,0 +1,48 @@
+// The day's news, newest first.
+import ../game
+import ../rules/day { Event }
+import ../status { headline }
+import ../words
+
+pub view Radio() {
+  <section aria-label="Radio">
+    <header>
+      <h3>"Radio"</h3>
+      <label>
+        <input
+          type="checkbox"
+          role="switch"
+          checked={game.stops_for_news}
+          on.change={game.set_stops_for_news(checked)}
+        />
+        "Stop the clock for news"
+      </label>
+    </header>
+    if game.day.news.is_empty() {
+      <p class="quiet">
+        "New forecasts will come in here, and word of any bus that's turned away."
+      </p>
+    }
+    <ol>
+      for index, news in reverse game.day.news key index {
+        <li class.trouble={news.event is :turned_away(_, _, _)}>
+          <time>{words.clock(news.second)}</time>
+          if group_in(news.event) is some(group) {
+            <button class="plain" on.click={game.show(group)}>
+              {headline(game.day, news.event)}
+            </button>
+          } else {
+            <span>{headline(game.day, news.event)}</span>
+          }
+        </li>
+      }
+    </ol>
+  </section>
+}
+
+fn group_in(event: Event) -> Size? {
+  match event {
+    :bulletin(_) => none
+    :turned_away(group, _, _) | :photo(group) => group
+  }
+}
