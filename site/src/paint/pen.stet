@@ -2,6 +2,7 @@
 import browser
 import math { tau }
 import ../rules/track { Point }
+import ./color { Color }
 
 pub type Pen = CanvasRenderingContext2D
 
@@ -12,10 +13,15 @@ pub fn disc(pen: Pen, center: Point, radius: F64, color: Str) {
   pen.fill()
 }
 
-pub fn ring(pen: Pen, center: Point, radius: F64, color: Str, width: F64) {
-  pen.begin_path()
-  pen.arc(center.x, center.y, radius, 0, tau)
-  outline(pen, color, width)
+// A soft light that fades to nothing at `radius`.
+pub fn glow(pen: Pen, center: Point, radius: F64, color: Color) {
+  light = pen.create_radial_gradient(center.x, center.y, 0, center.x, center.y, radius)
+  for (reach, opacity) in [(0.0, 1.0), (0.2, 0.6), (0.5, 0.18), (1.0, 0.0)] {
+    light.add_color_stop(reach, color.faded(color.a * opacity).css())
+  }
+
+  pen.fill_style = light
+  pen.fill_rect(center.x - radius, center.y - radius, 2.0 * radius, 2.0 * radius)
 }
 
 // Strokes the current path.

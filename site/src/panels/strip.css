@@ -64,3 +64,8 @@ nav {
 .caption.warning { background: var(--tone); color: #0d1424; font-weight: 700 }
 .tally { color: var(--sun); font-size: 0.85rem; font-weight: 700; font-variant-numeric: tabular-nums }
 .tally.nothing { color: var(--muted-foreground) }
+
+.thumbnail { position: absolute; width: 100%; height: 100%; object-fit: cover; animation: develop 1.2s ease-out }
+
+@keyframes develop { from { filter: brightness(5) saturate(0) } }
+@media (prefers-reduced-motion) { .thumbnail { animation: none } }

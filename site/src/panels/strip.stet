@@ -1,5 +1,6 @@
 // A tile for each group, from west to east.
 import ../game
+import ../photo/photo { Photo }
 import ../rules/groups { group_count }
 import ../rules/plan { Verdict }
 import ../map/markers { chance_color }
@@ -62,6 +63,12 @@ view Tally(group: Size) {
   live score = game.day.fleet.buses[group].score
   live is_seeing = game.day.logs[group].runs.last()?.fate == :seen
 
-  <span class="window night"><span class="moon" class.seen={@is_seeing}></span></span>
+  <span class="window night">
+    if game.day.logs[group].is_sent {
+      <Photo group={group} height={140} delay={group % 4} class="thumbnail"/>
+    } else {
+      <span class="moon" class.seen={@is_seeing}></span>
+    }
+  </span>
   <span class="caption tally" class.nothing={@score == 0}>"{@score} s"</span>
 }
