@@ -1,6 +1,6 @@
 // The map's slow pictures, which are kept from one frame to the next.
 import browser
-import ../paint/pen { Pen }
+import ../paint/shapes { Pen }
 import ../rules/day { Day }
 import ../rules/track { Point, map_height, map_width, point }
 import ../rules/weather { Bulletin }

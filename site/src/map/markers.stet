@@ -2,7 +2,7 @@
 import browser
 import math { pi, tau }
 import ../paint/color { Color, ease, rgb }
-import ../paint/pen { Pen, disc, fill, outline, trace_box, trace_line, write }
+import ../paint/shapes { Pen, disc, fill, outline, trace_box, trace_line, write }
 import ../rules/day { Day }
 import ../rules/groups { group_count }
 import ../rules/track { Point, point }

@@ -1,6 +1,6 @@
 // Draws the whole map, from the sea up.
 import browser
-import ../paint/pen { Pen, disc, fill, outline, trace_box, trace_line }
+import ../paint/shapes { Pen, disc, fill, outline, trace_box, trace_line }
 import ../rules/bus { Bus }
 import ../rules/day { Day }
 import ../rules/groups { group_count }

@@ -2,7 +2,7 @@
 import browser
 import math { tau }
 import ../paint/color { ease }
-import ../paint/pen { Pen, disc, fill, outline, trace_line, write }
+import ../paint/shapes { Pen, disc, fill, outline, trace_line, write }
 import ../rules/day { Day }
 import ../rules/eclipse { landfall, shadow_center }
 import ../rules/track { Point, Track, half_width, point }

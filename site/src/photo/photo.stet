@@ -2,6 +2,7 @@
 import browser
 import ../game
 import ../rules/log { Sighting }
+import ./ground
 import ./shot { Shot }
 import ./sky
 import ./sun
@@ -38,4 +39,12 @@ fn develop(canvas: HTMLCanvasElement, shot: Shot, delay: Size) {
   sky.draw_twilight(pen, shot)
   sun.draw_sun(pen, shot, pixels)
   sky.draw_clouds(pen, shot, pixels)
+  pen.line_cap = :round
+  pen.line_join = :round
+  ground.draw_landscape(pen, shot)
+  if shot.sighting.pose == :on_the_road {
+    ground.draw_road(pen, shot)
+  } else {
+    ground.draw_group(pen, shot)
+  }
 }

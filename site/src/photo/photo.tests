@@ -20,6 +20,9 @@ test "every group sends a photograph, which shows the corona just if its sky was
   var clear = 0
   for group in 0..20 {
     shot = Shot.of(day, group) else panic("every group has a shot")
+
+    // The hill that the group stands on is black.
+    expect brightness(tab.color_at(css("#tile-{group + 1} canvas"), 30.0, 59.0)) < 20
     label = tab.attribute(css("#tile-{group + 1} canvas"), "aria-label") else ""
     expect label.starts_with("The eclipsed sun") == (day.fleet.buses[group].score > 0)
     if day.fleet.buses[group].score > 0 {

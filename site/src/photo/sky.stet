@@ -2,7 +2,7 @@
 import browser
 import extra/perlin { Noise }
 import ../paint/color { Color, ease, rgb }
-import ../paint/pen { Pen, disc, glow, outline, trace_line }
+import ../paint/shapes { Pen, disc, glow, outline, trace_line }
 import ../paint/raster { Raster }
 import ../rules/track { Point, distance, point }
 import ./shot { Shot, frame_width, horizon }

@@ -4,7 +4,7 @@ import extra/perlin { Noise }
 import math { pi, tau }
 import random
 import ../paint/color { Color, ease, rgb }
-import ../paint/pen { Pen, disc, glow, outline }
+import ../paint/shapes { Pen, disc, glow, outline }
 import ../paint/raster { Raster }
 import ../rules/track { Point, point }
 import ./shot { Shot }
