@@ -2,11 +2,10 @@ import widgets/toasts
 import ./game
 import ./map/chart { Chart }
 import ./map/pointing
-import ./panels/briefing { Briefing }
-import ./panels/bus_panel { BusPanel }
-import ./panels/radio { Radio }
+import ./panels/desk { Desk }
 import ./panels/strip { Strip }
 import ./panels/top_bar { TopBar }
+import ./photo/postcard { Enlargement }
 
 view Page() {
   <div
@@ -19,11 +18,10 @@ view Page() {
     <TopBar/>
     <main>
       <Chart/>
-      <aside aria-label="Dispatch desk">
-        if game.selected is some(group) { <BusPanel group={group}/> } else { <Briefing/><Radio/> }
-      </aside>
+      <Desk/>
     </main>
     <Strip/>
+    if game.enlarged is some(group) { <Enlargement group={group}/> }
     <toasts.ToastList/>
   </div>
 }

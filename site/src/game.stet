@@ -29,6 +29,9 @@ pub var overlay = if @day.now() < nightfall { Overlay.forecast } else { Overlay.
 pub var selected: Size? = none
 pub var considered: Size? = none
 
+// The group whose photograph is open at full size.
+pub var enlarged: Size? = none
+
 // The picked group, if it can still be sent somewhere.
 pub live steered: Size? = if @selected is some(group) and not @day.logs[group].is_sent {
   group
@@ -37,6 +40,7 @@ pub live steered: Size? = if @selected is some(group) and not @day.logs[group].i
 }
 
 pub fn select(group: Size?) { @selected = group }
+pub fn enlarge(group: Size?) { @enlarged = group }
 pub fn consider(field: Size?) { @considered = field }
 
 // Picks a group, and brings its bus into view.
@@ -66,8 +70,8 @@ pub fn toggle_clock() {
 }
 
 task run_clock {
-  // The world waits while a bus is in the player's hand.
-  run while @is_running and pointing.drag is none
+  // The world waits while a bus is in the player's hand, or a photograph covers the map.
+  run while @is_running and pointing.drag is none and @enlarged is none
 
   var last_frame = await Window.next_frame(), owed = 0.0
   loop {

@@ -1,6 +1,7 @@
 // Everything about the picked group.
 import icons { Icon }
 import ../game
+import ../photo/postcard { Postcard }
 import ../rules/day { Day }
 import ../status { advice, status_of }
 import ./choices { Choices }
@@ -33,6 +34,8 @@ pub view BusPanel(group: Size) {
     <p class="hint">
       "Pick a field here or on the map. Its worth is the seconds that this group could watch there, times the odds of a clear sky."
     </p>
+  } else {
+    <Postcard group={group}/>
   }
 }
 
