@@ -1,7 +1,9 @@
+import widgets/dialog
 import widgets/toasts
 import ./game
 import ./map/chart { Chart }
 import ./map/pointing
+import ./panels/album { Album }
 import ./panels/desk { Desk }
 import ./panels/strip { Strip }
 import ./panels/top_bar { TopBar }
@@ -17,11 +19,13 @@ view Page() {
   >
     <TopBar/>
     <main>
-      <Chart/>
+      <Chart key={game.attempt}/>
       <Desk/>
     </main>
     <Strip/>
+    if game.shows_album { <Album/> }
     if game.enlarged is some(group) { <Enlargement group={group}/> }
+    <dialog.ConfirmDialog/>
     <toasts.ToastList/>
   </div>
 }

@@ -1,9 +1,12 @@
 // The day that's being played, and the clock that runs it.
+import router
+import widgets/dialog
 import widgets/toasts
 import ./map/backdrop { Overlay }
 import ./map/pointing
 import ./rules/day { Day, Event, nightfall }
 import ./rules/groups { group_count }
+import ./rules/world { Seed, World, last_seed }
 import ./saved
 import ./status { headline }
 
@@ -37,6 +40,35 @@ pub live steered: Size? = if @selected is some(group) and not @day.logs[group].i
   group
 } else {
   none
+}
+
+pub var shows_album = @day.is_over()
+
+// This counts the days that have been begun, so that the views can start afresh with each.
+pub var attempt = 0
+
+pub fn show_album(is_shown: Bool) { @shows_album = is_shown }
+pub fn start_again() { start(@day.world.seed) }
+
+// Any eclipse but this one.
+pub fn start_another() { start((@day.world.seed + Random.below(last_seed - 1)) % last_seed + 1) }
+
+action start(seed: Seed) {
+  skip if running
+
+  is_under_way = not @day.is_over() and (@day.now() > 0 or not @day.orders.is_empty())
+  @is_running = false
+  if is_under_way and not await dialog.confirm("Give up this day?", detail: "Its orders and photographs will be lost.", accept: "Give it up", decline: "Keep playing") {
+    return
+  }
+
+  @day = Day(Frozen.of(World(seed)))
+  (@selected, @considered, @enlarged) = (none, none, none)
+  (@overlay, @shows_album) = (:forecast, false)
+  @attempt += 1
+  pointing.zoom_by(0.0)
+  saved.keep(@day)
+  router.replace("?eclipse={seed}")
 }
 
 pub fn select(group: Size?) { @selected = group }
@@ -95,8 +127,8 @@ fn advance(seconds: Int) {
     heard = @day.news.size
     @day.run_until(@day.now() + 1)
     for news in @day.news[heard..].map(news => news) { break_news(news.event) }
-    if @day.now() == nightfall { @overlay = :live_sky }
-    if @day.is_over() { @is_running = false }
+    if @day.now() == nightfall { (@overlay, @selected) = (:live_sky, none) }
+    if @day.is_over() { (@is_running, @shows_album) = (false, true) }
   }
 
   if not @is_running or before / saving_interval != @day.now() / saving_interval {

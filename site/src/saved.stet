@@ -5,6 +5,9 @@ import storage
 import ./rules/day { Day, Order }
 import ./rules/world { Seed, World }
 
+// A newcomer starts on a day when the brochure does badly, and the best gaps are near the edge.
+const first_eclipse = 12
+
 // A day is kept as its orders, and is played again from those.
 data Progress { seed: Seed = 1, second: Int = 0, orders: List<Order> = [] }
 Progress is Json
@@ -17,7 +20,7 @@ live bests = storage.slot("bests", List<Best>())
 
 // The eclipse that the address names, or else the last one played, as far as it had got.
 pub fn resume() -> Day {
-  last = @progress.value
+  last = @progress.found else Progress { seed: first_eclipse }
   seed = seed_in_address() else last.seed
   world = Frozen.of(World(seed))
   if seed == last.seed { Day.replay(world, last.orders, last.second) } else { Day(world) }

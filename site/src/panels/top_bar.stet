@@ -1,5 +1,6 @@
 // The clock, its controls and the score.
 import icons { Icon }
+import widgets/menus
 import ../game { Pace }
 import ../rules/day { nightfall }
 import ../rules/eclipse { day_length }
@@ -16,13 +17,7 @@ pub view TopBar() {
       </div>
     </div>
     <div class="controls">
-      <button class="primary play" disabled={game.day.is_over()} on.click={game.toggle_clock()}>
-        if game.is_running {
-          <Icon name={icons.pause}/>"Pause"
-        } else {
-          <Icon name={icons.play}/>"Play"
-        }
-      </button>
+      <MainButton/>
       <div class="segmented" role="group" aria-label="Pace">
         for pace in Pace.all {
           <button aria-pressed={game.pace == pace} on.click={game.set_pace(pace)}>
@@ -33,7 +28,24 @@ pub view TopBar() {
     </div>
     <Timeline/>
     <p class="score"><strong id="score">{game.day.score().with_commas()}</strong>"seconds seen"</p>
+    <menus.Menu aria-label="Menu" class="ghost icon">
+      view label() { <Icon name={icons.menu}/> }
+      <menus.MenuItem on.click={game.start_again()}>"Start this eclipse again"</menus.MenuItem>
+      <menus.MenuItem on.click={game.start_another()}>"Another eclipse"</menus.MenuItem>
+    </menus.Menu>
   </header>
+}
+
+view MainButton() {
+  <button class="primary play" on.click={if game.day.is_over() { game.show_album(true) } else { game.toggle_clock() }}>
+    if game.day.is_over() {
+      <Icon name={icons.images}/>"Album"
+    } else if game.is_running {
+      <Icon name={icons.pause}/>"Pause"
+    } else {
+      <Icon name={icons.play}/>"Play"
+    }
+  </button>
 }
 
 view Timeline() {

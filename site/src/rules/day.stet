@@ -71,6 +71,12 @@ pub fn Day.is_over(self) -> Bool { @fleet.now == day_length }
 pub fn Day.bulletin(self) -> Bulletin { bulletin_at(@fleet.now) }
 pub fn Day.score(self) -> Int { @fleet.buses[..group_count].sum(bus => bus.score) }
 
+// What the rival coaches scored, scaled to a fleet of the player's size.
+pub fn Day.rivals_score(self) -> Int {
+  rivals = @fleet.buses[group_count..]
+  rivals.sum(bus => bus.score) * group_count / max(rivals.size, 1)
+}
+
 pub fn Day.plan(self, group: Size, field: Size) -> Plan {
   Plan(@fleet, @traffic, group, field, @chances[field])
 }

@@ -9,7 +9,9 @@ import ./survey
 import ./track { Track }
 import ./weather { Weather }
 
-pub type Seed = Int where 1 <= it <= 9999
+pub const last_seed = 9999
+
+pub type Seed = Int where 1 <= it <= last_seed
 
 pub data World {
   seed: Seed,
