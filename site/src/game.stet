@@ -51,14 +51,22 @@ pub fn show_album(is_shown: Bool) { @shows_album = is_shown }
 pub fn start_again() { start(@day.world.seed) }
 
 // Any eclipse but this one.
-pub fn start_another() { start((@day.world.seed + Random.below(last_seed - 1)) % last_seed + 1) }
+pub fn start_another() {
+  start((@day.world.seed + Random.below(last_seed - 1)) % last_seed + 1)
+}
 
 action start(seed: Seed) {
   skip if running
 
   is_under_way = not @day.is_over() and (@day.now() > 0 or not @day.orders.is_empty())
   @is_running = false
-  if is_under_way and not await dialog.confirm("Give up this day?", detail: "Its orders and photographs will be lost.", accept: "Give it up", decline: "Keep playing") {
+  if is_under_way
+      and not await dialog.confirm(
+        "Give up this day?",
+        detail: "Its orders and photographs will be lost.",
+        accept: "Give it up",
+        decline: "Keep playing",
+      ) {
     return
   }
 
@@ -153,5 +161,7 @@ fn break_news(event: Event) {
 action offer_to_show(group: Size, text: Text) {
   overlap if running
 
-  if await toasts.show_with_button(text, "Show bus {group + 1}", kind: :warning, duration: 6s) { show(group) }
+  if await toasts.show_with_button(text, "Show bus {group + 1}", kind: :warning, duration: 6s) {
+    show(group)
+  }
 }

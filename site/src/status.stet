@@ -48,7 +48,9 @@ pub fn headline(day: Day, event: Event) -> Text {
   match event {
     :bulletin(number) if number == bulletin_count - 1 => "The last forecast is in."
     :bulletin(number) => "Forecast {number + 1} of {bulletin_count} is in."
-    :turned_away(group, from, to) => "{places[from].name} is full. Bus {group + 1} is heading for {places[to].name}."
-    :photo(group) => "Bus {group + 1} sent a photograph, and scored {day.fleet.buses[group].score} s."
+    :turned_away(group, from, to) =>
+      "{places[from].name} is full. Bus {group + 1} is heading for {places[to].name}."
+    :photo(group) =>
+      "Bus {group + 1} sent a photograph, and scored {day.fleet.buses[group].score} s."
   }
 }

@@ -3,11 +3,11 @@ import ../helpers { camera_of, click_at, day_at, open_game, orders_given, point_
 
 with test_tabs
 
-// These are places on the first continent. Bus 4 is booked at Miller Point.
+// These are places on the first continent. Bus 4 is booked at Miller Acre.
 const farrow = 2
-const miller_point = 12
-const damson_acre = 13
-const fallow_meadow = 53
+const miller_acre = 12
+const damson_wood = 13
+const fallow_sands = 53
 
 fn layout_at_dawn(tab: BrowserTab) -> Layout { Layout(day_at(0), camera_of(tab)) }
 
@@ -19,7 +19,7 @@ fn pick_up_bus_4(tab: BrowserTab, over: Point) {
 
 test "pointing at a field tells its odds, its darkness and its spaces" {
   tab = open_game()
-  point_at(tab, layout_at_dawn(tab).places[damson_acre])
+  point_at(tab, layout_at_dawn(tab).places[damson_wood])
 
   // It's 50.8 km off center, so the shadow reaches 86.1 km each way, and comes at 12:43:54.
   expect text_of(tab, "#field-card p span") == "46% clear"
@@ -32,28 +32,28 @@ test "pointing at a field tells its odds, its darkness and its spaces" {
 test "clicking a bus and then a field sends it there, once" {
   tab = open_game()
   layout = layout_at_dawn(tab)
-  click_at(tab, layout.places[damson_acre])
+  click_at(tab, layout.places[damson_wood])
   expect orders_given(tab).is_empty()
   click_at(tab, layout.tags[3].center)
-  click_at(tab, layout.places[damson_acre])
-  click_at(tab, layout.places[damson_acre])
-  expect orders_given(tab) == [(3, damson_acre)]
+  click_at(tab, layout.places[damson_wood])
+  click_at(tab, layout.places[damson_wood])
+  expect orders_given(tab) == [(3, damson_wood)]
 
   // A click on the sea lets go of the bus.
   click_at(tab, point(300.0, 5.0))
-  click_at(tab, layout.places[miller_point])
-  expect orders_given(tab) == [(3, damson_acre)]
+  click_at(tab, layout.places[miller_acre])
+  expect orders_given(tab) == [(3, damson_wood)]
 }
 
 test "a bus can be dragged to a field, with a warning if that's too far" {
   tab = open_game()
   layout = layout_at_dawn(tab)
-  pick_up_bus_4(tab, layout.places[fallow_meadow])
+  pick_up_bus_4(tab, layout.places[fallow_sands])
   expect text_of(tab, ".advice").ends_with("which is too late.")
-  point_at(tab, layout.places[damson_acre])
+  point_at(tab, layout.places[damson_wood])
   expect text_of(tab, ".advice").starts_with("Bus 4: Ready at 0")
   tab.pointer_up()
-  expect orders_given(tab) == [(3, damson_acre)]
+  expect orders_given(tab) == [(3, damson_wood)]
 }
 
 test "a drag that ends on a town, or is called off with Escape, sends nothing" {
@@ -61,7 +61,7 @@ test "a drag that ends on a town, or is called off with Escape, sends nothing" {
   layout = layout_at_dawn(tab)
   pick_up_bus_4(tab, layout.places[farrow])
   tab.pointer_up()
-  pick_up_bus_4(tab, layout.places[damson_acre])
+  pick_up_bus_4(tab, layout.places[damson_wood])
   tab.press("escape")
   tab.pointer_up()
   expect orders_given(tab).is_empty()

@@ -16,7 +16,7 @@ pub view Album() {
   <dialog.Dialog aria-label="The album" class="album" on.close={game.show_album(false)}>
     <header>
       <div>
-        <h2>"{game.day.score().with_commas()} seconds in the shadow"</h2>
+        <h2>"{game.day.score().with_commas()} seconds of totality"</h2>
         <p id="verdict">
           "{@lucky} of {group_count} groups scored. {comparison(game.day.score(), @brochure_score)}"
         </p>

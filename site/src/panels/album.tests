@@ -14,7 +14,7 @@ test "the album opens as the shadow leaves, and its figures add up" {
   expect tab.count(css(".album")) == 0
   tab.click("Play")
   wait(2s)
-  expect text_of(tab, ".album h2") == "5,367 seconds in the shadow"
+  expect text_of(tab, ".album h2") == "5,367 seconds of totality"
   expect text_of(tab, "#verdict")
     == "13 of 20 groups scored. They'd have had 344 seconds more by keeping to the brochure."
   expect tab.texts(css(".print b")).sum(text => text.replace(" s", "").to_int() else -9999) == 5367

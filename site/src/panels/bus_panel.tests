@@ -12,7 +12,7 @@ test "the table lists the best fields first, and a click on one sends the bus" {
   expect text_of(tab, "aside h2") == "University Solar Lab"
   expect text_of(tab, "#gear") == "Observatory: 32 min to unpack"
   expect text_of(tab, "#doing") == "At Pewter Acre. Unpacked and ready."
-  expect tab.texts(css("td .name"))[..3] == ["Ember Meadow", "Marten Pass", "Finch Acre"]
+  expect tab.texts(css("td .name"))[..3] == ["Ember Meadow", "Marten Pass", "Finch Tor"]
 
   // Marten Pass is 55.3 km off center, which gives 370 seconds, and 76% of those is 282.
   expect tab.texts(css("tbody td:not(:first-child)"))[3..6] == ["76%", "370 s", "282 s"]

@@ -36,13 +36,13 @@ test "a bus that's turned away says where it's going, and can be sent elsewhere"
   wait(2s)
   expect tab.is_visible("Play") and text_of(tab, "#tile-4 .caption") == "Diverted"
 
-  // Teasel Tor is 42 km away, and the next nearest is Miller Point at 51.
+  // Teasel Tor is 42 km away, and the next nearest is Miller Acre at 51.
   expect text_of(tab, "li.trouble button")
     == "Bramble Ridge is full. Bus 4 is heading for Teasel Tor."
   tab.click("Show bus 4")
   expect text_of(tab, "#doing")
     .starts_with("Turned away from Bramble Ridge, and driving to Teasel Tor.")
-  tab.click("Send to Damson Acre")
-  expect text_of(tab, "#doing").starts_with("Driving to Damson Acre.")
+  tab.click("Send to Damson Wood")
+  expect text_of(tab, "#doing").starts_with("Driving to Damson Wood.")
   expect orders_given(tab) == [(3, 17), (3, 13)]
 }

@@ -37,7 +37,10 @@ pub view TopBar() {
 }
 
 view MainButton() {
-  <button class="primary play" on.click={if game.day.is_over() { game.show_album(true) } else { game.toggle_clock() }}>
+  <button
+    class="primary play"
+    on.click={if game.day.is_over() { game.show_album(true) } else { game.toggle_clock() }}
+  >
     if game.day.is_over() {
       <Icon name={icons.images}/>"Album"
     } else if game.is_running {

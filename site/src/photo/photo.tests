@@ -1,28 +1,32 @@
 import test_tabs { BrowserTab, css, wait }
 import ../helpers { brightness, day_at, open_game }
 import ../rules/eclipse { day_length }
+import ../rules/track { Point, point }
 
 with test_tabs
 
-// How much brighter the ring round the moon is than the moon's own disc, in a tile's thumbnail.
+// How much brighter the ring round the moon is than the moon's own disc, in the album.
 fn corona_contrast(tab: BrowserTab, shot: Shot) -> Int {
-  target = css("#tile-{shot.group + 1} canvas")
-  box = tab.bounding_box(target)
-  y = shot.sun().y * box.height
-  ring = tab.color_at(target, box.width / 2.0, y - shot.moon_radius() * 1.2 * box.height)
-  brightness(ring) - brightness(tab.color_at(target, box.width / 2.0, y))
+  brightness_at(tab, shot, shot.sun() - point(0.0, shot.moon_radius() * 1.2))
+    - brightness_at(tab, shot, shot.sun())
+}
+
+fn brightness_at(tab: BrowserTab, shot: Shot, at: Point) -> Int {
+  target = css(".print:nth-child({shot.group + 1}) canvas")
+  pixel = at * tab.bounding_box(target).height
+  brightness(tab.color_at(target, pixel.x, pixel.y))
 }
 
 test "every group sends a photograph, which shows the corona just if its sky was clear" {
   set_time_limit(120s)
-  (tab, day) = (open_game(second: day_length - 1), day_at(day_length))
-  wait(1s)
+  (tab, day) = (open_game(second: day_length), day_at(day_length))
+  wait(6s)
   var clear = 0
   for group in 0..20 {
     shot = Shot.of(day, group) else panic("every group has a shot")
 
     // The hill that the group stands on is black.
-    expect brightness(tab.color_at(css("#tile-{group + 1} canvas"), 30.0, 59.0)) < 20
+    expect brightness_at(tab, shot, point(0.75, 0.96)) < 20
     label = tab.attribute(css("#tile-{group + 1} canvas"), "aria-label") else ""
     expect label.starts_with("The eclipsed sun") == (day.fleet.buses[group].score > 0)
     if day.fleet.buses[group].score > 0 {

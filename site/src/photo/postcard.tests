@@ -11,21 +11,21 @@ test "the desk shows each photograph as it comes in" {
   expect tab.count(css(".postcard")) == 0
   tab.click("Play")
   wait(1500ms)
-  expect text_of(tab, ".from") == "Bus 1, Baily's Beadworkers · Clover Hollow, 12:41"
+  expect text_of(tab, ".from") == "Bus 1, Baily's Beadworkers · Clover Cove, 12:41"
   expect text_of(tab, ".account") == "0 s seen, 440 s under cloud"
 }
 
 test "a group that has finished shows its photograph, and takes no more orders" {
   tab = open_game(second: landfall + 900)
   tab.click("Bus 4")
-  expect text_of(tab, ".from") == "Bus 4, The Honeymooners · Miller Point, 12:47"
+  expect text_of(tab, ".from") == "Bus 4, The Honeymooners · Miller Acre, 12:47"
   expect text_of(tab, ".account") == "444 s seen" and tab.count(css("table")) == 0
   tab.click("Bus 20")
   expect tab.count(css("table")) == 1 and tab.count(css(".postcard")) == 0
 }
 
 test "a group that's told to pack up in the dark loses the rest of it" {
-  // Miller Point is dark from 199 seconds after landfall.
+  // Miller Acre is dark from 199 seconds after landfall.
   tab = open_game(second: landfall + 900, orders: [
     Order { second: landfall + 299, group: 4, field: 13 },
   ])

@@ -2,6 +2,7 @@
 // ground, and `size` is its height.
 import browser
 import math { pi, tau }
+import random { Rng }
 import ../paint/color { rgb }
 import ../paint/shapes { Pen, disc, fill, glow, outline, trace_box, trace_line, write }
 import ../rules/track { Point, point }
@@ -81,7 +82,10 @@ pub fn crate(pen: Pen, foot: Point, size: F64) {
 pub fn bus(pen: Pen, foot: Point, size: F64, number: Int) {
   trace_box(pen, foot + point(0.0, -0.57) * size, 2.9 * size, 0.86 * size, 0.14 * size)
   fill(pen, black)
-  for axle in [-0.9, 0.85] { disc(pen, foot + point(axle, -0.14) * size, 0.19 * size, black) }
+  for axle in [-0.9, 0.85] {
+    disc(pen, foot + point(axle, -0.14) * size, 0.19 * size, black)
+  }
+
   for window in 0..7 {
     at = foot + point(-1.17 + F64(window) * 0.39, -0.73) * size
     glow(pen, at, 0.4 * size, rgb(255, 190, 90).faded(0.3))
@@ -104,14 +108,35 @@ pub fn pine(pen: Pen, foot: Point, size: F64, color: Str) {
   }
 }
 
+pub fn oak(pen: Pen, edit rng: Rng, foot: Point, size: F64, color: Str) {
+  stick(pen, foot, size, 0.09, [(0.0, 0.0), (0.02, 0.5)], color: color)
+  for _ in 0..90 {
+    (angle, reach) = (rng.float() * tau, rng.float().sqrt())
+    leaves = point(0.46 * reach * angle.cos(), 0.3 * reach * angle.sin() - 0.62)
+    disc(pen, foot + leaves * size, (0.03 + 0.06 * rng.float()) * size, color)
+  }
+}
+
 pub fn windmill(pen: Pen, foot: Point, size: F64, color: Str) {
-  solid(pen, foot, size, [(-0.17, -0.2), (-0.09, 0.6), (0.0, 0.7), (0.09, 0.6), (0.17, -0.2)], color: color)
+  solid(
+    pen,
+    foot,
+    size,
+    [(-0.17, -0.2), (-0.09, 0.6), (0.0, 0.7), (0.09, 0.6), (0.17, -0.2)],
+    color: color,
+  )
   stick(pen, foot, size, 0.06, [(-0.3, 0.32), (0.3, 0.88)], color: color)
   stick(pen, foot, size, 0.06, [(-0.28, 0.9), (0.28, 0.3)], color: color)
 }
 
 pub fn lighthouse(pen: Pen, foot: Point, size: F64, color: Str) {
   solid(pen, foot, size, [(-1.6, 0.0), (-0.5, 0.16), (0.4, 0.2), (1.1, 0.0)], color: color)
-  solid(pen, foot, size, [(-0.13, 0.1), (-0.08, 0.92), (0.0, 1.02), (0.08, 0.92), (0.13, 0.1)], color: color)
+  solid(
+    pen,
+    foot,
+    size,
+    [(-0.13, 0.1), (-0.08, 0.92), (0.0, 1.02), (0.08, 0.92), (0.13, 0.1)],
+    color: color,
+  )
   glow(pen, foot + point(0.0, -0.84) * size, 0.4 * size, rgb(255, 250, 220))
 }

@@ -17,15 +17,23 @@ pub fn draw_twilight(pen: Pen, shot: Shot) {
   sky.add_color_stop(0, rgb(5, 8, 28).mix(rgb(16, 32, 82), daylight).css())
   sky.add_color_stop(0.55, rgb(16, 28, 72).mix(rgb(36, 66, 130), daylight).css())
   sky.add_color_stop(0.76, rgb(58, 62, 116).mix(rgb(92, 108, 160), daylight).css())
-  sky.add_color_stop(0.89, "#d9825c")
-  sky.add_color_stop(1, "#ffc66e")
+
+  // Damp air reddens the horizon, and dry air leaves it gold.
+  dampness = ease(-0.8, 0.8, shot.world.land.wetness(shot.sighting.at))
+  sky.add_color_stop(0.89, rgb(206, 158, 104).mix(rgb(206, 92, 104), dampness).css())
+  sky.add_color_stop(1, rgb(255, 224, 128).mix(rgb(255, 160, 96), dampness).css())
   pen.fill_style = sky
   pen.fill_rect(0, 0, frame_width, 1)
 
   var rng = shot.rng(0)
   for _ in 0..60 {
     at = point(rng.float() * frame_width, rng.float() * 0.6)
-    disc(pen, at, 0.0007 + 0.001 * rng.float(), "rgb(220 230 255 / {0.8 - 0.5 * daylight - at.y * 0.5})")
+    disc(
+      pen,
+      at,
+      0.0007 + 0.001 * rng.float(),
+      "rgb(220 230 255 / {0.8 - 0.5 * daylight - at.y * 0.5})",
+    )
   }
 
   venus = shot.sun() + point(0.5, 0.13)
@@ -43,8 +51,8 @@ pub fn draw_clouds(pen: Pen, shot: Shot, pixels: F64) {
   if shot.sighting.cover > rain_cover { draw_rain(pen, shot) }
 }
 
-// These are the map's own clouds, seen in perspective from below. Small puffs are added to them, but
-// never so as to hide a sun that was seen, or to show one that wasn't.
+// These are the map's own clouds, seen in perspective from below. Small puffs are added to them,
+// but never so as to hide a sun that was seen, or to show one that wasn't.
 fn cloud_color(shot: Shot, puffs: Noise, at: Point) -> Color {
   (sun, sighting) = (shot.sun(), shot.sighting)
   ground = over_the_ground(at) - over_the_ground(sun)
@@ -62,7 +70,8 @@ fn cloud_color(shot: Shot, puffs: Noise, at: Point) -> Color {
   lowness = ease(0.42, horizon, at.y)
   thinness = ease(0.7, -0.1, cover)
   backlight = (-from_sun * from_sun / 9.0).exp() * (0.06 + 0.3 * thinness)
-  rgb(30, 35, 58).mix(rgb(72, 58, 82), lowness)
+  rgb(30, 35, 58)
+    .mix(rgb(72, 58, 82), lowness)
     .lit(1.0 + 0.4 * thinness - 0.75 * puff)
     .plus(rgb(255, 132, 70), lowness * lowness * (0.3 - 0.5 * puff))
     .plus(rgb(130, 146, 180), backlight)

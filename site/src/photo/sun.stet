@@ -1,8 +1,8 @@
 // The eclipsed sun. Its corona is the same for every group on the same day.
 import browser
-import extra/perlin { Noise }
 import math { pi, tau }
 import random
+import extra/perlin { Noise }
 import ../paint/color { Color, ease, rgb }
 import ../paint/shapes { Pen, disc, glow, outline }
 import ../paint/raster { Raster }
@@ -23,6 +23,7 @@ pub fn draw_sun(pen: Pen, shot: Shot, pixels: F64) {
   image = corona(shot.world.seed, (2.0 * reach * pixels).to_int_clamped(16, 720)).to_image()
   pen.draw_image(image, center.x - reach, center.y - reach, 2.0 * reach, 2.0 * reach)
   draw_prominences(pen, shot)
+  draw_diamond(pen, shot)
   disc(pen, center, radius, "#04050d")
   draw_beads(pen, shot)
 }
@@ -30,7 +31,11 @@ pub fn draw_sun(pen: Pen, shot: Shot, pixels: F64) {
 fn corona(seed: Int, size: Size) -> Raster {
   rays = rays_of(seed)
   half = F64(size) / 2.0
-  Raster.of(size, size, (x, y) => corona_color(rays, point(x - half, y - half) * (corona_reach / half)))
+  Raster.of(
+    size,
+    size,
+    (x, y) => corona_color(rays, point(x - half, y - half) * (corona_reach / half)),
+  )
 }
 
 fn rays_of(seed: Int) -> List<Ray> {
@@ -44,7 +49,8 @@ fn rays_of(seed: Int) -> List<Ray> {
   grain = Noise { grid_spacing: 0.22, seed: rng.next(), octaves: 4, gain: 0.75 }
   List.filled_by(ray_count, index => {
     angle = F64(index) * tau / F64(ray_count)
-    stretch = math.sum_of(streamers, ((at, length)) => length * (((angle - at).cos() - 1.0) * 20.0).exp())
+    stretch =
+      math.sum_of(streamers, ((at, length)) => length * (((angle - at).cos() - 1.0) * 20.0).exp())
     fine = grain.sample(angle.cos(), angle.sin())
     Ray { length: 0.36 + stretch + 0.1 * fine, brightness: 1.0 + 0.5 * fine }
   })
@@ -80,11 +86,20 @@ fn draw_beads(pen: Pen, shot: Shot) {
   pen.arc(center.x, center.y, radius, side - 0.7, side + 0.7)
   outline(pen, "rgb(255 90 140 / {ease(0.4, 0.75, depth)})", radius * 0.035)
 
-  strength = ease(0.68, 0.97, depth)
+  strength = bead_strength(shot)
   if strength == 0.0 { return }
-  for (offset, size) in [(-0.34, 0.12), (-0.19, 0.2), (0.22, 0.17), (0.38, 0.1), (0.0, 1.0)] {
+  for (offset, size) in [(-0.34, 0.12), (-0.19, 0.2), (0.22, 0.17), (0.38, 0.1), (0.0, 0.42)] {
     at = center + point((side + offset).cos(), (side + offset).sin()) * radius
     glow(pen, at, radius * size * strength * 1.5, rgb(255, 244, 220))
-    disc(pen, at, radius * size.sqrt() * strength * 0.12, "white")
+    disc(pen, at, radius * size * strength * 0.3, "white")
   }
+}
+
+fn bead_strength(shot: Shot) -> F64 { ease(0.68, 0.97, shot.off_center().length()) }
+
+// The brightest bead's glare, which is drawn behind the moon so that its disc stays black.
+fn draw_diamond(pen: Pen, shot: Shot) {
+  if bead_strength(shot) == 0.0 { return }
+  at = shot.sun() + shot.off_center().normalize_or_zero() * shot.moon_radius() * 1.08
+  glow(pen, at, shot.moon_radius() * bead_strength(shot) * 2.6, rgb(255, 244, 220))
 }

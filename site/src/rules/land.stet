@@ -2,7 +2,7 @@
 import random { Rng }
 import extra/perlin { Noise }
 import ./atlas { Scenery }
-import ./track { Point, Track }
+import ./track { Point, Track, point }
 
 pub type Land { track: Track, coast: Noise, ridges: Noise, rain: Noise }
 
@@ -33,8 +33,8 @@ pub fn Land.height(self, at: Point) -> F64 {
 pub fn Land.wetness(self, at: Point) -> F64 { 1.6 * @rain.sample(at.x, at.y) }
 
 pub fn Land.scenery(self, at: Point) -> Scenery {
-  height = @height(at)
-  if height < 0.09 { return :shore }
-  if height > 0.36 { return :highland }
-  if @wetness(at) > 0.15 { :forest } else { :farmland }
+  around = [point(18.0, 0.0), point(-18.0, 0.0), point(0.0, 18.0), point(0.0, -18.0)]
+  if around.any(step => @height(at + step) < 0.0) { return :shore }
+  if @height(at) > 0.3 { return :highland }
+  if @wetness(at) > 0.0 { :forest } else { :farmland }
 }
