@@ -1,28 +1,24 @@
 import widgets/dialog
 import widgets/toasts
 import ./game
+import ./keys
 import ./map/chart { Chart }
-import ./map/pointing
 import ./panels/album { Album }
 import ./panels/desk { Desk }
+import ./panels/help { Help }
 import ./panels/strip { Strip }
 import ./panels/top_bar { TopBar }
 import ./photo/postcard { Enlargement }
 
 view Page() {
-  <div
-    class="game"
-    on.keydown.escape={
-      pointing.drop_drag()
-      game.select(none)
-    }
-  >
+  <div class="game" on.keydown={keys.press(event)}>
     <TopBar/>
     <main>
       <Chart key={game.attempt}/>
       <Desk/>
     </main>
     <Strip/>
+    if game.shows_help { <Help/> }
     if game.shows_album { <Album/> }
     if game.enlarged is some(group) { <Enlargement group={group}/> }
     <dialog.ConfirmDialog/>

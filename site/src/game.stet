@@ -42,11 +42,13 @@ pub live steered: Size? = if @selected is some(group) and not @day.logs[group].i
   none
 }
 
+pub var shows_help = false
 pub var shows_album = @day.is_over()
 
 // This counts the days that have been begun, so that the views can start afresh with each.
 pub var attempt = 0
 
+pub fn show_help(is_shown: Bool) { @shows_help = is_shown }
 pub fn show_album(is_shown: Bool) { @shows_album = is_shown }
 pub fn start_again() { start(@day.world.seed) }
 
@@ -79,14 +81,13 @@ action start(seed: Seed) {
   router.replace("?eclipse={seed}")
 }
 
-pub fn select(group: Size?) { @selected = group }
+pub fn select(group: Size?) { (@selected, @considered) = (group, none) }
 pub fn enlarge(group: Size?) { @enlarged = group }
 pub fn consider(field: Size?) { @considered = field }
 
 // Picks a group, and brings its bus into view.
 pub fn show(group: Size) {
-  @selected = group
-  @considered = none
+  select(group)
   pointing.look_at(@day.fleet.buses[group].point(@day.world.atlas))
 }
 
@@ -110,8 +111,8 @@ pub fn toggle_clock() {
 }
 
 task run_clock {
-  // The world waits while a bus is in the player's hand, or a photograph covers the map.
-  run while @is_running and pointing.drag is none and @enlarged is none
+  // The world waits while a bus is in the player's hand, or a dialog covers the map.
+  run while @is_running and pointing.drag is none and @enlarged is none and not @shows_help
 
   var last_frame = await Window.next_frame(), owed = 0.0
   loop {
@@ -135,7 +136,10 @@ fn advance(seconds: Int) {
     heard = @day.news.size
     @day.run_until(@day.now() + 1)
     for news in @day.news[heard..].map(news => news) { break_news(news.event) }
-    if @day.now() == nightfall { (@overlay, @selected) = (:live_sky, none) }
+    if @day.now() == nightfall {
+      @overlay = :live_sky
+      select(none)
+    }
     if @day.is_over() { (@is_running, @shows_album) = (false, true) }
   }
 

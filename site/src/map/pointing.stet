@@ -74,8 +74,8 @@ fn drop_target(at: Point) -> Size? {
 
 fn tap(at: Point) {
   field = Layout(game.day, @camera).field_at(at)
-  game.consider(field)
   if field is none { game.select(none) }
+  game.consider(field)
   if field is some(chosen) and game.steered is some(group) { game.send(group, chosen) }
 }
 

@@ -30,6 +30,7 @@ pub view TopBar() {
     <p class="score"><strong id="score">{game.day.score().with_commas()}</strong>"seconds seen"</p>
     <menus.Menu aria-label="Menu" class="ghost icon">
       view label() { <Icon name={icons.menu}/> }
+      <menus.MenuItem on.click={game.show_help(true)}>"How to play"</menus.MenuItem>
       <menus.MenuItem on.click={game.start_again()}>"Start this eclipse again"</menus.MenuItem>
       <menus.MenuItem on.click={game.start_another()}>"Another eclipse"</menus.MenuItem>
     </menus.Menu>

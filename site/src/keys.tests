@@ -1,0 +1,38 @@
+import test_tabs { css, wait }
+import ./helpers { open_game, orders_given, text_of }
+
+with test_tabs
+
+test "the game can be played from the keyboard" {
+  tab = open_game()
+  tab.press("n")
+  tab.press("n")
+  expect text_of(tab, "aside h2") == "Puzzled Birdwatchers"
+  tab.press("b")
+  tab.press_in("Send to Gorse Cove", "enter")
+  expect orders_given(tab) == [(0, 0)]
+  tab.press("s")
+  expect text_of(tab, ".overlays [aria-pressed=true]") == "Sky now"
+  tab.press("escape")
+  expect text_of(tab, "#bulletin") == "1 of 6" and tab.count(css("#field-card")) == 0
+}
+
+test "Space works the clock just once, even while its button has the focus" {
+  tab = open_game()
+  tab.click("Play")
+  tab.press("space")
+  expect tab.is_visible("Play")
+  tab.press("space")
+  expect tab.is_visible("Pause")
+}
+
+test "the clock waits while the help is open" {
+  tab = open_game()
+  tab.press("space")
+  tab.press("?")
+  wait(2s)
+  expect text_of(tab, "#clock") == "08:00"
+  tab.click("Got it")
+  wait(2s)
+  expect text_of(tab, "#clock") > "08:03"
+}
