@@ -22,18 +22,20 @@ html.dark {
 
 .game {
   display: grid;
-  grid-template-rows: auto minmax(0, 1fr) auto;
+  grid-template: "bar bar" auto "map desk" minmax(0, 1fr) "strip strip" auto / minmax(0, 1fr) 24rem;
   height: 100dvh;
+  min-height: 30rem;
 }
 
-.game > main {
-  display: grid;
-  grid-template: minmax(0, 1fr) / minmax(0, 1fr) 24rem;
-}
+.game > header { grid-area: bar }
+.game > main { display: contents }
+.game .chart { grid-area: map }
+.game > nav { grid-area: strip }
 
 .game aside {
   display: flex;
   flex-direction: column;
+  grid-area: desk;
   gap: 0.7rem;
   padding: 0.85rem;
   overflow-y: auto;
@@ -41,9 +43,14 @@ html.dark {
   background: var(--card);
 }
 
-h2 { font-family: var(--font-heading) }
-
+.game h2 { font-family: var(--font-heading) }
 .toasts { --toasts-inset: 4.4rem 25rem auto auto }
+
+@media (max-width: 900px) and (orientation: portrait) {
+  .game { grid-template: "bar" auto "map" minmax(0, 5fr) "strip" auto "desk" minmax(0, 5fr) / minmax(0, 1fr) }
+  .game aside { gap: 0.5rem; padding: 0.6rem 0.85rem; border-left: 0 }
+  .toasts { --toasts-inset: 6.5rem 0.5rem auto auto }
+}
 
 /* How good a plan is, wherever it's shown. */
 .verdict-in_time { --tone: #6ee7b7 }

@@ -88,6 +88,7 @@ pub fn consider(field: Size?) { @considered = field }
 // Picks a group, and brings its bus into view.
 pub fn show(group: Size) {
   select(group)
+  Window.scroll_into_view("tile-{group + 1}")
   pointing.look_at(@day.fleet.buses[group].point(@day.world.atlas))
 }
 

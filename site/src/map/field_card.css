@@ -17,3 +17,10 @@ p { margin: 0 }
 .name { display: flex; align-items: baseline; justify-content: space-between; color: var(--sky) }
 .name strong { color: var(--foreground); font-size: 0.92rem }
 .advice { margin-top: 0.35rem; padding-top: 0.35rem; border-top: 1px solid var(--border); color: var(--tone) }
+
+/* On a small map, the card would cover too much, so it shrinks to a banner. */
+@media (max-width: 640px) {
+  #field-card { padding: 0.25rem 0.5rem; font-size: 0.72rem }
+  #field-card p:not(.name, .advice) { display: inline; margin-right: 0.4rem }
+  .advice { display: none }
+}

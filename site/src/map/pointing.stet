@@ -8,7 +8,7 @@ import ./layout { Layout }
 // A press has to move this many pixels to count as a drag.
 const drag_slack = 6.0
 
-pub data Drag { group: Size, pointer: Int, start: Point, at: Point, has_moved: Bool = false }
+pub data Drag { group: Size, start: Point, at: Point, has_moved: Bool = false }
 
 pub var camera = Camera {}
 pub var drag: Drag? = none
@@ -31,23 +31,23 @@ pub fn press(event: PointerEvent) {
 
   // A second finger ends the drag, so that a pinch can't send a bus somewhere.
   drop_drag()
+  @pointers.press(event)
+  if @pointers.count() > 1 { return }
+
   at = point(event.x, event.y)
-  if @pointers.count() == 0 and Layout(game.day, @camera).group_at(at) is some(group) {
-    game.select(group)
-    if game.steered is not none { @drag = Drag { group, pointer: event.id, start: at, at } }
-  } else {
-    @pointers.press(event)
-  }
+  group = Layout(game.day, @camera).group_at(at) else return
+  game.select(group)
+  if game.steered is not none { @drag = Drag { group, start: at, at } }
 }
 
 pub fn move(event: PointerEvent) {
-  at = point(event.x, event.y)
+  (at, motion) = (point(event.x, event.y), @pointers.move(event))
   if edit @drag is some(drag) {
     drag.at = at
     drag.has_moved = drag.has_moved or distance(at, drag.start) > drag_slack
     if drag.has_moved { game.consider(drop_target(at)) }
-  } else if @pointers.move(event) is some(motion) {
-    @camera.follow(motion)
+  } else if motion is some(pan) {
+    @camera.follow(pan)
     game.consider(none)
   } else if not event.touch {
     layout = Layout(game.day, @camera)
@@ -58,11 +58,11 @@ pub fn move(event: PointerEvent) {
 }
 
 pub fn lift(event: PointerEvent) {
-  at = point(event.x, event.y)
-  if @drag is some(drag) and drag.pointer == event.id {
+  (at, is_tap) = (point(event.x, event.y), @pointers.lift(event))
+  if @drag is some(drag) {
     if drag.has_moved and drop_target(at) is some(field) { game.send(drag.group, field) }
     drop_drag()
-  } else if @pointers.lift(event) {
+  } else if is_tap {
     tap(at)
   }
 }
@@ -73,7 +73,9 @@ fn drop_target(at: Point) -> Size? {
 }
 
 fn tap(at: Point) {
-  field = Layout(game.day, @camera).field_at(at)
+  layout = Layout(game.day, @camera)
+  if layout.group_at(at) is not none { return }
+  field = layout.field_at(at)
   if field is none { game.select(none) }
   game.consider(field)
   if field is some(chosen) and game.steered is some(group) { game.send(group, chosen) }

@@ -93,3 +93,15 @@ test "a field is still found after zooming, and panning from it sends nothing" {
   click_at(tab, marten_pass + point(60.0, 0.0))
   expect orders_given(tab) == [(3, 23)]
 }
+
+test "a pinch that starts on a bus zooms the map, and sends nothing" {
+  tab = open_game()
+  layout = layout_at_dawn(tab)
+  (tag, field) = (layout.tags[3].center, layout.places[damson_wood])
+  tab.finger_down(css("#map"), tag.x, tag.y)
+  tab.finger_down(css("#map"), field.x, field.y, finger: 2)
+  tab.finger_move(css("#map"), tag.x - 60.0, tag.y + 60.0)
+  tab.finger_up(finger: 2)
+  tab.finger_up()
+  expect orders_given(tab).is_empty() and not tab.is_disabled("Zoom out")
+}

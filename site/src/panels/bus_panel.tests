@@ -16,7 +16,7 @@ test "the table lists the best fields first, and a click on one sends the bus" {
 
   // Marten Pass is 55.3 km off center, which gives 370 seconds, and 76% of those is 282.
   expect tab.texts(css("tbody td:not(:first-child)"))[3..6] == ["76%", "370 s", "282 s"]
-  expect tab.texts(css("td small"))[1] == "25 min spare · 2 spaces"
+  expect tab.texts(css("td small"))[1] == "25 min spare · 2 free"
   tab.click("Send to Marten Pass")
   expect orders_given(tab) == [(9, 23)]
   expect text_of(tab, "#doing").starts_with("Packing up to go to Marten Pass. Ready at 12:22")

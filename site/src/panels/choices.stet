@@ -47,7 +47,7 @@ fn choices_for(day: Day, group: Size) -> List<Choice> {
 }
 
 fn note_on(plan: Plan, verdict: Verdict) -> Text {
-  spaces = plan.free_spaces().with_noun("space", "spaces")
+  spaces = "{plan.free_spaces()} free"
   match verdict {
     :in_time | :tight => "{words.wait(max(plan.margin(), 0))} spare · {spaces}"
     :partly_late => "{words.wait(-plan.margin())} late · {spaces}"

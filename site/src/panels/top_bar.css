@@ -36,3 +36,16 @@ time { font-size: 1.25rem; font-weight: 700; font-variant-numeric: tabular-nums;
 
 .score { min-width: 5.5rem; color: var(--muted-foreground); font-size: 0.75rem; text-align: right }
 .score strong { display: block; color: var(--sun); font-size: 1.4rem; font-variant-numeric: tabular-nums; line-height: 1.1 }
+
+@media (max-width: 1000px) {
+  header { flex-wrap: wrap; gap: 0.35rem 0.6rem; padding: 0.4rem 0.6rem }
+  .title { flex: 1 0 calc(100% - 10rem); gap: 0.6rem }
+  .controls, .timeline { order: 1 }
+  .controls { gap: 0.4rem }
+  .controls .segmented button { padding-inline: 0.45rem }
+  .play { min-width: 5.4rem; padding-inline: 0.5rem }
+}
+
+@media (max-width: 520px) {
+  #coming { display: none }
+}
