@@ -1,5 +1,6 @@
 // The keyboard's shortcuts.
 import widgets/shortcuts { Command }
+import ./clock
 import ./game
 import ./map/pointing
 
@@ -22,7 +23,7 @@ pub fn press(event: KeyEvent) {
   // A bus that's in the hand is put back first, since the key may pick a different one.
   pointing.drop_drag()
   match action {
-    :toggle_clock => game.toggle_clock()
+    :toggle_clock => clock.toggle()
     :next_bus => game.show_next(1)
     :previous_bus => game.show_next(-1)
     :let_go => game.select(none)

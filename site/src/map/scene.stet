@@ -35,11 +35,6 @@ pub fn Scene.draw(self, pen: Pen, day: Day, backdrop: Backdrop) {
   @draw_tags(pen, layout, day)
 }
 
-fn Scene.steered(self, day: Day) -> Size? {
-  group = try @selected
-  if day.logs[group].is_sent { none } else { group }
-}
-
 fn Scene.draw_routes(self, pen: Pen, day: Day) {
   for bus in day.fleet.buses[..group_count] {
     @trace_route(pen, day, bus)
@@ -49,7 +44,7 @@ fn Scene.draw_routes(self, pen: Pen, day: Day) {
     pen.set_line_dash(List<F64>())
   }
 
-  bus = day.fleet.buses[@steered(day) else return]
+  bus = day.fleet.buses[day.steerable(@selected) else return]
   @trace_route(pen, day, bus)
   outline(pen, markers.ink, 7.0)
   outline(pen, markers.our_color, 4.0)
@@ -69,7 +64,7 @@ fn Scene.trace_route(self, pen: Pen, day: Day, bus: Bus) {
 fn Scene.draw_fields(self, pen: Pen, layout: Layout, day: Day) {
   for field in layout.fields {
     (at, radius) = (layout.places[field], (field_radius + 2.0) * layout.unit)
-    if @steered(day) is some(group) {
+    if day.steerable(@selected) is some(group) {
       if day.fleet.buses[group].destination == field {
         disc(pen, at, radius + 1.0, markers.our_color)
       }

@@ -7,10 +7,22 @@ pub view Help() {
   <dialog.Dialog aria-label="How to play" on.close={game.show_help(false)}>
     <h2>"How to play"</h2>
     <ul>
-      <li><b>"Scoring. "</b>"A group scores each whole second that it spends unpacked, inside the shadow and under clear sky. It's dark for over seven minutes on the center line, and about two near the edge."</li>
-      <li><b>"Forecasts. "</b>"There are six, 45 minutes apart, and each is sharper than the last. They give honest odds for the moment that the shadow passes, but none is ever sure."</li>
-      <li><b>"Moving. "</b>"Unpacking takes from 6 to 32 minutes, and packing up takes half as long. Times assume that the roads stay as they are, and they get worse toward noon."</li>
-      <li><b>"Spaces. "</b>"A field has two to four, and they go to whoever comes first. A bus that's turned away heads for the nearest field with room, unless you send it somewhere else."</li>
+      <li>
+        <b>"Scoring. "</b>
+        "A group scores each whole second that it spends unpacked, inside the shadow and under clear sky. It's dark for over seven minutes on the center line, and about two near the edge."
+      </li>
+      <li>
+        <b>"Forecasts. "</b>
+        "There are six, 45 minutes apart, and each is sharper than the last. They give honest odds for the moment that the shadow passes, but none is ever sure."
+      </li>
+      <li>
+        <b>"Moving. "</b>
+        "Unpacking takes from 6 to 32 minutes, and packing up takes half as long. Times assume that the roads stay as they are, and they get worse toward noon."
+      </li>
+      <li>
+        <b>"Spaces. "</b>
+        "A field has two to four, and they go to whoever comes first. A bus that's turned away heads for the nearest field with room, unless you send it somewhere else."
+      </li>
     </ul>
     <shortcuts.Sheet commands={keys.commands}/>
     <footer><button class="primary" on.click={game.show_help(false)}>"Got it"</button></footer>

@@ -1,4 +1,5 @@
 // The day's news, newest first.
+import ../clock
 import ../game
 import ../rules/day { Event }
 import ../status { headline }
@@ -12,8 +13,8 @@ pub view Radio() {
         <input
           type="checkbox"
           role="switch"
-          checked={game.stops_for_news}
-          on.change={game.set_stops_for_news(checked)}
+          checked={clock.stops_for_news}
+          on.change={clock.set_stops_for_news(checked)}
         />
         "Stop the clock for news"
       </label>

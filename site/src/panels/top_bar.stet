@@ -1,7 +1,8 @@
 // The clock, its controls and the score.
 import icons { Icon }
 import widgets/menus
-import ../game { Pace }
+import ../clock { Pace }
+import ../game
 import ../rules/day { nightfall }
 import ../rules/eclipse { day_length }
 import ../rules/weather { bulletin_count, bulletin_interval }
@@ -20,7 +21,7 @@ pub view TopBar() {
       <MainButton/>
       <div class="segmented" role="group" aria-label="Pace">
         for pace in Pace.all {
-          <button aria-pressed={game.pace == pace} on.click={game.set_pace(pace)}>
+          <button aria-pressed={clock.pace == pace} on.click={clock.set_pace(pace)}>
             {pace.label}
           </button>
         }
@@ -40,11 +41,11 @@ pub view TopBar() {
 view MainButton() {
   <button
     class="primary play"
-    on.click={if game.day.is_over() { game.show_album(true) } else { game.toggle_clock() }}
+    on.click={if game.day.is_over() { game.show_album(true) } else { clock.toggle() }}
   >
     if game.day.is_over() {
       <Icon name={icons.images}/>"Album"
-    } else if game.is_running {
+    } else if clock.is_running {
       <Icon name={icons.pause}/>"Pause"
     } else {
       <Icon name={icons.play}/>"Play"

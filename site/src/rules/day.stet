@@ -89,6 +89,11 @@ pub fn Day.outlook(self, group: Size) -> Int {
     + (if @logs[group].is_sent { 0 } else { @current_plan(group).expected() })
 }
 
+// The same group, unless its eclipse is over.
+pub fn Day.steerable(self, group: Size?) -> Size? {
+  if @logs[try group].is_sent { none } else { group }
+}
+
 // Returns false, and does nothing, unless it's one of the player's groups, its eclipse is still to
 // come, and the place is a field.
 pub fn Day.order(edit self, group: Size, field: Size) -> Bool {
