@@ -1,5 +1,8 @@
 import test_tabs { css, open_tab, wait }
-import ./helpers { open_game, orders_given }
+import ./helpers { open_game, orders_given, text_of }
+import ./rules/day { Day, Order }
+import ./rules/eclipse { day_length }
+import ./rules/world { World }
 
 test "the clock runs at the chosen pace, and only while it's playing" with test_tabs {
   tab = open_tab("/")
@@ -26,4 +29,37 @@ test "the page fits a phone, and a bus can be sent from there" with test_tabs {
   expect tab.bounding_box(css("#map")).height > 250.0 and not tab.is_disabled("Zoom out")
   tab.click("Send to Vetch Sands")
   expect orders_given(tab) == [(19, 52)]
+}
+
+test "a whole day, played by always taking the top choice, beats the brochure" with test_tabs {
+  set_time_limit(300s)
+  tab = open_tab("/")
+  tab.set_frame_rate(4)
+  expect text_of(tab, ".title p") == "Eclipse 12, over Iskandel"
+  tab.click("Fast")
+  for time in ["08:45", "09:30"] {
+    tab.click("Play")
+    wait(6s)
+    expect text_of(tab, "#clock") == time
+  }
+
+  tab.click("Stop the clock for news")
+  for number in 1..=20 {
+    tab.click("Bus {number}")
+    tab.click("Send to {tab.texts(css("td .name"))[0]}")
+  }
+
+  tab.click("Play")
+  wait(45s)
+  orders = orders_given(tab).map(((group, field)) => Order { second: 5400, group, field })
+  score = Day.replay(Frozen.of(World(12)), orders, day_length).score()
+  expect text_of(tab, ".album h2") == "{score.with_commas()} seconds of totality"
+  expect tab.texts(css(".album dd"))[0] == "1,026 s" and score > 2000
+}
+
+test "clicking about at random breaks nothing" with test_tabs {
+  set_time_limit(300s)
+  tab = open_game(second: each(5000, 17_500))
+  tab.run_random_steps(30)
+  expect tab.count(css(".tile")) == 20
 }

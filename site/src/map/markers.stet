@@ -2,7 +2,7 @@
 import browser
 import math { pi, tau }
 import ../paint/color { Color, ease, rgb }
-import ../paint/shapes { Pen, disc, fill, outline, trace_box, trace_line, write }
+import ../paint/shapes { Pen, disc, fill, glow, outline, trace_box, trace_line, write }
 import ../rules/day { Day }
 import ../rules/groups { group_count }
 import ../rules/track { Point, point }
@@ -74,6 +74,15 @@ pub fn draw_field(pen: Pen, layout: Layout, day: Day, field: Size) {
     pen.begin_path()
     pen.arc(at.x, at.y, (field_radius - 2.5) * unit, start + 0.14, start + turn - 0.14)
     outline(pen, color, 3.0 * unit)
+  }
+}
+
+// A field wears a corona while one of the player's groups is watching from it.
+pub fn draw_coronas(pen: Pen, layout: Layout, day: Day) {
+  for group, log in day.logs {
+    if log.is_seeing() {
+      glow(pen, layout.tags[group].spot, 60.0 * layout.unit, rgb(226, 236, 255))
+    }
   }
 }
 

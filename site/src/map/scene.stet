@@ -29,6 +29,7 @@ pub fn Scene.draw(self, pen: Pen, day: Day, backdrop: Backdrop) {
   markers.draw_roads(pen, layout, day)
   shadow.draw_shadow(pen, @camera, day)
   @draw_routes(pen, day)
+  markers.draw_coronas(pen, layout, day)
   markers.draw_rivals(pen, layout, day)
   markers.draw_towns(pen, layout, day)
   @draw_fields(pen, layout, day)

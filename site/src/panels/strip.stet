@@ -61,7 +61,7 @@ view Prospect(group: Size) {
 
 view Tally(group: Size) {
   live score = game.day.fleet.buses[group].score
-  live is_seeing = game.day.logs[group].runs.last()?.fate == :seen
+  live is_seeing = game.day.logs[group].is_seeing()
 
   <span class="window night">
     if game.day.logs[group].is_sent {

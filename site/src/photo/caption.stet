@@ -4,7 +4,7 @@ import ../rules/log { Log, Sighting }
 import ../rules/track { distance }
 import ./sky { rain_cover }
 
-type Story = glory | rim | gaps | rushed | overcast | rain | crates | road | blind_road
+type Story = glory | rim | gaps | rushed | hauled_away | overcast | rain | crates | road | blind_road
 
 const remarks: [(Story, Str)] = [
   (:glory, "Nobody spoke. Then everybody did."),
@@ -21,6 +21,7 @@ const remarks: [(Story, Str)] = [
   (:rushed, "The last bolt went in after dark."),
   (:rushed, "We've never unpacked so fast, and it wasn't enough."),
   (:rushed, "Better late than never."),
+  (:hauled_away, "Who packs up in the middle of totality?"),
   (:overcast, "It got dark. It got light again."),
   (:overcast, "We're told that it was directly behind that cloud."),
   (:overcast, "A very fine view of the underside of the weather."),
@@ -45,7 +46,8 @@ pub fn remark(log: Log, group: Size) -> Text {
 
 fn story_of(log: Log, sighting: Sighting) -> Story {
   if log.seconds(:seen) > 0 {
-    if log.seconds(:unready) > 0 { return :rushed }
+    if log.runs[0].fate == :unready { return :rushed }
+    if log.seconds(:unready) > 0 { return :hauled_away }
     if log.seconds(:clouded) > 0 { return :gaps }
     return if sighting.station.across.abs() > 78_000 { :rim } else { :glory }
   }

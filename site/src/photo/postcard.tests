@@ -31,6 +31,7 @@ test "a group that's told to pack up in the dark loses the rest of it" {
   ])
   tab.click("Bus 5")
   expect text_of(tab, ".account") == "100 s seen, 344 s not unpacked"
+  expect text_of(tab, "q") == "Who packs up in the middle of totality?"
 }
 
 test "an enlarged photograph holds the clock, and can be saved" {

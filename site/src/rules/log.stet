@@ -32,6 +32,8 @@ pub fn Log.seconds(self, fate: Fate) -> Int {
 
 pub fn Log.dark_seconds(self) -> Int { @runs.sum(run => run.seconds) }
 
+pub fn Log.is_seeing(self) -> Bool { not @is_sent and @runs.last()?.fate == :seen }
+
 // Notes one second. `bus` is as it was when that began, and the fleet has said whether it scored.
 pub fn Log.note(edit self, world: World, bus: Bus, second: Int, has_scored: Bool) {
   if @is_sent { return }

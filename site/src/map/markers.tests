@@ -1,0 +1,64 @@
+import test_tabs { BrowserTab, css }
+import ../helpers { brightness, camera_of, day_at, open_game }
+import ../rules/eclipse { landfall }
+
+with test_tabs
+
+fn color_at(tab: BrowserTab, pixel: Point) -> (Int, Int, Int) {
+  color = tab.color_at(css("#map"), pixel.x, pixel.y)
+  (color.r, color.g, color.b)
+}
+
+// The color that a pixel is nearest to, since a thin line is blended with what's behind it.
+fn nearest(color: (Int, Int, Int), choices: [(Str, (Int, Int, Int))]) -> Text {
+  best = choices.min_by(
+    ((_, (r, g, b))) => (r - color.0).abs() + (g - color.1).abs() + (b - color.2).abs()
+  )
+  best?.0 else ""
+}
+
+test "each field's ring shows who has its spaces" {
+  set_time_limit(120s)
+  (tab, day) = (open_game(second: 14_000), day_at(14_000))
+  layout = Layout(day, camera_of(tab))
+  palette = [("ours", (255, 197, 61)), ("rival", (183, 156, 255)), ("free", (59, 71, 96))]
+  for field in [1, 5, 12, 14, 17, 22, 27] {
+    spaces = day.world.atlas.places[field].spaces
+    pieces = List.filled_by(spaces, piece => {
+      angle = (F64(piece) + 0.5) * tau / F64(spaces)
+      pixel = layout.places[field] + point(angle.sin(), -angle.cos()) * 12.5 * layout.unit
+      nearest(color_at(tab, pixel), palette)
+    })
+
+    expect pieces.count(piece => piece == "ours")
+      == day.fleet.buses[..20].count(bus => bus.is_parked_at(field))
+    expect pieces.count(piece => piece == "rival")
+      == day.fleet.buses[20..].count(bus => bus.is_parked_at(field))
+  }
+}
+
+test "just the jammed roads are red" {
+  set_time_limit(120s)
+  (tab, day) = (open_game(second: 14_000), day_at(14_000))
+  camera = camera_of(tab)
+  expect day.traffic.flows.has(:jammed)
+  for index, road in day.world.atlas.roads {
+    is_red = [0.4, 0.5, 0.6].any(share => {
+      (r, g, _) =
+        color_at(tab, camera.to_screen(day.world.atlas.point_along(index, road.from, share)))
+      r > 200 and g < 100
+    })
+
+    expect is_red == (day.traffic.flows[index] == :jammed)
+  }
+}
+
+test "a field glows while its group is scoring, and not while it's under cloud" {
+  // The shadow is over both Pewter Acre, which is clear, and Lark Tor, which isn't.
+  (tab, day) = (open_game(second: landfall + 800), day_at(landfall + 800))
+  layout = Layout(day, camera_of(tab))
+  below = point(0.0, 18.0 * layout.unit)
+  (pewter_acre, lark_tor) = (layout.places[27] + below, layout.places[32] + below)
+  expect brightness(tab.color_at(css("#map"), pewter_acre.x, pewter_acre.y)) > 130
+  expect brightness(tab.color_at(css("#map"), lark_tor.x, lark_tor.y)) < 90
+}
