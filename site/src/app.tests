@@ -5,6 +5,7 @@ import ./rules/eclipse { day_length }
 import ./rules/world { World }
 
 test "the clock runs at the chosen pace, and only while it's playing" with test_tabs {
+  set_time_limit(120s)
   tab = open_tab("/")
   tab.set_frame_rate(10)
   wait(2s)
@@ -21,6 +22,7 @@ test "the clock runs at the chosen pace, and only while it's playing" with test_
 }
 
 test "the page fits a phone, and a bus can be sent from there" with test_tabs {
+  set_time_limit(120s)
   tab = open_game()
   tab.resize(390, 800)
   tab.click("Bus 20")

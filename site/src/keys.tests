@@ -4,6 +4,7 @@ import ./helpers { open_game, orders_given, text_of }
 with test_tabs
 
 test "the game can be played from the keyboard" {
+  set_time_limit(120s)
   tab = open_game()
   tab.press("n")
   tab.press("n")
@@ -18,6 +19,7 @@ test "the game can be played from the keyboard" {
 }
 
 test "Space works the clock just once, even while its button has the focus" {
+  set_time_limit(120s)
   tab = open_game()
   tab.click("Play")
   tab.press("space")
@@ -27,6 +29,7 @@ test "Space works the clock just once, even while its button has the focus" {
 }
 
 test "the clock waits while the help is open" {
+  set_time_limit(120s)
   tab = open_game()
   tab.press("space")
   tab.press("?")

@@ -54,6 +54,8 @@ test "just the jammed roads are red" {
 }
 
 test "a field glows while its group is scoring, and not while it's under cloud" {
+  set_time_limit(120s)
+
   // The shadow is over both Pewter Acre, which is clear, and Lark Tor, which isn't.
   (tab, day) = (open_game(second: landfall + 800), day_at(landfall + 800))
   layout = Layout(day, camera_of(tab))

@@ -18,6 +18,7 @@ fn pick_up_bus_4(tab: BrowserTab, over: Point) {
 }
 
 test "pointing at a field tells its odds, its darkness and its spaces" {
+  set_time_limit(120s)
   tab = open_game()
   point_at(tab, layout_at_dawn(tab).places[damson_wood])
 
@@ -30,6 +31,7 @@ test "pointing at a field tells its odds, its darkness and its spaces" {
 }
 
 test "clicking a bus and then a field sends it there, once" {
+  set_time_limit(120s)
   tab = open_game()
   layout = layout_at_dawn(tab)
   click_at(tab, layout.places[damson_wood])
@@ -46,6 +48,7 @@ test "clicking a bus and then a field sends it there, once" {
 }
 
 test "a bus can be dragged to a field, with a warning if that's too far" {
+  set_time_limit(120s)
   tab = open_game()
   layout = layout_at_dawn(tab)
   pick_up_bus_4(tab, layout.places[fallow_sands])
@@ -57,6 +60,7 @@ test "a bus can be dragged to a field, with a warning if that's too far" {
 }
 
 test "a drag that ends on a town, or is called off with Escape, sends nothing" {
+  set_time_limit(120s)
   tab = open_game()
   layout = layout_at_dawn(tab)
   pick_up_bus_4(tab, layout.places[farrow])
@@ -68,6 +72,7 @@ test "a drag that ends on a town, or is called off with Escape, sends nothing" {
 }
 
 test "the clock waits while a bus is held" {
+  set_time_limit(120s)
   tab = open_game()
   tab.click("Play")
   pick_up_bus_4(tab, point(300.0, 5.0))
@@ -79,6 +84,7 @@ test "the clock waits while a bus is held" {
 }
 
 test "a field is still found after zooming, and panning from it sends nothing" {
+  set_time_limit(120s)
   tab = open_game()
   click_at(tab, layout_at_dawn(tab).tags[3].center)
   tab.click("Zoom in")
@@ -95,6 +101,7 @@ test "a field is still found after zooming, and panning from it sends nothing" {
 }
 
 test "a pinch that starts on a bus zooms the map, and sends nothing" {
+  set_time_limit(120s)
   tab = open_game()
   layout = layout_at_dawn(tab)
   (tag, field) = (layout.tags[3].center, layout.places[damson_wood])

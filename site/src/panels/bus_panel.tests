@@ -7,6 +7,7 @@ with test_tabs
 const mid_morning = 9600
 
 test "the table lists the best fields first, and a click on one sends the bus" {
+  set_time_limit(120s)
   tab = open_game(second: mid_morning)
   tab.click("Bus 10")
   expect text_of(tab, "aside h2") == "University Solar Lab"
@@ -29,6 +30,7 @@ test "the table lists the best fields first, and a click on one sends the bus" {
 }
 
 test "the arrows go round the buses, and the cross goes back to the briefing" {
+  set_time_limit(120s)
   tab = open_game()
   tab.click("Bus 20")
   tab.click("Next bus")

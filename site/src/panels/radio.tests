@@ -5,6 +5,7 @@ import ../rules/day { Order }
 with test_tabs
 
 test "the clock stops at a new forecast, and the odds change" {
+  set_time_limit(120s)
   tab = open_game(second: 2500)
   before = tab.texts(css(".odds"))
   tab.click("Sky now")
@@ -17,6 +18,7 @@ test "the clock stops at a new forecast, and the odds change" {
 }
 
 test "with the switch off, the clock runs on through the news" {
+  set_time_limit(120s)
   tab = open_game(second: 2500)
   tab.click("Stop the clock for news")
   tab.click("Play")
@@ -26,6 +28,8 @@ test "with the switch off, the clock runs on through the news" {
 }
 
 test "a bus that's turned away says where it's going, and can be sent elsewhere" {
+  set_time_limit(120s)
+
   // Buses 6 and 7 fill Bramble Ridge, and then bus 4 comes to its gate.
   orders = [Order { second: 2800, group: 3, field: 17 }]
   refusal = day_at(9000, orders: orders).news

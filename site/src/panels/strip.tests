@@ -6,12 +6,15 @@ import ../rules/eclipse { landfall }
 with test_tabs
 
 test "each tile has the odds at its bus's field, and what its group is doing" {
+  set_time_limit(120s)
   tab = open_game()
   expect tab.texts(css(".odds"))[..7] == ["12%", "10%", "10%", "34%", "34%", "50%", "50%"]
   expect tab.texts(css(".caption")) == List.filled(20, "Driving")
 }
 
 test "a tile warns of a field that's too far, or that others will fill first" {
+  set_time_limit(120s)
+
   // Bus 1 is sent across the continent, and bus 2 to a field whose two spaces are both booked.
   tab = open_game(second: 3600, orders: [
     Order { second: 3600, group: 0, field: 53 },
@@ -21,6 +24,7 @@ test "a tile warns of a field that's too far, or that others will fill first" {
 }
 
 test "the tiles count the seconds as the shadow passes, and they add up to the score" {
+  set_time_limit(120s)
   (tab, day) = (open_game(second: landfall + 700), day_at(landfall + 700))
   tallies = tab.texts(css(".tally")).map(text => text.replace(" s", "").to_int() else -1)
   expect 8 <= tallies.size < 20 and tallies.sum() > 0

@@ -4,7 +4,17 @@ import ../rules/log { Log, Sighting }
 import ../rules/track { distance }
 import ./sky { rain_cover }
 
-type Story = glory | rim | gaps | rushed | hauled_away | overcast | rain | crates | road | blind_road
+type Story =
+  | glory
+  | rim
+  | gaps
+  | rushed
+  | hauled_away
+  | overcast
+  | rain
+  | crates
+  | road
+  | blind_road
 
 const remarks: [(Story, Str)] = [
   (:glory, "Nobody spoke. Then everybody did."),

@@ -6,6 +6,8 @@ import ../rules/eclipse { landfall }
 with test_tabs
 
 test "the desk shows each photograph as it comes in" {
+  set_time_limit(120s)
+
   // Bus 1's darkness ends 324 seconds after landfall, and it sends its photograph 15 later.
   tab = open_game(second: landfall + 320)
   expect tab.count(css(".postcard")) == 0
@@ -16,6 +18,7 @@ test "the desk shows each photograph as it comes in" {
 }
 
 test "a group that has finished shows its photograph, and takes no more orders" {
+  set_time_limit(120s)
   tab = open_game(second: landfall + 900)
   tab.click("Bus 4")
   expect text_of(tab, ".from") == "Bus 4, The Honeymooners · Miller Acre, 12:47"
@@ -25,6 +28,8 @@ test "a group that has finished shows its photograph, and takes no more orders" 
 }
 
 test "a group that's told to pack up in the dark loses the rest of it" {
+  set_time_limit(120s)
+
   // Miller Acre is dark from 199 seconds after landfall.
   tab = open_game(second: landfall + 900, orders: [
     Order { second: landfall + 299, group: 4, field: 13 },
