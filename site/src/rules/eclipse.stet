@@ -43,19 +43,11 @@ fn Station.is_in_shadow(self, second: Int) -> Bool {
   claim result == (@reach() is some(reach) and (@along - shadow_center(second)).abs() <= reach)
 
   ahead = (@along - shadow_center(second)).abs()
-  proof {
-    squares_grow(0, ahead)
-    if @reach() is some(reach) {
-      if ahead <= reach { squares_grow(ahead, reach) } else { squares_grow(reach + 1, ahead) }
-    }
-  }
+
+  // No square is negative, so a spot that's outside the track is never in the shadow.
+  proof mul_nonnegative(ahead, ahead)
 
   ahead * ahead + @across * @across <= shadow_radius * shadow_radius
-}
-
-proof fn squares_grow(small: Int, large: Int) {
-  require 0 <= small <= large
-  claim small * small <= large * large
 }
 
 // How far ahead of its center the shadow's rim passes here, or none outside the track.

@@ -105,15 +105,7 @@ fn Fleet.advance(edit self, weather: Weather, traffic: Traffic) {
   claim @now == old @now and @buses.size == old @buses.size and identical(@atlas, old @atlas)
   claim every number, bus in old @buses { has_advanced(bus, @buses[number], @atlas, weather, @now) }
 
-  for number in 0..@buses.size {
-    invariant every done in 0..number {
-      has_advanced((old @buses)[done], @buses[done], @atlas, weather, @now)
-    }
-
-    invariant every rest in number..@buses.size { @buses[rest] == (old @buses)[rest] }
-
-    @buses[number] = @advanced(@buses[number], weather, traffic)
-  }
+  for number in 0..@buses.size { @buses[number] = @advanced(@buses[number], weather, traffic) }
 }
 
 spec fn has_advanced(before: Bus, after: Bus, atlas: Atlas, weather: Weather, second: Int) -> Bool {
@@ -122,9 +114,11 @@ spec fn has_advanced(before: Bus, after: Bus, atlas: Atlas, weather: Weather, se
     and is_fair_move(before, after.position)
 }
 
+// The bus as it is a second later. If it's at its field's gate and there's room, it's let in.
 fn Fleet.advanced(self, bus: Bus, weather: Weather, traffic: Traffic) -> Bus {
   claim has_advanced(bus, result, @atlas, weather, @now)
   claim if result.position is :parked(field, _) { bus.is_parked_at(field) or @has_room(field) }
+  claim if bus.is_arriving() and @has_room(bus.destination) { result.is_parked_at(bus.destination) }
 
   if bus.is_arriving() and @has_room(bus.destination) {
     return Bus { ..bus, position: :parked(bus.destination, 0), turned_away_from: none }
