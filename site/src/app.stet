@@ -1,3 +1,4 @@
+// Buses to the Shadow: steer a fleet of eclipse tours toward gaps in the clouds.
 import widgets/dialog
 import widgets/toasts
 import ./game

@@ -21,6 +21,13 @@ test "the clock runs at the chosen pace, and only while it's playing" with test_
   expect tab.texts(css("#coming")) == ["Next forecast at 08:45"]
 }
 
+test "all twenty tiles are in view on a small laptop" with test_tabs {
+  set_time_limit(120s)
+  tab = open_game()
+  tab.resize(1280, 680)
+  expect not tab.overflows_horizontally(css("nav"))
+}
+
 test "the page fits a phone, and a bus can be sent from there" with test_tabs {
   set_time_limit(120s)
   tab = open_game()

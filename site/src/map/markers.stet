@@ -81,7 +81,7 @@ pub fn draw_field(pen: Pen, layout: Layout, day: Day, field: Size) {
 pub fn draw_coronas(pen: Pen, layout: Layout, day: Day) {
   for group, log in day.logs {
     if log.is_seeing() {
-      glow(pen, layout.tags[group].spot, 60.0 * layout.unit, rgb(226, 236, 255))
+      glow(pen, layout.tags[group].spot, 52.0 * layout.unit, rgb(255, 214, 110))
     }
   }
 }

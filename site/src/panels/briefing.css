@@ -28,3 +28,4 @@ i { display: grid; place-items: center; font-size: 0.68rem; font-style: normal; 
 .rival { width: 8px; height: 8px; border-radius: 50%; background: #b79cff }
 .road { width: 28px; height: 4px; background: linear-gradient(90deg, #ff9f43 46%, #0000 46% 54%, #f43f5e 54%) }
 .center { width: 28px; border-top: 2px dashed #ffe096 }
+.veil { width: 28px; height: 12px; border-radius: 3px; background: linear-gradient(90deg, #4a7a50 33%, #8ba892 33% 66%, #ccd5e0 66%) }

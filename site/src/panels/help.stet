@@ -1,10 +1,11 @@
+// The rules in brief, and the keys.
 import widgets/dialog
 import widgets/shortcuts
 import ../game
 import ../keys
 
 pub view Help() {
-  <dialog.Dialog aria-label="How to play" on.close={game.show_help(false)}>
+  <dialog.Dialog aria-label="How to play" class="help" on.close={game.show_help(false)}>
     <h2>"How to play"</h2>
     <ul>
       <li>

@@ -69,3 +69,9 @@ nav {
 
 @keyframes develop { from { filter: brightness(5) saturate(0) } }
 @media (prefers-reduced-motion) { .thumbnail { animation: none } }
+
+/* On a small laptop, the tiles squeeze up so that all twenty stay in view. */
+@media (min-width: 1100px) and (max-width: 1360px) {
+  nav { grid-template-columns: repeat(20, minmax(0, 1fr)); gap: 0.2rem }
+  .caption:not(.tally) { font-size: 0.66rem }
+}

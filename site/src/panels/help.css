@@ -1,0 +1,3 @@
+.help { width: min(94vw, 44rem); max-width: none }
+ul { display: grid; gap: 0.6rem; padding: 0; list-style: none }
+b { color: var(--sun) }
