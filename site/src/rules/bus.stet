@@ -73,10 +73,12 @@ pub fn first_leg(from: Size, destination: Size, atlas: Atlas, traffic: Traffic) 
   Leg { road, from, to: way.other_end(from), done: 0, length: way.meters }
 }
 
-// The bus as it is once it's told to go to `field`. It turns round on the road if that's quicker.
+// The bus as it is once it's told to go to `field`. If that's a change of plan, it turns round on
+// the road when that's quicker.
 pub fn Bus.sent_to(self, field: Size, traffic: Traffic) -> Bus {
   var position = @position
-  if @position is :driving(leg)
+  if field != @destination
+      and @position is :driving(leg)
       and leg.reversed().seconds_to(field, traffic) < leg.seconds_to(field, traffic) {
     position = :driving(leg.reversed())
   }

@@ -1,6 +1,7 @@
+import ./atlas { Atlas, Road }
 import ./bus { Gear }
 import ./eclipse { landfall }
-import ./helpers { Trial, edge, green, green_dusk, heath, town }
+import ./helpers { Trial, county, edge, green, green_dusk, heath, town }
 
 type Field = Int where 1 <= it <= 4
 type Delay = Int where 0 <= it <= 2500
@@ -65,4 +66,17 @@ test "a space counts as free if its bus will have packed up and gone in time" {
   // The second bus is then at Edge, 302 seconds away, and the first needs only 101 more to leave.
   trial.run_until(2500)
   expect plan_for(trial, 1, green).free_spaces() == 1
+}
+
+test "a bus that's caught by a jam keeps going, and its plan says so" {
+  // Green has two roads to Heath here, and the bus has just taken the shorter when that jams.
+  bypass = Road { ..county().roads[1], meters: 8400 }
+  atlas = Atlas(county().places, county().roads + [bypass])
+  var trial = Trial { ..Trial(), fleet: Fleet(Frozen.of(atlas)), traffic: Traffic.open(atlas) }
+  trial.fleet.add(:cameras, green, heath)
+  trial.run_until(2)
+  trial.traffic = Traffic(atlas, [:open, :jammed, :open, :open, :open])
+  plan = plan_for(trial, 0, heath)
+  while not trial.fleet.buses[0].is_unpacked() { trial.run_until(trial.fleet.now + 1) }
+  expect trial.fleet.now == plan.ready
 }
