@@ -64,3 +64,14 @@ test "a field glows while its group is scoring, and not while it's under cloud" 
   expect brightness(tab.color_at(css("#map"), pewter_acre.x, pewter_acre.y)) > 130
   expect brightness(tab.color_at(css("#map"), lark_tor.x, lark_tor.y)) < 90
 }
+
+test "a field is blue if it's likely to be clear, and gray if it isn't" {
+  set_time_limit(120s)
+  (tab, day) = (open_game(second: 14_000), day_at(14_000))
+  layout = Layout(day, camera_of(tab))
+  above_number = point(0.0, -7.5 * layout.unit)
+
+  // The last forecast gives Bramble Ridge 99%, and Clover Cove 1%.
+  expect color_at(tab, layout.places[17] + above_number) == (10, 124, 240)
+  expect color_at(tab, layout.places[1] + above_number) == (96, 104, 120)
+}

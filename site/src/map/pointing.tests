@@ -112,3 +112,13 @@ test "a pinch that starts on a bus zooms the map, and sends nothing" {
   tab.finger_up()
   expect orders_given(tab).is_empty() and not tab.is_disabled("Zoom out")
 }
+
+test "a field's card counts the rivals' spaces as taken too" {
+  set_time_limit(120s)
+
+  // By 12:26, buses 4 and 5 share Miller Acre's four spaces with two rivals.
+  (tab, day) = (open_game(second: 16_000), day_at(16_000))
+  expect day.fleet.buses[20..].count(bus => bus.is_parked_at(miller_acre)) == 2
+  point_at(tab, Layout(day, camera_of(tab)).places[miller_acre])
+  expect tab.texts(css("#field-card p"))[2] == "0 of 4 spaces free now"
+}

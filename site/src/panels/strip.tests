@@ -31,3 +31,12 @@ test "the tiles count the seconds as the shadow passes, and they add up to the s
   expect tallies == day.fleet.buses[..tallies.size].map(bus => Int(bus.score))
   expect text_of(tab, "#score") == tallies.sum().with_commas()
 }
+
+test "a tile's bar shrinks as its group packs up" {
+  set_time_limit(120s)
+
+  // Bus 5's telescopes take 600 seconds to pack, and it has had 150 of them.
+  tab = open_game(second: 6150, orders: [Order { second: 6000, group: 4, field: 13 }])
+  share = tab.bounding_box(css("#tile-5 .gear")).width / tab.bounding_box(css("#tile-5")).width
+  expect share.is_near(0.75, 0.01) and text_of(tab, "#tile-5 .caption") == "Packing"
+}
