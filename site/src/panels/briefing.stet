@@ -34,7 +34,9 @@ view Legend() {
       <span class="key"><i class="bus">"7"</i></span>
       "One of your buses. It turns green as it unpacks."
     </li>
-    <li><span class="key"><i class="veil"></i></span>"The whiter the forecast, the likelier cloud is."</li>
+    <li>
+      <span class="key"><i class="veil"></i></span>"The whiter the forecast, the likelier cloud is."
+    </li>
     <li><span class="key"><i class="rival"></i></span>"A rival coach, after the same spaces."</li>
     <li><span class="key"><i class="road"></i></span>"A slow road, and a jammed one."</li>
     <li>
