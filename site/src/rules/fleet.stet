@@ -13,19 +13,34 @@ pub type Fleet {
   pub readonly now: Second,
 }
   // A field never takes more buses than it has spaces.
-  claim every field, place in @atlas.places { parked_at(@buses, field) <= place.spaces }
+  claim every field, place in @atlas.places { spaces_taken(@buses, field) <= place.spaces }
+  // The map never changes, no bus goes missing, and no group ever swaps its gear.
+  claim every method {
+    identical(@atlas, old @atlas)
+      and @buses.size >= old @buses.size
+      and every number, bus in old @buses { @buses[number].gear == bus.gear }
+  }
 
-fn parked_at(buses: [Bus], field: Int) -> Size { buses.count(bus => bus.is_parked_at(field)) }
+spec fn spaces_taken(buses: [Bus], field: Int) -> Int {
+  buses.count(bus => bus.position is :parked(here, _) and here == field)
+}
 
-pub fn Fleet.new(take atlas: Frozen<Atlas>) -> Fleet { Fleet { atlas, buses: [], now: 0 } }
+pub fn Fleet.new(take atlas: Frozen<Atlas>) -> Fleet {
+  claim identical(result.atlas, atlas) and result.buses.is_empty() and result.now == 0
+
+  Fleet { atlas, buses: [], now: 0 }
+}
 
 pub fn Fleet.has_room(self, field: Size) -> Bool {
-  parked_at(@buses, field) < @atlas.places[field].spaces
+  claim result == (spaces_taken(@buses, field) < @atlas.places[field].spaces)
+
+  @buses.count(bus => bus.is_parked_at(field)) < @atlas.places[field].spaces
 }
 
 // A new bus starts on the road, packed, with no score.
 pub fn Fleet.add(edit self, gear: Gear, start: Size, destination: Size) {
   claim @buses == old @buses + [Bus { gear, position: :at_gate(start), destination }]
+  claim @now == old @now
 
   @buses.push(Bus { gear, position: :at_gate(start), destination })
 }
@@ -75,12 +90,13 @@ spec fn is_headed_rightly(fleet: Fleet, bus: Bus, wanted: Size) -> Bool {
 }
 
 // Nobody who means to stay loses their space or has to unpack again, and nobody skips unpacking.
+// A group that's leaving packs twice as fast as it unpacks, and keeps its space until it has done.
 spec fn is_fair_move(before: Bus, after: Position) -> Bool {
   match before.position {
     :parked(field, unpacked) if field == before.destination =>
       after == :parked(field, min(unpacked + 1, before.gear.unpacking))
-    :parked(field, unpacked) => after == :at_gate(field)
-      or (after is :parked(same, left) and same == field and left < unpacked)
+    :parked(field, 0) => after == :at_gate(field)
+    :parked(field, unpacked) => after == :parked(field, max(unpacked - 2, 0))
     else => after is not :parked(_, _) or after == :parked(before.destination, 0)
   }
 }
@@ -88,7 +104,7 @@ spec fn is_fair_move(before: Bus, after: Position) -> Bool {
 // Runs one second of the day.
 pub fn Fleet.tick(edit self, weather: Weather, traffic: Traffic) {
   require @now < day_length
-  claim @now == old @now + 1 and @buses.size == old @buses.size and identical(@atlas, old @atlas)
+  claim @now == old @now + 1 and @buses.size == old @buses.size
   claim every number, bus in old @buses {
     @buses[number].score == bus.score + (if earns(bus, @atlas, weather, old @now) { 1 } else { 0 })
   }
@@ -102,7 +118,7 @@ pub fn Fleet.tick(edit self, weather: Weather, traffic: Traffic) {
 }
 
 fn Fleet.advance(edit self, weather: Weather, traffic: Traffic) {
-  claim @now == old @now and @buses.size == old @buses.size and identical(@atlas, old @atlas)
+  claim @now == old @now and @buses.size == old @buses.size
   claim every number, bus in old @buses { has_advanced(bus, @buses[number], @atlas, weather, @now) }
 
   for number in 0..@buses.size { @buses[number] = @advanced(@buses[number], weather, traffic) }
@@ -110,6 +126,7 @@ fn Fleet.advance(edit self, weather: Weather, traffic: Traffic) {
 
 spec fn has_advanced(before: Bus, after: Bus, atlas: Atlas, weather: Weather, second: Int) -> Bool {
   after.score == before.score + (if earns(before, atlas, weather, second) { 1 } else { 0 })
+    and after.gear == before.gear
     and after.destination == before.destination
     and is_fair_move(before, after.position)
 }
@@ -136,7 +153,7 @@ fn Fleet.advanced(self, bus: Bus, weather: Weather, traffic: Traffic) -> Bus {
 
 // If every field is full, a bus waits at the gate.
 fn Fleet.turn_away(edit self) {
-  claim @now == old @now and @buses.size == old @buses.size and identical(@atlas, old @atlas)
+  claim @now == old @now and @buses.size == old @buses.size
   claim every number, bus in old @buses {
     @buses[number].score == bus.score
       and @buses[number].position == bus.position

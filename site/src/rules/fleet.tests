@@ -67,6 +67,23 @@ test "a bus keeps its space until it has packed up" {
   expect trial.fleet.has_room(green)
 }
 
+test "each kind of gear takes its own time to unpack, and half as long to pack" {
+  (gear, minutes) =
+    each((Gear.binoculars, 6), (Gear.cameras, 12), (Gear.telescopes, 20), (Gear.observatory, 32))
+  var trial = Trial()
+  trial.fleet.add(gear, green, green)
+  trial.run_until(minutes * 60)
+  expect not trial.fleet.buses[0].is_unpacked()
+  trial.run_until(minutes * 60 + 1)
+  expect trial.fleet.buses[0].is_unpacked()
+
+  trial.send(0, heath)
+  trial.run_until(minutes * 90 + 1)
+  expect trial.fleet.buses[0].position == :parked(green, 0)
+  trial.run_until(minutes * 90 + 2)
+  expect trial.fleet.buses[0].position == :at_gate(green)
+}
+
 test "buses that arrive together fill the fields in order of distance by road" {
   var trial = Trial()
   for _ in 0..6 { trial.fleet.add(:cameras, town, green) }
