@@ -15,6 +15,8 @@ pub fn Place.is_field(self) -> Bool { @spaces > 0 }
 pub data Road { from: Size, to: Size, meters: Size, bend: Point }
 
 pub fn Road.other_end(self, place: Size) -> Size {
+  require place == @from or place == @to
+
   if place == @from { @to } else { @from }
 }
 

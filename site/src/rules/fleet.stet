@@ -1,7 +1,7 @@
 // Every bus on the continent, and the three rules of the game: what scores, that no field is
 // overfilled, and where a bus goes when it's turned away.
 import ./atlas { Atlas }
-import ./bus { Bus, Gear, Position }
+import ./bus { Bus, Gear, Leg, Position }
 import ./eclipse { Second, day_length }
 import ./traffic { Traffic }
 import ./weather { Weather }
@@ -14,6 +14,7 @@ pub type Fleet {
 }
   // A field never takes more buses than it has spaces.
   claim every field, place in @atlas.places { spaces_taken(@buses, field) <= place.spaces }
+  claim every bus in @buses { is_possible(bus, @atlas) }
   // The map never changes, no bus goes missing, and no group ever swaps its gear.
   claim every method {
     identical(@atlas, old @atlas)
@@ -23,6 +24,18 @@ pub type Fleet {
 
 spec fn spaces_taken(buses: [Bus], field: Int) -> Int {
   buses.count(bus => bus.position is :parked(here, _) and here == field)
+}
+
+// A bus only ever drives on one of the map's roads, from one end to the other and at its true
+// length. And no group has unpacked more than it has, so none takes longer to pack than it should.
+spec fn is_possible(bus: Bus, atlas: Atlas) -> Bool {
+  match bus.position {
+    :driving(leg) => atlas.roads.get(leg.road) is some(road)
+      and leg.length == road.meters
+      and ((leg.from, leg.to) == (road.from, road.to) or (leg.from, leg.to) == (road.to, road.from))
+    :at_gate(_) => true
+    :parked(_, unpacked) => unpacked <= bus.gear.unpacking
+  }
 }
 
 pub fn Fleet.new(take atlas: Frozen<Atlas>) -> Fleet {
@@ -46,14 +59,21 @@ pub fn Fleet.add(edit self, gear: Gear, start: Size, destination: Size) {
 }
 
 // An order replaces the bus's destination, even one that it was given when it was turned away. It
-// changes no score and no other bus, and it can't park or unpack anyone.
+// changes no score, and it can't move, park or unpack anyone. At most the bus turns on the spot.
+spec fn has_obeyed(before: Bus, after: Bus, field: Size) -> Bool {
+  has_turned = before.position is :driving(leg) and after.position is :driving(back)
+    and (back.road, back.from, back.to) == (leg.road, leg.to, leg.from)
+    and back.done == leg.length - leg.done
+  after.destination == field
+    and after.turned_away_from is none
+    and after.score == before.score
+    and (after.position == before.position or has_turned)
+}
+
 pub fn Fleet.redirect(edit self, number: Size, field: Size, traffic: Traffic) {
   require number < @buses.size
-  spec before = old @buses[number]
   claim @buses.size == old @buses.size and @now == old @now
-  claim @buses[number].destination == field and @buses[number].score == before.score
-  claim if before.position is not :driving(_) { @buses[number].position == before.position }
-  claim if before.position is :driving(_) { @buses[number].position is :driving(_) }
+  claim has_obeyed(old @buses[number], @buses[number], field)
   claim every other, bus in old @buses { other == number or @buses[other] == bus }
 
   @buses[number] = @buses[number].sent_to(field, traffic)
@@ -91,13 +111,24 @@ spec fn is_headed_rightly(fleet: Fleet, bus: Bus, wanted: Size) -> Bool {
 
 // Nobody who means to stay loses their space or has to unpack again, and nobody skips unpacking.
 // A group that's leaving packs twice as fast as it unpacks, and keeps its space until it has done.
-spec fn is_fair_move(before: Bus, after: Position) -> Bool {
+// A bus parks only from its own field's gate. It gets there road by road, taking the turnings that
+// the traffic advises, and going just as fast as each road is running.
+spec fn is_fair_move(before: Bus, after: Position, traffic: Traffic) -> Bool {
   match before.position {
     :parked(field, unpacked) if field == before.destination =>
       after == :parked(field, min(unpacked + 1, before.gear.unpacking))
     :parked(field, 0) => after == :at_gate(field)
     :parked(field, unpacked) => after == :parked(field, max(unpacked - 2, 0))
-    else => after is not :parked(_, _) or after == :parked(before.destination, 0)
+    :at_gate(field) if field == before.destination =>
+      after == :at_gate(field) or after == :parked(field, 0)
+    :at_gate(place) => after is :driving(leg)
+      and (leg.from, leg.done) == (place, 0)
+      and leg.road == traffic.first_road(place, before.destination)
+    :driving(leg) => {
+      flow = traffic.flows.get(leg.road) else return false
+      if leg.done + flow.speed >= leg.length { return after == :at_gate(leg.to) }
+      after == :driving(Leg { ..leg, done: leg.done + flow.speed })
+    }
   }
 }
 
@@ -110,7 +141,7 @@ pub fn Fleet.tick(edit self, weather: Weather, traffic: Traffic) {
   }
 
   claim every number, bus in old @buses { is_headed_rightly(self, @buses[number], bus.destination) }
-  claim every number, bus in old @buses { is_fair_move(bus, @buses[number].position) }
+  claim every number, bus in old @buses { is_fair_move(bus, @buses[number].position, traffic) }
 
   @advance(weather, traffic)
   @turn_away()
@@ -119,21 +150,22 @@ pub fn Fleet.tick(edit self, weather: Weather, traffic: Traffic) {
 
 fn Fleet.advance(edit self, weather: Weather, traffic: Traffic) {
   claim @now == old @now and @buses.size == old @buses.size
-  claim every number, bus in old @buses { has_advanced(bus, @buses[number], @atlas, weather, @now) }
+  claim every number, bus in old @buses { has_advanced(bus, @buses[number], @atlas, weather, traffic, @now) }
 
   for number in 0..@buses.size { @buses[number] = @advanced(@buses[number], weather, traffic) }
 }
 
-spec fn has_advanced(before: Bus, after: Bus, atlas: Atlas, weather: Weather, second: Int) -> Bool {
+spec fn has_advanced(before: Bus, after: Bus, atlas: Atlas, weather: Weather, traffic: Traffic, second: Int) -> Bool {
   after.score == before.score + (if earns(before, atlas, weather, second) { 1 } else { 0 })
     and after.gear == before.gear
     and after.destination == before.destination
-    and is_fair_move(before, after.position)
+    and is_fair_move(before, after.position, traffic)
 }
 
 // The bus as it is a second later. If it's at its field's gate and there's room, it's let in.
 fn Fleet.advanced(self, bus: Bus, weather: Weather, traffic: Traffic) -> Bus {
-  claim has_advanced(bus, result, @atlas, weather, @now)
+  claim has_advanced(bus, result, @atlas, weather, traffic, @now)
+  claim if is_possible(bus, @atlas) { is_possible(result, @atlas) }
   claim if result.position is :parked(field, _) { bus.is_parked_at(field) or @has_room(field) }
   claim if bus.is_arriving() and @has_room(bus.destination) { result.is_parked_at(bus.destination) }
 

@@ -1,5 +1,6 @@
 import ./eclipse
 import ./routes
+import ./traffic { Flow, Traffic }
 
 test "every place is on dry land, has its own name, and can be reached" (seed: Seed) {
   world = World(seed)
@@ -27,4 +28,35 @@ test "twenty groups start in different places, and there's a space for every bus
   expect Set.of(world.groups.map(group => group.name)).size == 20
   expect world.groups.all(group => world.atlas.places[group.booked].is_field())
   expect world.atlas.places.sum(place => place.spaces) > 20 + world.crowds.rivals.size
+}
+
+// Each cost has to be the least that any first road gives, which only the true cheapest costs are.
+test "distances and routes are the best there are, between every two places in any traffic" (
+  seed: Seed,
+) {
+  atlas = World(seed).atlas
+  var rng = random.new(seed)
+  flows = List.filled_by(atlas.roads.size, _ => Flow.all[rng.below(3)])
+  traffic = Traffic(atlas, flows)
+  for from in 0..atlas.places.size {
+    for to in 0..atlas.places.size {
+      if from == to {
+        expect atlas.distance(from, to) == 0 and traffic.seconds_between(from, to) == 0
+        continue
+      }
+
+      var meters = List<Int>(), seconds = Map<Int, Int>()
+      for index, road in atlas.roads {
+        if road.from != from and road.to != from { continue }
+        next = if road.from == from { road.to } else { road.from }
+        meters.push(road.meters + atlas.distance(next, to))
+        seconds[index] =
+          1 + road.meters.ceil_div(flows[index].speed) + traffic.seconds_between(next, to)
+      }
+
+      expect atlas.distance(from, to) == meters.min()
+      expect traffic.seconds_between(from, to) == seconds.values().min()
+      expect traffic.seconds_between(from, to) == seconds.get(traffic.first_road(from, to))
+    }
+  }
 }
