@@ -67,6 +67,11 @@ pub fn Bus.next_position(self, atlas: Atlas, traffic: Traffic) -> Position {
   }
 }
 
+// The bus as it is once it's let in at its gate.
+pub fn Bus.parked(self) -> Bus {
+  Bus { ..self, position: :parked(@destination, 0), turned_away_from: none }
+}
+
 pub fn first_leg(from: Size, destination: Size, atlas: Atlas, traffic: Traffic) -> Leg {
   road = traffic.first_road(from, destination)
   way = atlas.roads[road]

@@ -61,7 +61,8 @@ pub fn Fleet.add(edit self, gear: Gear, start: Size, destination: Size) {
 // An order replaces the bus's destination, even one that it was given when it was turned away. It
 // changes no score, and it can't move, park or unpack anyone. At most the bus turns on the spot.
 spec fn has_obeyed(before: Bus, after: Bus, field: Size) -> Bool {
-  has_turned = before.position is :driving(leg) and after.position is :driving(back)
+  has_turned = before.position is :driving(leg)
+    and after.position is :driving(back)
     and (back.road, back.from, back.to) == (leg.road, leg.to, leg.from)
     and back.done == leg.length - leg.done
   after.destination == field
@@ -132,6 +133,17 @@ spec fn is_fair_move(before: Bus, after: Position, traffic: Traffic) -> Bool {
   }
 }
 
+// No bus is left standing outside a field that has room, or sees a higher number let in before it.
+spec fn are_let_in_fairly(before: [Bus], after: Fleet) -> Bool {
+  every number, bus in before {
+    if bus.position == :at_gate(bus.destination) and after.buses[number].position == bus.position {
+      not after.has_room(bus.destination) and every later in number + 1..before.size {
+        before[later].position != bus.position or after.buses[later].position is not :parked(_, _)
+      }
+    }
+  }
+}
+
 // Runs one second of the day.
 pub fn Fleet.tick(edit self, weather: Weather, traffic: Traffic) {
   require @now < day_length
@@ -142,36 +154,43 @@ pub fn Fleet.tick(edit self, weather: Weather, traffic: Traffic) {
 
   claim every number, bus in old @buses { is_headed_rightly(self, @buses[number], bus.destination) }
   claim every number, bus in old @buses { is_fair_move(bus, @buses[number].position, traffic) }
+  claim are_let_in_fairly(old @buses, self)
 
+  were_waiting = @buses.map(bus => bus.is_arriving())
   @advance(weather, traffic)
+  @let_in(were_waiting)
   @turn_away()
   @now += 1
 }
 
 fn Fleet.advance(edit self, weather: Weather, traffic: Traffic) {
   claim @now == old @now and @buses.size == old @buses.size
-  claim every number, bus in old @buses { has_advanced(bus, @buses[number], @atlas, weather, traffic, @now) }
+  claim every number, bus in old @buses {
+    has_advanced(bus, @buses[number], @atlas, weather, traffic, @now)
+  }
 
   for number in 0..@buses.size { @buses[number] = @advanced(@buses[number], weather, traffic) }
 }
 
-spec fn has_advanced(before: Bus, after: Bus, atlas: Atlas, weather: Weather, traffic: Traffic, second: Int) -> Bool {
+spec fn has_advanced(
+  before: Bus,
+  after: Bus,
+  atlas: Atlas,
+  weather: Weather,
+  traffic: Traffic,
+  second: Int,
+) -> Bool {
   after.score == before.score + (if earns(before, atlas, weather, second) { 1 } else { 0 })
     and after.gear == before.gear
     and after.destination == before.destination
     and is_fair_move(before, after.position, traffic)
+    and (before.position is :parked(_, _) or after.position is not :parked(_, _))
 }
 
-// The bus as it is a second later. If it's at its field's gate and there's room, it's let in.
+// The bus as it is a second later, unless it's let in.
 fn Fleet.advanced(self, bus: Bus, weather: Weather, traffic: Traffic) -> Bus {
   claim has_advanced(bus, result, @atlas, weather, traffic, @now)
   claim if is_possible(bus, @atlas) { is_possible(result, @atlas) }
-  claim if result.position is :parked(field, _) { bus.is_parked_at(field) or @has_room(field) }
-  claim if bus.is_arriving() and @has_room(bus.destination) { result.is_parked_at(bus.destination) }
-
-  if bus.is_arriving() and @has_room(bus.destination) {
-    return Bus { ..bus, position: :parked(bus.destination, 0), turned_away_from: none }
-  }
 
   place = @atlas.places[bus.destination]
   is_scoring =
@@ -183,6 +202,30 @@ fn Fleet.advanced(self, bus: Bus, weather: Weather, traffic: Traffic) -> Bus {
   }
 }
 
+// This comes after the leavers have gone, so that their spaces go to the lowest numbers too.
+fn Fleet.let_in(edit self, were_waiting: [Bool]) {
+  proved require were_waiting.size == @buses.size
+  proved require every number, bus in @buses { not were_waiting[number] or bus.is_arriving() }
+  claim @now == old @now and @buses.size == old @buses.size
+  claim every number, bus in old @buses {
+    @buses[number] == bus or (were_waiting[number] and @buses[number] == bus.parked())
+  }
+
+  claim every number, bus in old @buses {
+    if were_waiting[number] and @buses[number] == bus {
+      not @has_room(bus.destination) and every later in number + 1..@buses.size {
+        (old @buses)[later].destination != bus.destination or @buses[later] == (old @buses)[later]
+      }
+    }
+  }
+
+  for number, was_waiting in were_waiting {
+    if was_waiting and @has_room(@buses[number].destination) {
+      @buses[number] = @buses[number].parked()
+    }
+  }
+}
+
 // If every field is full, a bus waits at the gate.
 fn Fleet.turn_away(edit self) {
   claim @now == old @now and @buses.size == old @buses.size
@@ -190,6 +233,10 @@ fn Fleet.turn_away(edit self) {
     @buses[number].score == bus.score
       and @buses[number].position == bus.position
       and is_headed_rightly(self, @buses[number], bus.destination)
+  }
+
+  claim every field in 0..@atlas.places.size {
+    spaces_taken(@buses, field) == spaces_taken(old @buses, field)
   }
 
   for number in 0..@buses.size {

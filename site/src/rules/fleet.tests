@@ -98,6 +98,24 @@ test "buses that arrive together fill the fields in order of distance by road" {
   expect trial.fleet.buses[5].position == :at_gate(isle)
 }
 
+test "a space goes to the lower number, even in the second that it's given up" {
+  var trial = Trial()
+  trial.fleet.add(:cameras, heath, green)
+  trial.fleet.add(:cameras, green, green)
+  trial.fleet.add(:cameras, heath, green)
+  trial.run_until(134)
+  trial.send(1, isle)
+
+  // The other two are turned away just as the middle one has packed, and are told to try again.
+  trial.run_until(201)
+  expect trial.fleet.buses.map(bus => bus.turned_away_from) == [green, none, green]
+  trial.send(0, green)
+  trial.send(2, green)
+  trial.run_until(202)
+  expect trial.fleet.buses.map(bus => bus.position)
+    == [:parked(green, 0), :at_gate(green), :at_gate(green)]
+}
+
 test "a bus that was turned away can be redirected, and turns round on the road" {
   var trial = Trial()
   for _ in 0..2 { trial.fleet.add(:cameras, town, green) }
