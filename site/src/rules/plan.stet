@@ -72,7 +72,7 @@ fn seconds_to_park(bus: Bus, traffic: Traffic) -> Int {
 
 fn seconds_to_leave(unpacked: Size) -> Int { unpacked.ceil_div(packing_rate) + 1 }
 
-// Buses move in the order of their numbers, so that settles who's first within a second.
+// Buses are let in in the order of their numbers, so that settles who's first within a second.
 fn count_ahead(fleet: Fleet, traffic: Traffic, number: Size, field: Size, wait: Int) -> Size {
   var count = 0
   for other, bus in fleet.buses {
@@ -82,7 +82,9 @@ fn count_ahead(fleet: Fleet, traffic: Traffic, number: Size, field: Size, wait: 
         count += 1
       }
     } else if bus.position is :parked(here, unpacked) and here == field {
-      if (seconds_to_leave(unpacked), other) > (wait, number) { count += 1 }
+      // A bus is turned away as it reaches a full field, which is a second before it would park.
+      // Only one that's at the gate already can take a space in the second that it's given up.
+      if seconds_to_leave(unpacked) > max(wait - 1, 1) { count += 1 }
     }
   }
 

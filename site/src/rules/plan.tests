@@ -68,6 +68,40 @@ test "a space counts as free if its bus will have packed up and gone in time" {
   expect plan_for(trial, 1, green).free_spaces() == 1
 }
 
+test "a plan knows to the second whether a leaver's space will be free" {
+  // One bus needs 601 seconds to leave Green. The other needs 361 to leave Heath and 201 to drive
+  // there, so it has to be told at least 39 seconds later.
+  (leaver, comer) = each((0, 1), (1, 0))
+  delay = each(37..=41)
+  var trial = Trial()
+  for number in 0..2 {
+    (gear, field) = if number == leaver { (Gear.telescopes, green) } else { (Gear.cameras, heath) }
+    trial.fleet.add(gear, field, field)
+  }
+
+  trial.run_until(2000)
+  trial.send(leaver, town)
+  trial.run_until(2000 + delay)
+  plan = plan_for(trial, comer, green)
+  trial.send(comer, green)
+  trial.run_until(plan.arrives)
+  expect trial.fleet.buses[comer].is_parked_at(green) == (delay >= 39)
+  expect (plan.free_spaces() == 1) == (delay >= 39)
+}
+
+test "a plan lets a bus at the gate have a space that's given up in that second" {
+  var trial = Trial()
+  trial.fleet.add(:cameras, heath, green)
+  trial.fleet.add(:cameras, green, green)
+  trial.run_until(134)
+  trial.send(1, town)
+  trial.run_until(201)
+  expect plan_for(trial, 0, green).free_spaces() == 1
+  trial.send(0, green)
+  trial.run_until(202)
+  expect trial.fleet.buses[0].is_parked_at(green)
+}
+
 test "a bus that's caught by a jam keeps going, and its plan says so" {
   // Green has two roads to Heath here, and the bus has just taken the shorter when that jams.
   bypass = Road { ..county().roads[1], meters: 8400 }
