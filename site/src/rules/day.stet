@@ -3,7 +3,7 @@ import json { Json }
 import ./bus { Bus }
 import ./crowds { rival_gear }
 import ./eclipse { day_length, landfall }
-import ./fleet { Fleet }
+import ./fleet { Fleet, earns, has_obeyed, keeps_the_rules, spaces_taken }
 import ./groups { group_count }
 import ./log { Log }
 import ./plan { Plan }
@@ -35,8 +35,18 @@ pub type Day {
   pub readonly orders: List<Order>,
   pub readonly news: List<News>,
 }
+  // The fleet is on this world's map, and begins with this world's groups.
+  claim identical(@fleet.atlas, @world.atlas)
+  claim @fleet.buses.size >= group_count and @logs.size == group_count
+  claim every number, group in @world.groups { @fleet.buses[number].gear == group.gear }
+  claim every method { identical(@world, old @world) }
 
 pub fn Day.new(take world: Frozen<World>) -> Day {
+  claim identical(result.world, world) and result.fleet.now == 0 and result.orders.is_empty()
+  claim result.fleet.buses == world.groups.map(group => {
+    Bus { gear: group.gear, position: :at_gate(group.start), destination: group.booked }
+  })
+
   var fleet = Fleet(world.atlas)
   for group in world.groups { fleet.add(group.gear, group.start, group.booked) }
   Day {
@@ -69,7 +79,14 @@ fn forecast(world: World, bulletin: Bulletin) -> List<F64> {
 pub fn Day.now(self) -> Int { @fleet.now }
 pub fn Day.is_over(self) -> Bool { @fleet.now == day_length }
 pub fn Day.bulletin(self) -> Bulletin { bulletin_at(@fleet.now) }
-pub fn Day.score(self) -> Int { @fleet.buses[..group_count].sum(bus => bus.score) }
+
+pub fn Day.score(self) -> Int {
+  claim result == total_score(self)
+
+  @fleet.buses[..group_count].sum(bus => bus.score)
+}
+
+spec fn total_score(day: Day) -> Int { day.fleet.buses[..20].sum(bus => bus.score) }
 
 // What the rival coaches scored, scaled to a fleet of the player's size.
 pub fn Day.rivals_score(self) -> Int {
@@ -97,6 +114,22 @@ pub fn Day.steerable(self, group: Size?) -> Size? {
 // Returns false, and does nothing, unless it's one of the player's groups, its eclipse is still to
 // come, and the place is a field.
 pub fn Day.order(edit self, group: Size, field: Size) -> Bool {
+  spec is_field = (old @world).atlas.places.get(field) is some(place) and place.spaces > 0
+  claim result == (group < 20 and not (old @logs)[group].is_sent and is_field)
+  claim if not result { identical(self, old self) }
+  claim if result {
+    has_obeyed((old @fleet).buses[group], @fleet.buses[group], field)
+  }
+
+  claim if result {
+    @orders == old @orders + [Order { second: @fleet.now, group, field }]
+  }
+
+  claim every other, bus in old @fleet.buses { other == group or @fleet.buses[other] == bus }
+  claim @fleet.now == old @fleet.now and @fleet.buses.size == old @fleet.buses.size
+  claim identical(self, Day { ..old self, fleet: @fleet, orders: @orders })
+  claim total_score(self) == total_score(old self)
+
   if group >= group_count or @logs[group].is_sent { return false }
   if @world.atlas.places.get(field)?.is_field() != true { return false }
   @fleet.redirect(group, field, @traffic)
@@ -105,10 +138,22 @@ pub fn Day.order(edit self, group: Size, field: Size) -> Bool {
 }
 
 pub fn Day.run_until(edit self, second: Int) {
+  claim @fleet.now == max(old @fleet.now, min(second, day_length)) and @orders == old @orders
+
   while @now() < min(second, day_length) { @tick() }
 }
 
+// The day keeps the fleet's rules, under its own world's sky. Its score goes up by one for each of
+// the player's groups that earns the second, and the rivals that set out have scored nothing.
 fn Day.tick(edit self) {
+  spec was = old @fleet
+  claim keeps_the_rules(was, @fleet, @world.weather, old @traffic)
+  claim total_score(self)
+    == total_score(old self)
+      + was.buses[..20].count(bus => earns(bus, was.atlas, @world.weather, was.now))
+  claim every rival in @fleet.buses[was.buses.size..] { rival.score == 0 }
+  claim @orders == old @orders
+
   second = @now()
   before = @fleet.buses[..group_count].map(bus => bus)
   @fleet.tick(@world.weather, @traffic)
@@ -144,6 +189,14 @@ fn Day.update_traffic(edit self) {
 }
 
 fn Day.dispatch_rivals(edit self) {
+  spec was = old @fleet
+  claim identical(self, Day { ..old self, fleet: @fleet }) and @fleet.now == was.now
+  claim was.buses.is_prefix_of(@fleet.buses)
+  claim every rival in @fleet.buses[was.buses.size..] { rival.score == 0 }
+  claim every field in 0..was.atlas.places.size {
+    spaces_taken(@fleet.buses, field) == spaces_taken(was.buses, field)
+  }
+
   for rival in @world.crowds.rivals {
     if rival.leaves != @now() { continue }
     @fleet.add(rival_gear, rival.town, rival.choose_field(@fleet, @traffic, @chances))

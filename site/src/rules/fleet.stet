@@ -22,7 +22,7 @@ pub type Fleet {
       and every number, bus in old @buses { @buses[number].gear == bus.gear }
   }
 
-spec fn spaces_taken(buses: [Bus], field: Int) -> Int {
+pub spec fn spaces_taken(buses: [Bus], field: Int) -> Int {
   buses.count(bus => bus.position is :parked(here, _) and here == field)
 }
 
@@ -60,7 +60,7 @@ pub fn Fleet.add(edit self, gear: Gear, start: Size, destination: Size) {
 
 // An order replaces the bus's destination, even one that it was given when it was turned away. It
 // changes no score, and it can't move, park or unpack anyone. At most the bus turns on the spot.
-spec fn has_obeyed(before: Bus, after: Bus, field: Size) -> Bool {
+pub spec fn has_obeyed(before: Bus, after: Bus, field: Size) -> Bool {
   has_turned = before.position is :driving(leg)
     and after.position is :driving(back)
     and (back.road, back.from, back.to) == (leg.road, leg.to, leg.from)
@@ -82,7 +82,7 @@ pub fn Fleet.redirect(edit self, number: Size, field: Size, traffic: Traffic) {
 
 // The rule for scoring: parked and fully unpacked, in the shadow at every instant of the second,
 // and under clear sky.
-spec fn earns(bus: Bus, atlas: Atlas, weather: Weather, second: Int) -> Bool {
+pub spec fn earns(bus: Bus, atlas: Atlas, weather: Weather, second: Int) -> Bool {
   :parked(field, unpacked) = bus.position else return false
   place = atlas.places.get(field) else return false
   field == bus.destination
@@ -144,17 +144,28 @@ spec fn are_let_in_fairly(before: [Bus], after: Fleet) -> Bool {
   }
 }
 
+// All the rules for one second. Any buses that `after` has gained are left out.
+pub spec fn keeps_the_rules(
+  before: Fleet,
+  after: Fleet,
+  weather: Weather,
+  traffic: Traffic,
+) -> Bool {
+  after.now == before.now + 1
+    and after.buses.size >= before.buses.size
+    and are_let_in_fairly(before.buses, after)
+    and every number, bus in before.buses {
+      gain = if earns(bus, before.atlas, weather, before.now) { 1 } else { 0 }
+      after.buses[number].score == bus.score + gain
+        and is_fair_move(bus, after.buses[number].position, traffic)
+        and is_headed_rightly(after, after.buses[number], bus.destination)
+    }
+}
+
 // Runs one second of the day.
 pub fn Fleet.tick(edit self, weather: Weather, traffic: Traffic) {
   require @now < day_length
-  claim @now == old @now + 1 and @buses.size == old @buses.size
-  claim every number, bus in old @buses {
-    @buses[number].score == bus.score + (if earns(bus, @atlas, weather, old @now) { 1 } else { 0 })
-  }
-
-  claim every number, bus in old @buses { is_headed_rightly(self, @buses[number], bus.destination) }
-  claim every number, bus in old @buses { is_fair_move(bus, @buses[number].position, traffic) }
-  claim are_let_in_fairly(old @buses, self)
+  claim keeps_the_rules(old self, self, weather, traffic) and @buses.size == old @buses.size
 
   were_waiting = @buses.map(bus => bus.is_arriving())
   @advance(weather, traffic)

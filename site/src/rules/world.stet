@@ -2,7 +2,7 @@
 import random
 import ./atlas { Atlas }
 import ./crowds { Crowds }
-import ./groups { Group }
+import ./groups { Group, group_count }
 import ./land { Land }
 import ./names
 import ./survey
@@ -22,7 +22,7 @@ pub data World {
   atlas: Frozen<Atlas>,
   groups: List<Group>,
   crowds: Crowds,
-}
+} where groups.size == group_count
 
 pub fn World.new(seed: Seed) -> World {
   var rng = random.new(seed)
