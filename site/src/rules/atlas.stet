@@ -1,5 +1,5 @@
 // The fields and towns of a continent, and the roads between them.
-import ./eclipse { Station }
+import ./eclipse { MapStation }
 import ./routes { Link, Routes }
 import ./track { Point }
 
@@ -7,7 +7,7 @@ import ./track { Point }
 pub type Scenery = shore | farmland | forest | highland
 
 // A town is a place with no spaces. Buses start from towns and pass through them.
-pub data Place { name: Text, at: Point, station: Station, spaces: Size, scenery: Scenery }
+pub data Place { name: Text, at: Point, station: MapStation, spaces: Size, scenery: Scenery }
 
 pub fn Place.is_field(self) -> Bool { @spaces > 0 }
 

@@ -1,6 +1,7 @@
 // One bus, and what it does in a second.
 import ./atlas { Atlas }
-import ./track { Point }
+import ./eclipse { MapStation }
+import ./track { Point, Track }
 import ./traffic { Traffic }
 
 pub table Gear | label: Str    | unpacking: Size {
@@ -47,6 +48,14 @@ pub fn Bus.point(self, atlas: Atlas) -> Point {
   match @position {
     :driving(leg) => atlas.point_along(leg.road, leg.from, F64(leg.done) / F64(leg.length))
     :at_gate(place) | :parked(place, _) => atlas.places[place].at
+  }
+}
+
+// Where the bus is as the shadow sees it. In a field, that's the very station that it's scored by.
+pub fn Bus.station(self, atlas: Atlas, track: Track) -> MapStation {
+  match @position {
+    :driving(_) => track.station_of(@point(atlas))
+    :at_gate(place) | :parked(place, _) => atlas.places[place].station
   }
 }
 

@@ -2,10 +2,10 @@
 import json { Json }
 import ./bus { Bus }
 import ./crowds { rival_gear }
-import ./eclipse { day_length, landfall }
+import ./eclipse { MapStation, Second, day_length, landfall }
 import ./fleet { Fleet, earns, has_obeyed, keeps_the_rules, spaces_taken }
 import ./groups { group_count }
-import ./log { Log }
+import ./log { Log, is_true_account, seconds_in, shows_totality }
 import ./plan { Plan }
 import ./traffic { Traffic }
 import ./weather { Bulletin, bulletin_at }
@@ -39,7 +39,24 @@ pub type Day {
   claim identical(@fleet.atlas, @world.atlas)
   claim @fleet.buses.size >= group_count and @logs.size == group_count
   claim every number, group in @world.groups { @fleet.buses[number].gear == group.gear }
+  // The seconds that a group says it saw are its score, and it has a photograph of a clear
+  // totality, with its gear set up, just if it scored.
+  claim every group, log in @logs {
+    score = @fleet.buses[group].score
+    seconds_in(log.runs, :seen) == score and shows_totality(log.sighting) == (score > 0)
+  }
+  // By the end of the day, every group has sent a photograph.
+  claim if @fleet.now == day_length {
+    every log in @logs { log.is_sent and log.sighting is not none }
+  }
+  claim is_each_announced_once(@logs, @news)
   claim every method { identical(@world, old @world) }
+
+spec fn is_each_announced_once(logs: [Log], news: [News]) -> Bool {
+  every group, log in logs {
+    news.count(item => item.event == :photo(group)) == (if log.is_sent { 1 } else { 0 })
+  }
+}
 
 pub fn Day.new(take world: Frozen<World>) -> Day {
   claim identical(result.world, world) and result.fleet.now == 0 and result.orders.is_empty()
@@ -53,7 +70,7 @@ pub fn Day.new(take world: Frozen<World>) -> Day {
     fleet,
     traffic: Traffic.open(world.atlas),
     chances: forecast(world, 0),
-    logs: List.filled(group_count, Log {}),
+    logs: List.filled(group_count, Log()),
     orders: [],
     news: [],
     world,
@@ -152,30 +169,78 @@ fn Day.tick(edit self) {
     == total_score(old self)
       + was.buses[..20].count(bus => earns(bus, was.atlas, @world.weather, was.now))
   claim every rival in @fleet.buses[was.buses.size..] { rival.score == 0 }
+  claim are_true_accounts(old @logs, @logs, @world, was.buses, was.now)
   claim @orders == old @orders
 
   second = @now()
   before = @fleet.buses[..group_count].map(bus => bus)
   @fleet.tick(@world.weather, @traffic)
-  for group, bus in before {
-    @report_turning_away(group, bus.destination)
-    if second >= nightfall { @keep_log(group, bus, second) }
-  }
-
+  keep_logs(edit @logs, edit @news, @world, before, @fleet.buses, second)
+  for group, bus in before { @report_turning_away(group, bus.destination) }
   if @bulletin() != bulletin_at(second) { @issue_bulletin() }
   if @now() % traffic_interval == 0 { @update_traffic() }
   @dispatch_rivals()
 }
 
+// No log opens before nightfall, and from then on each takes in the second truly.
+spec fn are_true_accounts(
+  before: [Log],
+  after: [Log],
+  world: World,
+  buses: [Bus],
+  second: Int,
+) -> Bool {
+  if second < nightfall { return identical(after, before) }
+  every group, log in before {
+    is_true_account(log, after[group], world, buses[group], second)
+  }
+}
+
+pub proof fn nowhere_is_dark_before_nightfall(station: MapStation, second: Second) {
+  claim if second < nightfall { not station.is_dark_through(second) }
+
+  eclipse.dark_is_near_peak(station, second)
+}
+
+// Notes a second in each group's log, and announces the photographs that are sent in it.
+fn keep_logs(
+  edit logs: List<Log>,
+  edit news: List<News>,
+  world: World,
+  before: [Bus],
+  after: [Bus],
+  second: Second,
+) {
+  proved require logs.size == before.size and before.size <= after.size
+  proved require is_each_announced_once(logs, news)
+  proved require every group, bus in before {
+    (after[group].score > bus.score) == earns(bus, world.atlas, world.weather, second)
+  }
+
+  claim logs.size == old logs.size and are_true_accounts(old logs, logs, world, before, second)
+  claim is_each_announced_once(logs, news)
+  claim if second == day_length - 1 {
+    every log in logs { log.is_sent }
+  }
+
+  claim every group, log in old logs {
+    gain = if after[group].score > before[group].score { 1 } else { 0 }
+    seconds_in(logs[group].runs, :seen) == seconds_in(log.runs, :seen) + gain
+  }
+
+  if second < nightfall { return }
+  for group, bus in before {
+    was_sent = logs[group].is_sent
+    logs[group].note(world, bus, second, after[group].score > bus.score)
+    if logs[group].is_sent and not was_sent {
+      news.push(News { second: second + 1, event: :photo(group) })
+    }
+  }
+}
+
 fn Day.report_turning_away(edit self, group: Size, wanted: Size) {
   destination = @fleet.buses[group].destination
   if destination != wanted { @announce(:turned_away(group, wanted, destination)) }
-}
-
-fn Day.keep_log(edit self, group: Size, before: Bus, second: Int) {
-  if @logs[group].is_sent { return }
-  @logs[group].note(@world, before, second, @fleet.buses[group].score > before.score)
-  if @logs[group].is_sent { @announce(:photo(group)) }
 }
 
 fn Day.issue_bulletin(edit self) {
@@ -203,4 +268,8 @@ fn Day.dispatch_rivals(edit self) {
   }
 }
 
-fn Day.announce(edit self, event: Event) { @news.push(News { second: @now(), event }) }
+fn Day.announce(edit self, event: Event) {
+  proved require event is not :photo(_)
+
+  @news.push(News { second: @now(), event })
+}

@@ -61,6 +61,24 @@ test "whatever the orders, every group reports truly and the day can be replayed
   expect again.fleet.buses == day.fleet.buses and again.news == day.news
 }
 
+test "no group scores once its photograph has gone, even if it chases the shadow east" (seed: Seed) {
+  set_time_limit(120s)
+  var day = new_day(seed), rng = random.new(seed), sent = Map<Int, Log>()
+  fields = day.world.atlas.fields()
+  day.run_until(nightfall - 3600)
+  while not day.is_over() {
+    group = rng.below(group_count)
+    ahead = fields.filter(field => field > day.fleet.buses[group].destination)
+    if ahead.size > 0 { _ = day.order(group, ahead[rng.below(min(ahead.size, 3))]) }
+    day.run_until(day.now() + rng.below(120))
+    for number, log in day.logs {
+      if log.is_sent { expect sent.get_or_insert(number, log) == log }
+    }
+  }
+
+  expect_true_logs(day)
+}
+
 test "a town, a rival and a group that has finished take no orders" {
   var day = new_day(1)
   field = day.world.atlas.fields()[0]

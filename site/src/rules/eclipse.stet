@@ -15,6 +15,9 @@ pub type Meters = Int where -1_000_000 <= it <= 1_000_000
 // line.
 pub data Station { along: Meters, across: Meters }
 
+// A station between the map's west and east edges, whose eclipse begins and ends within the day.
+pub type MapStation = Station where 0 <= it.along <= 720_000
+
 // The seconds from `from` up to `until`, which isn't one of them.
 pub data Span { from: Int, until: Int }
 
@@ -74,4 +77,12 @@ pub fn Station.peak(self) -> Int { landfall + @along.floor_div(shadow_speed) }
 pub proof fn center_is_darkest(near: Station, far: Station, second: Second) {
   require near.along == far.along and near.across.abs() <= far.across.abs()
   claim if far.is_dark_through(second) { near.is_dark_through(second) }
+}
+
+// Nowhere is dark more than 223 seconds from its peak.
+pub proof fn dark_is_near_peak(station: Station, second: Second) {
+  claim if is_shadowed(station, second * 1000) { (second - station.peak()).abs() <= 223 }
+
+  prove station.is_in_shadow(second) == is_shadowed(station, second * 1000)
+  prove if station.reach() is some(reach) { reach <= shadow_radius }
 }

@@ -1,6 +1,7 @@
 // What one group sees of the eclipse, and the moment that it photographs.
 import ./bus { Bus }
-import ./eclipse { Station }
+import ./eclipse { Second, Station, day_length }
+import ./fleet { earns }
 import ./track { Point }
 import ./world { World }
 
@@ -10,7 +11,7 @@ const developing_time = 15
 // What became of one second of darkness.
 pub type Fate = seen | clouded | unready
 
-pub data Run { fate: Fate, seconds: Int }
+pub data Run { fate: Fate, seconds: Int } where seconds > 0
 
 pub type Pose = unpacked | among_crates | on_the_road
 
@@ -24,9 +25,28 @@ pub data Sighting {
   is_dark: Bool,
 }
 
-pub data Log { runs: List<Run> = [], sighting: Sighting? = none, is_sent: Bool = false }
+pub type Log {
+  pub readonly runs: List<Run>,
+  pub readonly sighting: Sighting?,
+  pub readonly is_sent: Bool,
+}
+  claim if @is_sent { @sighting is not none }
+  // The photograph is of a clear totality, with the gear set up, just if the group saw any of one.
+  claim shows_totality(@sighting) == (seconds_in(@runs, :seen) > 0)
+
+pub spec fn shows_totality(sighting: Sighting?) -> Bool {
+  sighting is some(shot) and shot.is_dark and shot.cover < 0.0 and shot.pose == :unpacked
+}
+
+pub spec fn seconds_in(runs: [Run], fate: Fate) -> Int {
+  runs.sum(run => if run.fate == fate { run.seconds } else { 0 })
+}
+
+pub fn Log.new() -> Log { Log { runs: [], sighting: none, is_sent: false } }
 
 pub fn Log.seconds(self, fate: Fate) -> Int {
+  claim result == seconds_in(@runs, fate)
+
   @runs.sum(run => if run.fate == fate { run.seconds } else { 0 })
 }
 
@@ -34,16 +54,51 @@ pub fn Log.dark_seconds(self) -> Int { @runs.sum(run => run.seconds) }
 
 pub fn Log.is_seeing(self) -> Bool { not @is_sent and @runs.last()?.fate == :seen }
 
+// What a second adds to a log. A dark one is counted under its true fate, any new photograph is of
+// this moment, and it's sent 15 seconds after the eclipse has ended where the bus is.
+pub spec fn is_true_account(before: Log, after: Log, world: World, bus: Bus, second: Int) -> Bool {
+  has_earned = earns(bus, world.atlas, world.weather, second)
+  if before.is_sent and not has_earned { return identical(after, before) }
+
+  station = bus.station(world.atlas, world.track)
+  is_dark = station.is_dark_through(second)
+  is_unpacked = bus.position == :parked(bus.destination, bus.gear.unpacking)
+  fate: Fate = if has_earned { :seen } else if is_unpacked { :clouded } else { :unready }
+  is_of_now = after.sighting is some(shot)
+    and (shot.second, shot.station, shot.is_dark) == (second, station, is_dark)
+    and identical(shot.at, bus.point(world.atlas))
+    and identical(shot.cover, world.weather.cover(shot.at, second))
+    and (shot.pose == :unpacked) == is_unpacked
+    and (shot.pose == :on_the_road) == (bus.position is not :parked(_, _))
+  is_due = second >= max(station.darkness().until, station.peak()) + 15
+  (is_of_now or identical(after.sighting, before.sighting))
+    and after.is_sent == (before.is_sent or is_due)
+    and every kind: Fate {
+      seconds_in(after.runs, kind)
+        == seconds_in(before.runs, kind) + (if is_dark and kind == fate { 1 } else { 0 })
+    }
+}
+
 // Notes one second. `bus` is as it was when that began, and the fleet has said whether it scored.
-pub fn Log.note(edit self, world: World, bus: Bus, second: Int, has_scored: Bool) {
-  if @is_sent { return }
+pub fn Log.note(edit self, world: World, bus: Bus, second: Second, has_scored: Bool) {
+  proved require has_scored == earns(bus, world.atlas, world.weather, second)
+  claim is_true_account(old self, self, world, bus, second)
+  claim seconds_in(@runs, :seen) == seconds_in(old @runs, :seen) + (if has_scored { 1 } else { 0 })
+  claim if second == day_length - 1 { @is_sent }
+
+  // No road on these maps lets a bus catch the shadow up again, but if one did, it would count.
+  if @is_sent and not has_scored { return }
   at = bus.point(world.atlas)
-  station = world.track.station_of(at)
-  if (second - station.peak()).abs() > 300 { return }
+  station = bus.station(world.atlas, world.track)
+  proof eclipse.dark_is_near_peak(station, second)
+  if second < station.peak() - 300 { return }
 
   is_dark = station.is_dark_through(second)
   if is_dark {
-    @extend(if has_scored { :seen } else if bus.is_unpacked() { :clouded } else { :unready })
+    extend(
+      edit @runs,
+      if has_scored { :seen } else if bus.is_unpacked() { :clouded } else { :unready },
+    )
   }
 
   sighting = Sighting {
@@ -56,14 +111,18 @@ pub fn Log.note(edit self, world: World, bus: Bus, second: Int, has_scored: Bool
   }
 
   if @sighting is not some(best) or sighting.merit() > best.merit() { @sighting = sighting }
-  @is_sent = second >= max(station.darkness().until, station.peak()) + developing_time
+  if second >= max(station.darkness().until, station.peak()) + developing_time { @is_sent = true }
 }
 
-fn Log.extend(edit self, fate: Fate) {
-  if @runs.last()?.fate == fate {
-    @runs[@runs.size - 1].seconds += 1
+fn extend(edit runs: List<Run>, fate: Fate) {
+  claim every kind: Fate {
+    seconds_in(runs, kind) == seconds_in(old runs, kind) + (if kind == fate { 1 } else { 0 })
+  }
+
+  if runs.last()?.fate == fate {
+    runs[runs.size - 1].seconds += 1
   } else {
-    @runs.push(Run { fate, seconds: 1 })
+    runs.push(Run { fate, seconds: 1 })
   }
 }
 
