@@ -1,5 +1,5 @@
 import test_tabs { css, open_tab, wait }
-import ./helpers { open_game, text_of }
+import ./helpers { open_game, orders_given, text_of }
 
 with test_tabs
 
@@ -13,6 +13,26 @@ test "a reload comes back to the same moment, with the clock stopped" {
   expect "09:00" < paused_at < "09:05"
   tab.reload()
   expect text_of(tab, "#clock") == paused_at and tab.is_visible("Play")
+}
+
+test "a reload keeps each order at the second that it was given" {
+  set_time_limit(120s)
+  tab = open_game(second: 3600)
+  for number in [20, 3] {
+    tab.click("Bus {number}")
+    tab.click("Send to {tab.texts(css("td .name"))[4]}")
+    tab.click("Play")
+    wait(1300ms)
+    tab.click("Pause")
+  }
+
+  // The table has the time at which the picked bus could be ready at each field.
+  (orders, tiles, panel) = (orders_given(tab), text_of(tab, ".tile"), text_of(tab, "aside"))
+  expect orders.map(((group, _)) => group) == [19, 2]
+  tab.reload()
+  tab.click("Bus 3")
+  expect orders_given(tab) == orders
+  expect text_of(tab, ".tile") == tiles and text_of(tab, "aside") == panel
 }
 
 test "a link opens its own eclipse, and a bad one opens the day that was being played" {

@@ -11,6 +11,8 @@ import ./traffic { Traffic }
 import ./weather { Bulletin, bulletin_at }
 import ./world { World }
 
+part replay
+
 // The roads change this often, in seconds.
 const traffic_interval = 5 * 60
 
@@ -51,6 +53,10 @@ pub type Day {
   }
   claim is_each_announced_once(@logs, @news)
   claim every method { identical(@world, old @world) }
+  // Whatever the page does to a day, its orders are enough to play it again.
+  claim every pub method {
+    if is_replayable(old self) { is_replayable(self) }
+  }
 
 spec fn is_each_announced_once(logs: [Log], news: [News]) -> Bool {
   every group, log in logs {
@@ -64,6 +70,13 @@ pub fn Day.new(take world: Frozen<World>) -> Day {
     Bus { gear: group.gear, position: :at_gate(group.start), destination: group.booked }
   })
 
+  claim identical(begun(world), some(result)) and is_replayable(result)
+
+  daybreak(world)
+}
+
+// This is apart from `new`, as `obey` is from `order`, since their claims about replays call it.
+fn daybreak(take world: Frozen<World>) -> Day {
   var fleet = Fleet(world.atlas)
   for group in world.groups { fleet.add(group.gear, group.start, group.booked) }
   Day {
@@ -79,8 +92,13 @@ pub fn Day.new(take world: Frozen<World>) -> Day {
 
 // Nothing but the player's orders is left to chance, so they're enough to play a day again.
 pub fn Day.replay(take world: Frozen<World>, orders: [Order], until: Int) -> Day {
+  claim identical(played(world, orders, until), some(result)) and is_replayable(result)
+
   var day = Day(world)
-  for order in orders {
+  for done, order in orders {
+    invariant identical(after_orders(old world, orders[..done]), some(day))
+    invariant is_replayable(day)
+
     day.run_until(order.second)
     _ = day.order(order.group, order.field)
   }
@@ -146,7 +164,12 @@ pub fn Day.order(edit self, group: Size, field: Size) -> Bool {
   claim @fleet.now == old @fleet.now and @fleet.buses.size == old @fleet.buses.size
   claim identical(self, Day { ..old self, fleet: @fleet, orders: @orders })
   claim total_score(self) == total_score(old self)
+  claim identical(ordered(old self, group, field), some(self))
 
+  @obey(group, field)
+}
+
+fn Day.obey(edit self, group: Size, field: Size) -> Bool {
   if group >= group_count or @logs[group].is_sent { return false }
   if @world.atlas.places.get(field)?.is_field() != true { return false }
   @fleet.redirect(group, field, @traffic)
@@ -156,8 +179,17 @@ pub fn Day.order(edit self, group: Size, field: Size) -> Bool {
 
 pub fn Day.run_until(edit self, second: Int) {
   claim @fleet.now == max(old @fleet.now, min(second, day_length)) and @orders == old @orders
+  claim identical(run_on(old self, second), some(self))
 
-  while @now() < min(second, day_length) { @tick() }
+  while @now() < min(second, day_length) {
+    invariant identical(run_on(old self, second), run_on(self, second))
+    invariant if is_replayable(old self) { is_replayable(self) }
+
+    spec was = self
+    @tick()
+    prove identical(ticked(was), some(self))
+    proof tick_keeps_replayable(was, self)
+  }
 }
 
 // The day keeps the fleet's rules, under its own world's sky. Its score goes up by one for each of

@@ -61,7 +61,9 @@ test "whatever the orders, every group reports truly and the day can be replayed
   expect again.fleet.buses == day.fleet.buses and again.news == day.news
 }
 
-test "no group scores once its photograph has gone, even if it chases the shadow east" (seed: Seed) {
+test "no group scores once its photograph has gone, even if it chases the shadow east" (
+  seed: Seed,
+) {
   set_time_limit(120s)
   var day = new_day(seed), rng = random.new(seed), sent = Map<Int, Log>()
   fields = day.world.atlas.fields()

@@ -1,0 +1,66 @@
+// The proof that a day can be played again from its orders, which is how it's saved.
+part of day
+
+// A day's three steps as plain functions, which claims can call. To a proof, the result is none if
+// the step panics.
+fn begun(world: Frozen<World>) -> Day? { daybreak(world) }
+
+fn ticked(day: Day) -> Day? {
+  var next = copy day
+  next.tick()
+  next
+}
+
+fn ordered(day: Day, group: Size, field: Size) -> Day? {
+  var next = copy day
+  _ = next.obey(group, field)
+  next
+}
+
+spec fn run_on(day: Day, until: Int) -> Day? {
+  decreases day_length - day.fleet.now
+
+  if day.fleet.now >= min(until, day_length) { return day }
+  run_on(try ticked(day), until)
+}
+
+spec fn after_orders(world: Frozen<World>, orders: [Order]) -> Day? {
+  last = orders.last() else return begun(world)
+  day = try after_orders(world, orders[..orders.size - 1])
+  ordered(try run_on(day, last.second), last.group, last.field)
+}
+
+spec fn played(world: Frozen<World>, orders: [Order], until: Int) -> Day? {
+  run_on(try after_orders(world, orders), until)
+}
+
+spec fn is_replayable(day: Day) -> Bool {
+  identical(played(day.world, day.orders, day.fleet.now), some(day))
+}
+
+// Replaying gives back the very same day, down to its rivals, roads, logs and news.
+pub proof fn replay_restores(day: Day) {
+  require is_replayable(day)
+  claim if Day.replay(day.world, day.orders, day.now()) returns again { identical(again, day) }
+}
+
+proof fn tick_keeps_replayable(day: Day, next: Day) {
+  require day.fleet.now < day_length and identical(ticked(day), some(next))
+  claim if is_replayable(day) { is_replayable(next) }
+
+  if after_orders(day.world, day.orders) is some(start) {
+    runs_join(start, day.fleet.now, next.fleet.now)
+  }
+}
+
+proof fn runs_join(day: Day, first: Int, second: Int) {
+  require first <= second
+  decreases day_length - day.fleet.now
+  claim if run_on(day, first) is some(midway) {
+    identical(run_on(midway, second), run_on(day, second))
+  }
+
+  if day.fleet.now < min(first, day_length) and ticked(day) is some(next) {
+    runs_join(next, first, second)
+  }
+}
