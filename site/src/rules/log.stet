@@ -33,9 +33,15 @@ pub type Log {
   claim if @is_sent { @sighting is not none }
   // The photograph is of a clear totality, with the gear set up, just if the group saw any of one.
   claim shows_totality(@sighting) == (seconds_in(@runs, :seen) > 0)
+  // A group that had any darkness at all photographs it.
+  claim (@sighting is some(shot) and shot.is_dark) == (@runs.size > 0)
+
+spec fn shows_corona(sighting: Sighting?) -> Bool {
+  sighting is some(shot) and shot.is_dark and shot.cover < 0.0
+}
 
 pub spec fn shows_totality(sighting: Sighting?) -> Bool {
-  sighting is some(shot) and shot.is_dark and shot.cover < 0.0 and shot.pose == :unpacked
+  shows_corona(sighting) and sighting?.pose == :unpacked
 }
 
 pub spec fn seconds_in(runs: [Run], fate: Fate) -> Int {
@@ -55,7 +61,8 @@ pub fn Log.dark_seconds(self) -> Int { @runs.sum(run => run.seconds) }
 pub fn Log.is_seeing(self) -> Bool { not @is_sent and @runs.last()?.fate == :seen }
 
 // What a second adds to a log. A dark one is counted under its true fate, any new photograph is of
-// this moment, and it's sent 15 seconds after the eclipse has ended where the bus is.
+// this moment, and it's sent 15 seconds after the eclipse has ended where the bus is. A group that
+// sees the corona has it in its photograph, even from the road.
 pub spec fn is_true_account(before: Log, after: Log, world: World, bus: Bus, second: Int) -> Bool {
   has_earned = earns(bus, world.atlas, world.weather, second)
   if before.is_sent and not has_earned { return identical(after, before) }
@@ -71,7 +78,9 @@ pub spec fn is_true_account(before: Log, after: Log, world: World, bus: Bus, sec
     and (shot.pose == :unpacked) == is_unpacked
     and (shot.pose == :on_the_road) == (bus.position is not :parked(_, _))
   is_due = second >= max(station.darkness().until, station.peak()) + 15
+  is_in_view = is_dark and world.weather.is_clear(bus.point(world.atlas), second)
   (is_of_now or identical(after.sighting, before.sighting))
+    and shows_corona(after.sighting) == (shows_corona(before.sighting) or is_in_view)
     and after.is_sent == (before.is_sent or is_due)
     and every kind: Fate {
       seconds_in(after.runs, kind)

@@ -1,7 +1,7 @@
 import ./atlas { Atlas, Place, Road }
 import ./eclipse { landfall }
 import ./fleet { Fleet }
-import ./helpers { Trial, county, green, green_dusk, heath, town }
+import ./helpers { Trial, county, green, green_dusk, heath, isle, town }
 import ./track { Track }
 import ./traffic { Traffic }
 
@@ -38,6 +38,18 @@ test "a group that packs up early sends the last second that scored, and not the
   follow(edit trial, edit log, day_length)
   expect log.runs == [Run { fate: :seen, seconds: 10 }, Run { fate: :unready, seconds: 434 }]
   expect log.sighting?.second == green_dusk + 9 and log.sighting?.pose == :unpacked
+}
+
+test "a group that sees it all from the road or among its crates has a photograph, but no points" {
+  (field, pose) = each((isle, Pose.on_the_road), (green, Pose.among_crates))
+  var trial = Trial { ..Trial(), traffic: Traffic(county(), [:open, :open, :open, :jammed]) }
+  var log = Log()
+  trial.run_until(green_dusk - 300)
+  trial.fleet.add(:telescopes, town, field)
+  follow(edit trial, edit log, day_length)
+  expect trial.fleet.buses[0].score == 0 and log.runs.map(run => run.fate) == [:unready]
+  expect log.is_sent and log.sighting?.pose == pose
+  expect log.sighting?.is_dark == true and log.sighting?.is_clear() == true
 }
 
 fn lone_field(along: F64, across: F64) -> Place {
