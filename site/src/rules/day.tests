@@ -113,3 +113,38 @@ test "the forecast changes at each bulletin, and the roads clog" {
   day.run_until(nightfall)
   expect day.traffic.flows.has(:jammed) and day.fleet.buses.size == 76
 }
+
+test "the odds for each place are always those of the latest bulletin" {
+  var day = new_day(2)
+  for (second, bulletin) in [
+    (0, 0),
+    (5399, 1),
+    (5400, 2),
+    (8100, 3),
+    (13_499, 4),
+    (day_length, 5),
+  ] {
+    day.run_until(second)
+    for index, place in day.world.atlas.places {
+      expect day.chances[index] == day.world.weather.forecast(place.at, bulletin)
+    }
+  }
+}
+
+test "each turning away is reported as it happens, and nothing else is" {
+  var day = new_day(1), expected = List<News>()
+  for group in 0..group_count { _ = day.order(group, day.world.atlas.fields()[23]) }
+  while not day.is_over() {
+    wanted = day.fleet.buses.map(bus => bus.destination)
+    day.run_until(day.now() + 1)
+    for group, bus in day.fleet.buses[..group_count] {
+      if bus.destination == wanted[group] { continue }
+      expect bus.turned_away_from == wanted[group]
+      event = Event.turned_away(group, wanted[group], bus.destination)
+      expected.push(News { second: day.now(), event })
+    }
+  }
+
+  expect expected.size >= 12
+  expect day.news.filter(news => news.event is :turned_away(_, _, _)) == expected
+}

@@ -60,3 +60,18 @@ test "distances and routes are the best there are, between every two places in a
     }
   }
 }
+
+// A day panics, or strands a bus, on a continent that breaks one of these. There are few enough to
+// try them all.
+test "every eclipse has roads that stay on the map and reach everywhere, and room for every bus" {
+  set_time_limit(300s)
+  first = each(0..9) * 1111 + 1
+  for seed in first..first + 1111 {
+    world = World(seed)
+    atlas = world.atlas
+    expect atlas.roads.all(road => road.meters > 0 and 0.0 <= road.bend.x <= track.map_width)
+    expect atlas.fields().all(field => atlas.distance(0, field) < routes.unreachable)
+    expect atlas.towns().all(town => atlas.distance(0, town) < routes.unreachable)
+    expect atlas.places.sum(place => place.spaces) > 20 + world.crowds.rivals.size
+  }
+}
