@@ -53,6 +53,8 @@ pub fn Bus.point(self, atlas: Atlas) -> Point {
 
 // Where the bus is as the shadow sees it. In a field, that's the very station that it's scored by.
 pub fn Bus.station(self, atlas: Atlas, track: Track) -> MapStation {
+  claim if @position is :parked(field, _) { result == atlas.places[field].station }
+
   match @position {
     :driving(_) => track.station_of(@point(atlas))
     :at_gate(place) | :parked(place, _) => atlas.places[place].station

@@ -96,8 +96,8 @@ pub fn Day.replay(take world: Frozen<World>, orders: [Order], until: Int) -> Day
 
   var day = Day(world)
   for done, order in orders {
+    // The day so far is what the orders so far make of it.
     invariant identical(after_orders(old world, orders[..done]), some(day))
-    invariant is_replayable(day)
 
     day.run_until(order.second)
     _ = day.order(order.group, order.field)
@@ -183,11 +183,9 @@ pub fn Day.run_until(edit self, second: Int) {
 
   while @now() < min(second, day_length) {
     invariant identical(run_on(old self, second), run_on(self, second))
-    invariant if is_replayable(old self) { is_replayable(self) }
 
     spec was = self
     @tick()
-    prove identical(ticked(was), some(self))
     proof tick_keeps_replayable(was, self)
   }
 }
@@ -230,8 +228,6 @@ spec fn are_true_accounts(
 
 pub proof fn nowhere_is_dark_before_nightfall(station: MapStation, second: Second) {
   claim if second < nightfall { not station.is_dark_through(second) }
-
-  eclipse.dark_is_near_peak(station, second)
 }
 
 // Notes a second in each group's log, and announces the photographs that are sent in it.

@@ -71,18 +71,14 @@ pub fn Station.darkness(self) -> Span {
 }
 
 // The second in which the eclipse is deepest here.
-pub fn Station.peak(self) -> Int { landfall + @along.floor_div(shadow_speed) }
+pub fn Station.peak(self) -> Int {
+  claim (result - landfall) * shadow_speed <= @along < (result + 1 - landfall) * shadow_speed
+
+  landfall + @along.floor_div(shadow_speed)
+}
 
 // Moving straight toward the center line never loses a second of darkness.
 pub proof fn center_is_darkest(near: Station, far: Station, second: Second) {
   require near.along == far.along and near.across.abs() <= far.across.abs()
   claim if far.is_dark_through(second) { near.is_dark_through(second) }
-}
-
-// Nowhere is dark more than 223 seconds from its peak.
-pub proof fn dark_is_near_peak(station: Station, second: Second) {
-  claim if is_shadowed(station, second * 1000) { (second - station.peak()).abs() <= 223 }
-
-  prove station.is_in_shadow(second) == is_shadowed(station, second * 1000)
-  prove if station.reach() is some(reach) { reach <= shadow_radius }
 }

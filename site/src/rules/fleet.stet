@@ -1,12 +1,12 @@
-// Every bus on the continent, and the three rules of the game: what scores, that no field is
-// overfilled, and where a bus goes when it's turned away.
+// Every bus on the continent, and the rules of the game: what scores, how a bus moves, who gets a
+// space, and where a bus goes when it's turned away.
 import ./atlas { Atlas }
 import ./bus { Bus, Gear, Leg, Position }
 import ./eclipse { Second, day_length }
 import ./traffic { Traffic }
 import ./weather { Weather }
 
-// Other files can't write these fields, so only the functions here have to keep the claim.
+// Other files can't write these fields, so only the functions here have to keep the claims.
 pub type Fleet {
   pub readonly atlas: Frozen<Atlas>,
   pub readonly buses: List<Bus>,

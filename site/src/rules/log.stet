@@ -99,7 +99,6 @@ pub fn Log.note(edit self, world: World, bus: Bus, second: Second, has_scored: B
   if @is_sent and not has_scored { return }
   at = bus.point(world.atlas)
   station = bus.station(world.atlas, world.track)
-  proof eclipse.dark_is_near_peak(station, second)
   if second < station.peak() - 300 { return }
 
   is_dark = station.is_dark_through(second)

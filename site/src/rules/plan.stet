@@ -72,7 +72,7 @@ fn seconds_to_park(bus: Bus, traffic: Traffic) -> Int {
 
 fn seconds_to_leave(unpacked: Size) -> Int { unpacked.ceil_div(packing_rate) + 1 }
 
-// Buses are let in in the order of their numbers, so that settles who's first within a second.
+// Within a second, the lower number is let in first.
 fn count_ahead(fleet: Fleet, traffic: Traffic, number: Size, field: Size, wait: Int) -> Size {
   var count = 0
   for other, bus in fleet.buses {
