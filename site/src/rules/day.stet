@@ -66,6 +66,7 @@ spec fn is_each_announced_once(logs: [Log], news: [News]) -> Bool {
 
 pub fn Day.new(take world: Frozen<World>) -> Day {
   claim identical(result.world, world) and result.fleet.now == 0 and result.orders.is_empty()
+  claim every log in result.logs { log.runs.is_empty() and log.sighting is none }
   claim result.fleet.buses == world.groups.map(group => {
     Bus { gear: group.gear, position: :at_gate(group.start), destination: group.booked }
   })

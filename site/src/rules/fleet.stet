@@ -157,6 +157,7 @@ pub spec fn keeps_the_rules(
     and every number, bus in before.buses {
       gain = if earns(bus, before.atlas, weather, before.now) { 1 } else { 0 }
       after.buses[number].score == bus.score + gain
+        and after.buses[number].gear == bus.gear
         and is_fair_move(bus, after.buses[number].position, traffic)
         and is_headed_rightly(after, after.buses[number], bus.destination)
     }
