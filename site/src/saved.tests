@@ -59,3 +59,27 @@ test "a save that has been tampered with does no harm" {
     expect text_of(tab, "#clock") == "08:00"
   }
 }
+
+test "playing an eclipse from a link leaves the day that was under way as it was" {
+  set_time_limit(120s)
+  tab = open_game(second: 3600)
+  tab.click("Bus 4")
+  tab.click("Send to Damson Wood")
+  tab.visit("/?eclipse=42")
+  tab.click("Play")
+  tab.visit("/?eclipse=1")
+  tab.click("Bus 4")
+  expect text_of(tab, "#clock") == "09:00"
+  expect text_of(tab, "[aria-current=true] .name") == "Damson Wood"
+}
+
+test "a tab that has fallen behind doesn't undo another's orders" {
+  set_time_limit(120s)
+  tab = open_game()
+  behind = open_tab("/")
+  tab.click("Bus 4")
+  tab.click("Send to Damson Wood")
+  clicks = each("Play", "Bus 1|Send to Gorse Cove", "Menu|Start this eclipse again")
+  for label in clicks.split('|') { behind.click(label) }
+  expect orders_given(tab) == [(3, 13)]
+}
