@@ -2,35 +2,33 @@
 import json { Json }
 import router
 import storage
-import ./rules/day { Day, Order }
+import ./rules/day { Day }
 import ./rules/world { Seed, World }
+import ./shelf { Progress, Shelf }
 
 // A newcomer starts on a day when the brochure does badly, and the best gaps are near the edge.
 const first_eclipse = 12
 
-// A day is kept as its orders, and is played again from those.
-data Progress { seed: Seed = 1, second: Int = 0, orders: List<Order> = [] }
-Progress is Json
-
 data Best { seed: Seed, score: Int }
 Best is Json
 
-live progress = storage.slot("progress", Progress {})
+live days = storage.slot("progress", Shelf(first_eclipse))
 live bests = storage.slot("bests", List<Best>())
 
-// The eclipse that the address names, or else the last one played, as far as it had got.
+// This tab's day, as it last read or saved it. It begins with the eclipse that the address names,
+// or else the last one played.
+var seen = @days.value.progress_of(seed_in_address() else @days.value.latest().seed)
+
 pub fn resume() -> Day {
-  last = @progress.found else Progress { seed: first_eclipse }
-  seed = seed_in_address() else last.seed
-  world = Frozen.of(World(seed))
-  if seed == last.seed { Day.replay(world, last.orders, last.second) } else { Day(world) }
+  Day.replay(Frozen.of(World(@seen.seed)), @seen.orders, @seen.second)
 }
 
 fn seed_in_address() -> Seed? { Seed.of(try (try router.query("eclipse")).to_int()) }
 
 pub fn keep(day: Day) {
   (seed, score) = (day.world.seed, day.score())
-  @progress.set(Progress { seed, second: day.now(), orders: day.orders })
+  (progress, last_seen) = (Progress { seed, second: day.now(), orders: day.orders }, @seen)
+  if @days.change(shelf => shelf.put(progress, last_seen)) { @seen = progress }
   if not day.is_over() { return }
   @bests.change(bests => {
     bests.retain(best => best.seed != seed or best.score > score)
