@@ -3,7 +3,6 @@ import widgets/toasts
 import ./game
 import ./map/pointing
 import ./rules/day { Event, nightfall }
-import ./saved
 import ./status { headline }
 
 // `rate` is how many of the day's seconds pass in a real one.
@@ -28,7 +27,7 @@ pub fn stop() { @is_running = false }
 
 pub fn toggle() {
   @is_running = not @is_running and not game.day.is_over()
-  saved.keep(game.day)
+  game.save()
 }
 
 task run {
@@ -59,7 +58,7 @@ fn advance(seconds: Int) {
   }
 
   is_save_due = before / saving_interval != game.day.now() / saving_interval
-  if is_save_due or not @is_running { saved.keep(game.day) }
+  if is_save_due or not @is_running { game.save() }
 }
 
 // Once the shadow is crossing, it's too late to do much about any news, so nothing stops the clock.

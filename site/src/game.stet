@@ -1,20 +1,21 @@
 // The day that's being played, and what the player is looking at.
 import router
 import widgets/dialog
+import widgets/toasts
 import ./clock
 import ./map/backdrop { Overlay }
 import ./map/pointing
 import ./rules/day { Day, Event, nightfall }
 import ./rules/groups { group_count }
-import ./rules/world { Seed, World, last_seed }
+import ./rules/world { Seed, last_seed }
 import ./saved
 
 pub var day = saved.resume()
 
-// This counts the days that have been begun, so that the map can start afresh with each.
+// This counts the days that have been opened, so that the map can start afresh with each.
 pub var attempt = 0
 
-pub var overlay = if @day.now() < nightfall { Overlay.forecast } else { Overlay.live_sky }
+pub var overlay = overlay_for(@day)
 pub var shows_help = false
 pub var shows_album = @day.is_over()
 
@@ -26,6 +27,10 @@ pub var enlarged: Size? = none
 
 // The picked group, if it can still be sent somewhere.
 pub live steered = @day.steerable(@selected)
+
+fn overlay_for(day: Day) -> Overlay {
+  if day.now() < nightfall { :forecast } else { :live_sky }
+}
 
 pub fn set_overlay(chosen: Overlay) { @overlay = chosen }
 pub fn show_help(is_shown: Bool) { @shows_help = is_shown }
@@ -48,7 +53,16 @@ pub fn show_next(step: Int) {
 }
 
 pub fn send(group: Size, field: Size) {
-  if @day.fleet.buses[group].destination != field and @day.order(group, field) { saved.keep(@day) }
+  if @day.fleet.buses[group].destination != field and @day.order(group, field) { save() }
+}
+
+pub fn save() {
+  if not saved.keep(@day) { catch_up() }
+}
+
+fn catch_up() {
+  open(@day.world.seed)
+  toasts.show("This day has been played in another tab, so it goes on from there.", kind: :warning)
 }
 
 // Runs one second of the day, and returns its news.
@@ -79,12 +93,18 @@ action start(seed: Seed) {
 
   clock.stop()
   if not await may_leave_day() { return }
-  @day = Day(Frozen.of(World(seed)))
+  if not saved.give_up() { return catch_up() }
+  open(seed)
+  save()
+}
+
+fn open(seed: Seed) {
+  clock.stop()
+  @day = saved.open(seed)
   @attempt += 1
-  (@overlay, @shows_album, @enlarged) = (:forecast, false, none)
+  (@overlay, @shows_album, @enlarged) = (overlay_for(@day), @day.is_over(), none)
   select(none)
   pointing.zoom_by(0.0)
-  saved.keep(@day)
   router.replace("?eclipse={seed}")
 }
 

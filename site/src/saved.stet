@@ -25,11 +25,28 @@ pub fn resume() -> Day {
 
 fn seed_in_address() -> Seed? { Seed.of(try (try router.query("eclipse")).to_int()) }
 
-pub fn keep(day: Day) {
-  (seed, score) = (day.world.seed, day.score())
-  (progress, last_seen) = (Progress { seed, second: day.now(), orders: day.orders }, @seen)
-  if @days.change(shelf => shelf.put(progress, last_seen)) { @seen = progress }
-  if not day.is_over() { return }
+// Turns this tab to an eclipse, as far as it had got.
+pub fn open(seed: Seed) -> Day {
+  @seen = @days.value.progress_of(seed)
+  resume()
+}
+
+// These two return false, and leave the saved day as it is, if another tab has changed it.
+pub fn keep(day: Day) -> Bool {
+  if day.is_over() { keep_score(day.world.seed, day.score()) }
+  put(Progress { seed: day.world.seed, second: day.now(), orders: day.orders })
+}
+
+pub fn give_up() -> Bool { put(Progress { seed: @seen.seed }) }
+
+fn put(progress: Progress) -> Bool {
+  last_seen = @seen
+  if not @days.change(shelf => shelf.put(progress, last_seen)) { return false }
+  @seen = progress
+  true
+}
+
+fn keep_score(seed: Seed, score: Int) {
   @bests.change(bests => {
     bests.retain(best => best.seed != seed or best.score > score)
     if not bests.any(best => best.seed == seed) { bests.push(Best { seed, score }) }

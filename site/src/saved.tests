@@ -3,6 +3,8 @@ import ./helpers { open_game, orders_given, text_of }
 
 with test_tabs
 
+const catching_up = "This day has been played in another tab, so it goes on from there."
+
 test "a reload comes back to the same moment, with the clock stopped" {
   set_time_limit(120s)
   tab = open_game(second: 3600)
@@ -82,4 +84,47 @@ test "a tab that has fallen behind doesn't undo another's orders" {
   clicks = each("Play", "Bus 1|Send to Gorse Cove", "Menu|Start this eclipse again")
   for label in clicks.split('|') { behind.click(label) }
   expect orders_given(tab) == [(3, 13)]
+
+  expect behind.is_visible(catching_up)
+  behind.click("Bus 20")
+  behind.click("Send to Vetch Sands")
+  expect orders_given(tab) == [(3, 13), (19, 52)]
+}
+
+test "when two tabs run the same day at once, one of them stops" {
+  set_time_limit(120s)
+  tabs = [open_game(), open_tab("/")]
+  tabs[1].set_frame_rate(4)
+  for tab in tabs { tab.click("Play") }
+  wait(4s)
+  states = tabs.map(tab => (text_of(tab, ".play"), tab.is_visible(catching_up)))
+  expect states.sorted() == [("Pause", false), ("Play", true)]
+}
+
+test "two tabs can run different eclipses at once, and both are kept" {
+  set_time_limit(120s)
+  tabs = [open_game(second: 3600), open_tab("/?eclipse=42")]
+  tabs[1].set_frame_rate(4)
+  for tab in tabs { tab.click("Play") }
+  wait(2500ms)
+  for tab in tabs { tab.click("Pause") }
+  times = tabs.map(tab => text_of(tab, "#clock"))
+  expect times[0] > "09:05" and times[1] > "08:05"
+  tabs[0].visit("/?eclipse=42")
+  tabs[1].visit("/?eclipse=1")
+  expect tabs.map(tab => text_of(tab, "#clock")) == times.reversed()
+}
+
+test "a save that fails isn't taken for another tab's" {
+  set_time_limit(120s)
+  tab = open_game(second: 3600)
+  tab.set_storage_full(true)
+  for label in ["Bus 4", "Send to Damson Wood", "Menu", "Start this eclipse again", "Give it up"] {
+    tab.click(label)
+  }
+
+  for label in ["Bus 1", "Send to Gorse Cove", "Bus 4", "Send to Damson Wood"] { tab.click(label) }
+  tab.set_storage_full(false)
+  for label in ["Bus 20", "Send to Vetch Sands"] { tab.click(label) }
+  expect orders_given(tab) == [(0, 0), (3, 13), (19, 52)] and not tab.is_visible(catching_up)
 }

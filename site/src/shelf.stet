@@ -7,7 +7,16 @@ import ./rules/world { Seed }
 pub data Progress { seed: Seed = 1, second: Int = 0, orders: List<Order> = [] }
 pub Progress is Json
 
-pub type Shelf { seed: Seed = 1, second: Int = 0, orders: List<Order> = [] }
+fn Progress.is_begun(self) -> Bool { @second != 0 or not @orders.is_empty() }
+
+// There's a day for each eclipse that has been begun. The first three fields are the latest one.
+pub type Shelf {
+  seed: Seed = 1,
+  second: Int = 0,
+  orders: List<Order> = [],
+  earlier: List<Progress> = [],
+}
+
 pub Shelf is Json
 
 pub fn Shelf.new(seed: Seed) -> Shelf { Shelf { seed } }
@@ -16,7 +25,8 @@ pub fn Shelf.latest(self) -> Progress { Progress { seed: @seed, second: @second,
 
 // An eclipse that hasn't been played is at the start of its day.
 pub fn Shelf.progress_of(self, seed: Seed) -> Progress {
-  if seed == @seed { @latest() } else { Progress { seed } }
+  if seed == @seed { return @latest() }
+  @earlier.first_where(day => day.seed == seed) else Progress { seed }
 }
 
 // Saves a day for a tab that last saw it as `seen`. Returns false if it has changed since then.
@@ -33,6 +43,10 @@ pub fn Shelf.put(edit self, progress: Progress, seen: Progress) -> Bool {
     identical(self, old self)
   }
 
+  if @progress_of(progress.seed) != seen { return false }
+  var others = @earlier.filter(day => day.seed != progress.seed and day.seed != @seed)
+  if @seed != progress.seed and @latest().is_begun() { others.insert(0, @latest()) }
+  @earlier = others
   (@seed, @second, @orders) = (progress.seed, progress.second, progress.orders)
   true
 }
