@@ -88,6 +88,13 @@ pub fn start_another() {
   start((@day.world.seed + Random.below(last_seed - 1)) % last_seed + 1)
 }
 
+// The day that's left is kept.
+pub fn go_back_to(seed: Seed) {
+  _ = saved.keep(@day)
+  open(seed)
+  save()
+}
+
 action start(seed: Seed) {
   skip if running
 

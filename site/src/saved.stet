@@ -19,6 +19,8 @@ live bests = storage.slot("bests", List<Best>())
 // or else the last one played.
 var seen = @days.value.progress_of(seed_in_address() else @days.value.latest().seed)
 
+pub live others_under_way = @days.value.under_way().filter(seed => seed != @seen.seed)
+
 pub fn resume() -> Day {
   Day.replay(Frozen.of(World(@seen.seed)), @seen.orders, @seen.second)
 }

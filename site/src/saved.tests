@@ -128,3 +128,19 @@ test "a save that fails isn't taken for another tab's" {
   for label in ["Bus 20", "Send to Vetch Sands"] { tab.click(label) }
   expect orders_given(tab) == [(0, 0), (3, 13), (19, 52)] and not tab.is_visible(catching_up)
 }
+
+test "the menu leads back to each other day that's under way" {
+  set_time_limit(120s)
+  tab = open_game(second: 3600)
+  tab.visit("/?eclipse=42")
+  tab.click("Play")
+  wait(1300ms)
+  for (seed, earliest, latest) in [(1, "09:00", "09:00"), (42, "08:01", "08:04")] {
+    tab.click("Menu")
+    expect tab.texts(css("[role=menuitem]"))[3..] == ["Back to eclipse {seed}"]
+    tab.click("Back to eclipse {seed}")
+    wait(1s)
+    expect earliest <= text_of(tab, "#clock") <= latest and text_of(tab, ".play") == "Play"
+    expect tab.address() == "/?eclipse={seed}"
+  }
+}

@@ -1,6 +1,7 @@
 // The days that the browser keeps, which all of its tabs share.
 import json { Json }
 import ./rules/day { Order }
+import ./rules/eclipse { day_length }
 import ./rules/world { Seed }
 
 // A day is kept as its orders, and is played again from those.
@@ -29,6 +30,11 @@ pub fn Shelf.progress_of(self, seed: Seed) -> Progress {
   @earlier.first_where(day => day.seed == seed) else Progress { seed }
 }
 
+pub fn Shelf.under_way(self) -> List<Seed> {
+  days = [@latest()] + @earlier
+  days.filter(day => day.is_begun() and day.second < day_length).map(day => day.seed)
+}
+
 // Saves a day for a tab that last saw it as `seen`. Returns false if it has changed since then.
 pub fn Shelf.put(edit self, progress: Progress, seen: Progress) -> Bool {
   // No tab saves over play that it hasn't seen, or changes another eclipse's day.
@@ -49,4 +55,18 @@ pub fn Shelf.put(edit self, progress: Progress, seen: Progress) -> Bool {
   @earlier = others
   (@seed, @second, @orders) = (progress.seed, progress.second, progress.orders)
   true
+}
+
+test "a day is under way once it has been begun, until it ends" {
+  var shelf = Shelf(1)
+  for day in [
+    Progress { seed: 2, second: day_length },
+    Progress { seed: 3, second: day_length - 1 },
+    Progress { seed: 4 },
+    Progress { seed: 5, orders: [Order { second: 0, group: 0, field: 0 }] },
+  ] {
+    expect shelf.put(day, Progress { seed: day.seed })
+  }
+
+  expect shelf.under_way() == [5, 3]
 }

@@ -6,6 +6,7 @@ import ../game
 import ../rules/day { nightfall }
 import ../rules/eclipse { day_length }
 import ../rules/weather { bulletin_count, bulletin_interval }
+import ../saved
 import ../words
 
 pub view TopBar() {
@@ -34,6 +35,9 @@ pub view TopBar() {
       <menus.MenuItem on.click={game.show_help(true)}>"How to play"</menus.MenuItem>
       <menus.MenuItem on.click={game.start_again()}>"Start this eclipse again"</menus.MenuItem>
       <menus.MenuItem on.click={game.start_another()}>"Another eclipse"</menus.MenuItem>
+      for seed in saved.others_under_way {
+        <menus.MenuItem on.click={game.go_back_to(seed)}>"Back to eclipse {seed}"</menus.MenuItem>
+      }
     </menus.Menu>
   </header>
 }
