@@ -11,20 +11,12 @@ pub fn day_at(second: Int, orders: [Order] = []) -> Day {
   Day.replay(Frozen.of(World(1)), orders, second)
 }
 
-// Opens the first eclipse as if it had been played up to this second, with these orders.
-pub fn open_game(second: Int = 0, orders: [Order] = []) -> BrowserTab {
+// Opens an eclipse as if it had been played up to this second, with these orders.
+pub fn open_game(second: Int = 0, orders: [Order] = [], seed: Int = 1) -> BrowserTab {
   tab = open_blank_tab()
   tab.resize(1380, 860)
   tab.set_frame_rate(4)
-  tab.store(
-    :local,
-    "progress",
-    `{"seed":1,"second":`
-      + "{second}"
-      + `,"orders":`
-      + json.encode(orders.map(order => order))
-      + "}",
-  )
+  tab.store(:local, "progress", json.encode(Kept { seed, second, orders }))
   tab.visit("/")
   wait(1s)
   tab

@@ -1,7 +1,9 @@
 import test_tabs { BrowserTab, css, wait }
 import ../helpers { brightness, day_at, open_game }
+import ../rules/day { Day, Order }
 import ../rules/eclipse { day_length }
 import ../rules/track { Point, point }
+import ../rules/world { World }
 
 with test_tabs
 
@@ -39,4 +41,24 @@ test "every group sends a photograph, which shows the corona just if its sky was
   }
 
   expect 3 <= clear <= 17
+}
+
+test "a group that the shadow missed has no corona in its photograph" {
+  set_time_limit(120s)
+
+  // The road between these two fields bends out of the track, where the sky is clear.
+  orders = [
+    Order { second: 0, group: 11, field: 35 },
+    Order { second: 15_900, group: 11, field: 40 },
+  ]
+  day = Day.replay(Frozen.of(World(1115)), orders, day_length)
+  shot = Shot.of(day, 11) else panic("every group has a shot")
+  expect day.logs[11].dark_seconds() == 0 and shot.sighting.cover < 0.0
+
+  tab = open_game(second: day_length, orders: orders, seed: 1115)
+  wait(6s)
+
+  // The sliver of sun is on the side that faces out of the shadow, so look at the other.
+  far_side = shot.sun() - shot.off_center() * shot.moon_radius() * 1.2
+  expect brightness_at(tab, shot, far_side) - brightness_at(tab, shot, shot.sun()) < 40
 }
