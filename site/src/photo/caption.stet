@@ -63,7 +63,7 @@ fn story_of(log: Log, sighting: Sighting) -> Story {
   }
 
   match sighting.pose {
-    :on_the_road => if sighting.is_clear() { :road } else { :blind_road }
+    :on_the_road => if sighting.subject() == :corona { :road } else { :blind_road }
     :among_crates => :crates
     :unpacked => if sighting.cover > rain_cover { :rain } else { :overcast }
   }

@@ -112,7 +112,7 @@ fn draw_gear(pen: Pen, shot: Shot, foot: Point, is_centerpiece: Bool = false) {
       pen,
       foot,
       0.088,
-      if shot.sighting.is_clear() { :peering } else { :waiting },
+      if shot.sighting.subject() == :cloud { :waiting } else { :peering },
     )
     :cameras => silhouettes.telescope(pen, foot, 0.085, 0.1)
     :observatory if is_centerpiece => silhouettes.dome(pen, foot, 0.13)
@@ -123,7 +123,7 @@ fn draw_gear(pen: Pen, shot: Shot, foot: Point, is_centerpiece: Bool = false) {
 fn gesture(shot: Shot, edit rng: Rng) -> Gesture {
   luck = rng.float()
   if shot.sighting.cover > rain_cover and luck < 0.7 { return :sheltering }
-  if not shot.sighting.is_clear() or luck > 0.8 { return :waiting }
+  if shot.sighting.subject() == :cloud or luck > 0.8 { return :waiting }
   if luck < 0.5 and shot.sighting.pose == :unpacked { :cheering } else { :pointing }
 }
 

@@ -61,7 +61,7 @@ fn cloud_color(shot: Shot, puffs: Noise, at: Point) -> Color {
   from_sun = distance(at, sun) / shot.moon_radius()
 
   var opacity = ease(-0.2, 0.16, cover)
-  if sighting.is_clear() {
+  if sighting.subject() != :cloud {
     opacity *= ease(1.6, 4.0, from_sun)
   } else {
     opacity = max(opacity, ease(6.0, 3.0, from_sun + puff * 2.0))

@@ -30,7 +30,7 @@ fn expect_true_logs(day: Day) {
 
     // The photograph shows a clear totality through the group's gear just when it scored.
     sighting = log.sighting else panic("a log that's sent has a sighting")
-    expect (sighting.is_dark and sighting.is_clear() and sighting.pose == :unpacked) == (score > 0)
+    expect (sighting.is_dark and sighting.cover < 0.0 and sighting.pose == :unpacked) == (score > 0)
   }
 }
 

@@ -15,6 +15,9 @@ pub data Run { fate: Fate, seconds: Int } where seconds > 0
 
 pub type Pose = unpacked | among_crates | on_the_road
 
+// What there is to see of the sun. Outside the shadow, a sliver of it is always left.
+pub type Subject = corona | sliver | cloud
+
 // `cover` is the thickness of the cloud overhead, which is negative under a clear sky.
 pub data Sighting {
   second: Int,
@@ -139,7 +142,14 @@ fn pose_of(bus: Bus) -> Pose {
   if bus.position is :parked(_, _) { :among_crates } else { :on_the_road }
 }
 
-pub fn Sighting.is_clear(self) -> Bool { @cover < 0.0 }
+fn Sighting.is_clear(self) -> Bool { @cover < 0.0 }
+
+pub fn Sighting.subject(self) -> Subject {
+  claim (result == :corona) == shows_corona(self)
+  claim (result == :cloud) == not (@cover < 0.0)
+
+  if @is_clear() { :corona } else { :cloud }
+}
 
 // A group photographs a second that scored if it had one, and the nearest to the eclipse's height.
 fn Sighting.merit(self) -> (Bool, Bool, Bool, Int) {
