@@ -15,6 +15,7 @@ type Story =
   | crates
   | road
   | blind_road
+  | missed
 
 const remarks: [(Story, Str)] = [
   (:glory, "Nobody spoke. Then everybody did."),
@@ -45,6 +46,7 @@ const remarks: [(Story, Str)] = [
   (:road, "There it was, over the traffic."),
   (:blind_road, "We spent it on the bus."),
   (:blind_road, "The driver put the headlights on, and that was that."),
+  (:missed, "The shadow went by just across the hedge."),
 ]
 
 // A group picks its remark by its number, so that neighbors don't say the same thing.
@@ -62,6 +64,7 @@ fn story_of(log: Log, sighting: Sighting) -> Story {
     return if sighting.station.across.abs() > 78_000 { :rim } else { :glory }
   }
 
+  if sighting.subject() == :sliver { return :missed }
   match sighting.pose {
     :on_the_road => if sighting.subject() == :corona { :road } else { :blind_road }
     :among_crates => :crates

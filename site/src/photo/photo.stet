@@ -23,7 +23,12 @@ pub view Photo(group: Size, height: Size, delay: Size = 0, ...canvas) {
 }
 
 fn describe(sighting: Sighting) -> Text {
-  subject = if sighting.subject() == :corona { "The eclipsed sun" } else { "Dark clouds" }
+  subject = match sighting.subject() {
+    :corona => "The eclipsed sun"
+    :sliver => "A sliver of sun"
+    :cloud => "Dark clouds"
+  }
+
   match sighting.pose {
     :unpacked => "{subject} over the group and its gear"
     :among_crates => "{subject} over half-open crates"

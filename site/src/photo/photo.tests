@@ -61,4 +61,9 @@ test "a group that the shadow missed has no corona in its photograph" {
   // The sliver of sun is on the side that faces out of the shadow, so look at the other.
   far_side = shot.sun() - shot.off_center() * shot.moon_radius() * 1.2
   expect brightness_at(tab, shot, far_side) - brightness_at(tab, shot, shot.sun()) < 40
+  expect brightness_at(tab, shot, shot.sun() + shot.off_center() * shot.moon_radius() * 1.1) > 150
+
+  tab.click("Photograph from bus 12, 0 seconds")
+  expect tab.attribute(css("#enlarged"), "aria-label") == "A sliver of sun through a bus window"
+  expect tab.texts(css("dialog q")) == ["The shadow went by just across the hedge."]
 }

@@ -18,6 +18,7 @@ type Ray { length: F64, brightness: F64 }
 
 // `pixels` is how many of them there are to a unit.
 pub fn draw_sun(pen: Pen, shot: Shot, pixels: F64) {
+  if not shot.sighting.is_dark { return draw_sliver(pen, shot) }
   (center, radius) = (shot.sun(), shot.moon_radius())
   reach = radius * corona_reach
   image = corona(shot.world.seed, (2.0 * reach * pixels).to_int_clamped(16, 720)).to_image()
@@ -26,6 +27,19 @@ pub fn draw_sun(pen: Pen, shot: Shot, pixels: F64) {
   draw_diamond(pen, shot)
   disc(pen, center, radius, "#04050d")
   draw_beads(pen, shot)
+}
+
+// The least bit of sun drowns out the corona, and with it the outline of the moon.
+fn draw_sliver(pen: Pen, shot: Shot) {
+  (center, radius) = (shot.sun(), shot.moon_radius())
+  outward = shot.off_center().normalize_or_zero() * radius
+  side = outward.y.atan2(outward.x)
+  glow(pen, center + outward, radius * 2.0, rgb(255, 244, 220))
+  for (sweep, width) in [(1.2, 0.04), (0.9, 0.09), (0.55, 0.14)] {
+    pen.begin_path()
+    pen.arc(center.x, center.y, radius, side - sweep, side + sweep)
+    outline(pen, "white", radius * width)
+  }
 }
 
 fn corona(seed: Int, size: Size) -> Raster {

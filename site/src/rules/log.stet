@@ -148,7 +148,7 @@ pub fn Sighting.subject(self) -> Subject {
   claim (result == :corona) == shows_corona(self)
   claim (result == :cloud) == not (@cover < 0.0)
 
-  if @is_clear() { :corona } else { :cloud }
+  if not @is_clear() { :cloud } else if @is_dark { :corona } else { :sliver }
 }
 
 // A group photographs a second that scored if it had one, and the nearest to the eclipse's height.
