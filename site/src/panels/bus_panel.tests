@@ -1,5 +1,6 @@
 import test_tabs { css }
 import ../helpers { open_game, orders_given, text_of }
+import ../rules/eclipse { landfall }
 
 with test_tabs
 
@@ -53,4 +54,14 @@ test "the briefing's outlook is the sum of what each group's own field is worth"
   }
 
   expect outlook == "{sum.with_commas()} s"
+}
+
+test "a group whose darkness has just ended isn't called too late" {
+  set_time_limit(120s)
+
+  // Miller Acre is dark until 643 seconds after landfall.
+  tab = open_game(second: landfall + 650)
+  tab.click("Bus 4")
+  expect text_of(tab, "#tile-4 .tally") == "444 s"
+  expect text_of(tab, "#doing") == "At Miller Acre. Unpacked and ready."
 }

@@ -40,3 +40,10 @@ test "a tile's bar shrinks as its group packs up" {
   share = tab.bounding_box(css("#tile-5 .gear")).width / tab.bounding_box(css("#tile-5")).width
   expect share.is_near(0.75, 0.01) and text_of(tab, "#tile-5 .caption") == "Packing"
 }
+
+test "a tile's corona goes out when its darkness ends" {
+  set_time_limit(120s)
+  (after_landfall, coronas) = each((642, 1), (644, 0))
+  tab = open_game(second: landfall + after_landfall)
+  expect tab.count(css("#tile-4 .seen")) == coronas
+}
