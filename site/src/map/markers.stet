@@ -79,10 +79,8 @@ pub fn draw_field(pen: Pen, layout: Layout, day: Day, field: Size) {
 
 // A field wears a corona while one of the player's groups is watching from it.
 pub fn draw_coronas(pen: Pen, layout: Layout, day: Day) {
-  for group, log in day.logs {
-    if log.is_seeing() {
-      glow(pen, layout.tags[group].spot, 52.0 * layout.unit, rgb(255, 214, 110))
-    }
+  for group, tag in layout.tags {
+    if day.is_scoring(group) { glow(pen, tag.spot, 52.0 * layout.unit, rgb(255, 214, 110)) }
   }
 }
 

@@ -61,13 +61,13 @@ view Prospect(group: Size) {
 
 view Tally(group: Size) {
   live score = game.day.fleet.buses[group].score
-  live is_seeing = game.day.logs[group].is_seeing()
+  live is_scoring = game.day.is_scoring(group)
 
   <span class="window night">
     if game.day.logs[group].is_sent {
       <Photo group={group} height={140} delay={group % 4} class="thumbnail"/>
     } else {
-      <span class="moon" class.seen={@is_seeing}></span>
+      <span class="moon" class.seen={@is_scoring}></span>
     }
   </span>
   <span class="caption tally" class.nothing={@score == 0}>"{@score} s"</span>

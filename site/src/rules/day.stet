@@ -142,6 +142,12 @@ pub fn Day.outlook(self, group: Size) -> Int {
     + (if @logs[group].is_sent { 0 } else { @current_plan(group).expected() })
 }
 
+pub fn Day.is_scoring(self, group: Size) -> Bool {
+  claim result == earns(@fleet.buses[group], @world.atlas, @world.weather, @fleet.now)
+
+  @logs[group].is_seeing()
+}
+
 // The same group, unless its eclipse is over.
 pub fn Day.steerable(self, group: Size?) -> Size? {
   if @logs[try group].is_sent { none } else { group }

@@ -50,6 +50,16 @@ pub fn Plan.best_case(self) -> Int {
 pub fn Plan.expected(self) -> Int { (F64(@best_case()) * @chance).round().to_int_clamped() }
 
 pub fn Plan.verdict(self, now: Int) -> Verdict {
+  // A group that's set up gets no warning. For any other, the verdict says how much it would see.
+  claim if @ready == now { result == :in_time }
+  claim if @ready > now and @darkness.length() > 0 {
+    match result {
+      :in_time | :tight => @best_case() == @darkness.length()
+      :partly_late => 0 < @best_case() < @darkness.length()
+      :too_late | :full => @best_case() == 0
+    }
+  }
+
   if @ready >= @darkness.until { return :too_late }
   if @free_spaces() == 0 { return :full }
   if @ready == now { return :in_time }
