@@ -145,7 +145,7 @@ pub fn Day.outlook(self, group: Size) -> Int {
 pub fn Day.is_scoring(self, group: Size) -> Bool {
   claim result == earns(@fleet.buses[group], @world.atlas, @world.weather, @fleet.now)
 
-  @logs[group].is_seeing()
+  @fleet.is_scoring(@fleet.buses[group], @world.weather)
 }
 
 // The same group, unless its eclipse is over.

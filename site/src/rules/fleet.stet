@@ -91,6 +91,13 @@ pub spec fn earns(bus: Bus, atlas: Atlas, weather: Weather, second: Int) -> Bool
     and weather.is_clear(place.at, second)
 }
 
+pub fn Fleet.is_scoring(self, bus: Bus, weather: Weather) -> Bool {
+  claim result == earns(bus, @atlas, weather, @now)
+
+  place = @atlas.places[bus.destination]
+  bus.is_unpacked() and place.station.is_dark_through(@now) and weather.is_clear(place.at, @now)
+}
+
 // No field with room is nearer to `gate` by road than this one, which has room too.
 spec fn is_nearest_with_room(fleet: Fleet, gate: Size, field: Size) -> Bool {
   (atlas, count) = (fleet.atlas, fleet.atlas.places.size)
@@ -204,13 +211,10 @@ fn Fleet.advanced(self, bus: Bus, weather: Weather, traffic: Traffic) -> Bus {
   claim has_advanced(bus, result, @atlas, weather, traffic, @now)
   claim if is_possible(bus, @atlas) { is_possible(result, @atlas) }
 
-  place = @atlas.places[bus.destination]
-  is_scoring =
-    bus.is_unpacked() and place.station.is_dark_through(@now) and weather.is_clear(place.at, @now)
   Bus {
     ..bus,
     position: bus.next_position(@atlas, traffic),
-    score: bus.score + (if is_scoring { 1 } else { 0 }),
+    score: bus.score + (if @is_scoring(bus, weather) { 1 } else { 0 }),
   }
 }
 

@@ -61,8 +61,6 @@ pub fn Log.seconds(self, fate: Fate) -> Int {
 
 pub fn Log.dark_seconds(self) -> Int { @runs.sum(run => run.seconds) }
 
-pub fn Log.is_seeing(self) -> Bool { not @is_sent and @runs.last()?.fate == :seen }
-
 // What a second adds to a log. A dark one is counted under its true fate, any new photograph is of
 // this moment, and it's sent 15 seconds after the eclipse has ended where the bus is. A group that
 // sees the corona has it in its photograph, even from the road.

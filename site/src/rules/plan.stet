@@ -60,9 +60,9 @@ pub fn Plan.verdict(self, now: Int) -> Verdict {
     }
   }
 
+  if @ready == now { return :in_time }
   if @ready >= @darkness.until { return :too_late }
   if @free_spaces() == 0 { return :full }
-  if @ready == now { return :in_time }
   if @margin() < 0 { return :partly_late }
   if @margin() < safe_margin and @arrives > now { :tight } else { :in_time }
 }
