@@ -114,3 +114,13 @@ test "a bus that's caught by a jam keeps going, and its plan says so" {
   while not trial.fleet.buses[0].is_unpacked() { trial.run_until(trial.fleet.now + 1) }
   expect trial.fleet.now == plan.ready
 }
+
+test "a bus that's called back as it turns onto a road needs a second to reach the gate" {
+  var trial = Trial()
+  trial.fleet.add(:cameras, green, heath)
+  trial.run_until(1)
+  expect plan_for(trial, 0, green).arrives == 3
+  trial.send(0, green)
+  trial.run_until(3)
+  expect trial.fleet.buses[0].position == :parked(green, 0)
+}
