@@ -25,6 +25,19 @@ test "a plan foretells the very second that a group is ready" (
   expect trial.fleet.now == plan.ready
 }
 
+test "a plan foretells the arrival, whichever second of a journey it's made in" {
+  (first, second) = (each(1..=4), each(1..=4))
+  var journey = Trial()
+  journey.fleet.add(:cameras, town, first)
+  while not journey.fleet.buses[0].is_unpacked() {
+    var trial = copy journey
+    trial.send(0, second)
+    while not trial.fleet.buses[0].is_parked_at(second) { trial.run_until(trial.fleet.now + 1) }
+    expect trial.fleet.now == plan_for(journey, 0, second).arrives
+    journey.run_until(journey.fleet.now + 1)
+  }
+}
+
 test "a plan foretells the score under a clear sky" (field: Field, delay: Delay) {
   var trial = Trial()
   trial.run_until(landfall - 2200 + delay)
