@@ -21,7 +21,9 @@ pub fn Leg.reversed(self) -> Leg { Leg { ..self, from: @to, to: @from, done: @le
 
 // How long the rest of this road takes, and then the quickest way on to `place`.
 pub fn Leg.seconds_to(self, place: Size, traffic: Traffic) -> Int {
-  (@length - @done).ceil_div(traffic.flows[@road].speed) + traffic.seconds_between(@to, place)
+  // Even a bus that has turned round at the very start of a road needs a second to get off it.
+  rest = max((@length - @done).ceil_div(traffic.flows[@road].speed), 1)
+  rest + traffic.seconds_between(@to, place)
 }
 
 // Only a parked bus takes up a space. `unpacked` counts the seconds of unpacking that it has done.
