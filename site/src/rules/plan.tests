@@ -1,7 +1,7 @@
 import ./atlas { Atlas, Road }
 import ./bus { Gear }
 import ./eclipse { landfall }
-import ./helpers { Trial, county, edge, green, green_dusk, heath, town }
+import ./helpers { Trial, county, edge, green, green_dusk, heath, isle, town }
 
 type Field = Int where 1 <= it <= 4
 type Delay = Int where 0 <= it <= 2500
@@ -136,4 +136,20 @@ test "a bus that's called back as it turns onto a road needs a second to reach t
   trial.send(0, green)
   trial.run_until(3)
   expect trial.fleet.buses[0].position == :parked(green, 0)
+}
+
+test "a bus that will be turned away doesn't count as taking the space" {
+  var trial = Trial()
+  trial.fleet.add(:telescopes, green, green)
+  trial.fleet.add(:telescopes, edge, edge)
+  trial.run_until(2000)
+
+  // The first bus is still packing when the third comes, and has gone when the second does.
+  trial.send(0, isle)
+  trial.fleet.add(:cameras, town, green)
+  plan = plan_for(trial, 1, green)
+  trial.send(1, green)
+  trial.run_until(plan.arrives)
+  expect trial.fleet.buses[1].is_parked_at(green)
+  expect plan.verdict(2000) == :in_time
 }
