@@ -1,4 +1,5 @@
-import ./atlas { Atlas, Road }
+import random
+import ./atlas { Atlas, Place, Road }
 import ./bus { Gear }
 import ./eclipse { landfall }
 import ./helpers { Trial, county, edge, green, green_dusk, heath, isle, town }
@@ -152,4 +153,29 @@ test "a bus that will be turned away doesn't count as taking the space" {
   trial.run_until(plan.arrives)
   expect trial.fleet.buses[1].is_parked_at(green)
   expect plan.verdict(2000) == :in_time
+}
+
+test "amid any comings and goings, a plan promises a space just if there will be one" (seed: u16) {
+  // Town takes in all who are turned away from Green, and it's so near that they often tie.
+  var rng = random.new(seed)
+  places = county().places
+  atlas = Atlas(
+    [Place { ..places[town], spaces: 6 }, Place { ..places[green], spaces: rng.between(1, 3) }],
+    [Road { ..county().roads[0], meters: 56 }],
+  )
+
+  var crowd = Trial { ..Trial(), fleet: Fleet(Frozen.of(atlas)), traffic: Traffic.open(atlas) }
+  for _ in 0..6 { crowd.fleet.add(:cameras, town, town) }
+  for second in 1..=60 {
+    for _ in 0..rng.below(3) { crowd.send(rng.below(6), rng.below(2)) }
+    for number in 0..6 {
+      plan = plan_for(crowd, number, green)
+      var trial = copy crowd
+      trial.send(number, green)
+      trial.run_until(plan.arrives)
+      expect trial.fleet.buses[number].is_parked_at(green) == (plan.free_spaces() > 0)
+    }
+
+    crowd.run_until(second)
+  }
 }
