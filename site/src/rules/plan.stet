@@ -82,21 +82,31 @@ fn seconds_to_park(bus: Bus, traffic: Traffic) -> Int {
 
 fn seconds_to_leave(unpacked: Size) -> Int { unpacked.ceil_div(packing_rate) + 1 }
 
-// Within a second, the lower number is let in first.
+// A stay is the time that a bus has a space at this field, in seconds from now.
 fn count_ahead(fleet: Fleet, traffic: Traffic, number: Size, field: Size, wait: Int) -> Size {
-  var count = 0
+  var stays = List<Span>(), arrivals = List<Int>()
   for other, bus in fleet.buses {
     if other == number { continue }
     if bus.destination == field {
-      if bus.is_parked_at(field) or (seconds_to_park(bus, traffic), other) < (wait, number) {
-        count += 1
-      }
+      // Within a second, the lower number is let in first.
+      arrival = seconds_to_park(bus, traffic)
+      if bus.is_parked_at(field) or (arrival, other) < (wait, number) { arrivals.push(arrival) }
     } else if bus.position is :parked(here, unpacked) and here == field {
-      // A bus is turned away as it reaches a full field, which is a second before it would park.
-      // Only one that's at the gate already can take a space in the second that it's given up.
-      if seconds_to_leave(unpacked) > max(wait - 1, 1) { count += 1 }
+      stays.push(Span { from: 0, until: seconds_to_leave(unpacked) })
     }
   }
 
-  count
+  for arrival in arrivals.sorted() {
+    is_let_in = count_in_the_way(stays, arrival) < fleet.atlas.places[field].spaces
+    if is_let_in { stays.push(Span { from: arrival, until: Int.max_value() }) }
+  }
+
+  count_in_the_way(stays, wait)
+}
+
+// A bus needs room as it reaches the gate, and again a second later as it parks. So only one that's
+// at the gate already can take a space in the second that it's given up.
+fn count_in_the_way(stays: [Span], arrival: Int) -> Size {
+  at_gate = max(arrival - 1, 1)
+  max(stays.count(stay => stay.has(at_gate)), stays.count(stay => stay.has(arrival)))
 }
