@@ -122,3 +122,17 @@ test "a field's card counts the rivals' spaces as taken too" {
   point_at(tab, Layout(day, camera_of(tab)).places[miller_acre])
   expect tab.texts(css("#field-card p"))[2] == "0 of 4 spaces free now"
 }
+
+test "the arrow keys pan a map that's zoomed in" {
+  set_time_limit(120s)
+  tab = open_game()
+  tab.press_in("Zoom in", "enter")
+  for _ in 0..3 { tab.press("shift+tab") }
+  tab.press("left")
+
+  // An arrow moves the map by a tenth of its width.
+  var zoomed = camera_of(tab)
+  zoomed.zoom_by(2.0)
+  point_at(tab, Layout(day_at(0), zoomed).places[23] + point(zoomed.width / 10.0, 0.0))
+  expect text_of(tab, "#field-card strong") == "Marten Pass"
+}
