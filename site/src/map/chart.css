@@ -14,5 +14,7 @@ canvas {
   touch-action: none;
 }
 
+canvas:focus-visible { outline: 2px solid var(--sun); outline-offset: -2px }
+
 .overlays { position: absolute; top: 0.6rem; left: 0.6rem }
 .over-marker { cursor: pointer }

@@ -20,6 +20,7 @@ pub view Chart() {
     <canvas
       id="map"
       role="img"
+      tabindex="0"
       aria-label="Map of {game.day.world.name}"
       class.over-marker={pointing.is_over_marker}
       on.mount={await keep_drawn(element)}
@@ -28,6 +29,7 @@ pub view Chart() {
       on.pointerup={pointing.lift(event)}
       on.pointercancel={pointing.cancel(event)}
       on.pointerleave={pointing.leave(event)}
+      on.keydown={pointing.press_key(event)}
       on.wheel.prevent={pointing.wheel(event)}
     ></canvas>
     <div class="segmented overlays" role="group" aria-label="Clouds to show">

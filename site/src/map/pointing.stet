@@ -26,6 +26,12 @@ pub fn look_at(at: Point) { @camera.look_at(at) }
 pub fn zoom_by(factor: F64) { @camera.zoom_by(factor) }
 pub fn wheel(event: PointerEvent) { @camera.follow(gestures.wheel(event, always_zooms: true)) }
 
+pub fn press_key(event: KeyEvent) {
+  motion = gestures.key(event, @camera.width, @camera.height) else return
+  event.prevent_default()
+  @camera.follow(motion)
+}
+
 pub fn press(event: PointerEvent) {
   if event.button != 0 { return }
 
