@@ -30,13 +30,14 @@ test "the album opens as the shadow leaves, and its figures add up" {
   expect tab.count(css(".album canvas")) == 20
 }
 
-test "a worse day doesn't replace the best score" {
+test "a better day replaces the best score, and a worse one doesn't" {
   set_time_limit(120s)
+  (best, shown) = each(("6000", "6,000 s"), ("5000", "5,367 s"))
   tab = open_game(second: day_length - 20, orders: [blunder])
-  tab.store(:local, "bests", `[{"seed":1,"score":6000},{"seed":2,"score":7000}]`)
+  tab.store(:local, "bests", `[{"seed":1,"score":` + best + `},{"seed":2,"score":7000}]`)
   tab.click("Play")
   wait(2s)
-  expect tab.texts(css(".album dd"))[2] == "6,000 s"
+  expect tab.texts(css(".album dd"))[2] == shown
 }
 
 test "trying again clears the day, even after a reload" {

@@ -150,6 +150,10 @@ pub fn Day.is_scoring(self, group: Size) -> Bool {
 
 // The same group, unless its eclipse is over.
 pub fn Day.steerable(self, group: Size?) -> Size? {
+  // The page offers an order just when `order` would take one.
+  spec takes_orders = group is some(number) and @logs.get(number)?.is_sent == false
+  claim result == (if takes_orders { group } else { none })
+
   if @logs[try group].is_sent { none } else { group }
 }
 

@@ -148,3 +148,24 @@ test "each turning away is reported as it happens, and nothing else is" {
   expect expected.size >= 12
   expect day.news.filter(news => news.event is :turned_away(_, _, _)) == expected
 }
+
+test "every five minutes the roads follow the holdups and the buses, and they clear again" {
+  var day = new_day(each(1..=4)), cleared = 0
+  for second in 300..=day_length by 300 {
+    before = copy day.traffic.flows
+    day.run_until(second - 1)
+    expect day.traffic.flows == before
+    day.run_until(second)
+    expect day.traffic == Traffic(day.world.atlas, day.world.crowds.flows(day.fleet))
+    for road, flow in day.traffic.flows {
+      if before[road] == :jammed and flow == :open { cleared += 1 }
+    }
+  }
+
+  expect cleared > 0
+}
+
+test "left to the brochure, every group gets to a field and unpacks" {
+  day = Day.replay(Frozen.of(World(each(1..=40))), [], nightfall)
+  expect day.fleet.buses[..group_count].all(bus => bus.is_unpacked())
+}
