@@ -12,9 +12,11 @@ pub view Briefing() {
     <b>"unpacked"</b> ", "
     <b>"in the shadow"</b> " and " <b>"under clear sky"</b> " is a point."
   </p>
-  <p class="prompt">
-    "Each bus is making for the field in the brochure. Drag it to a better one, or pick its tile to see its choices. Then press Play."
-  </p>
+  if game.day.now() < 60 and game.day.orders.is_empty() {
+    <p class="prompt">
+      "Each bus is making for the field in the brochure. Drag it to a better one, or pick its tile to see its choices. Then press Play."
+    </p>
+  }
   <dl>
     <div>
       <dt>"Forecast"</dt><dd id="bulletin">"{game.day.bulletin() + 1} of {bulletin_count}"</dd>
