@@ -48,6 +48,7 @@ pub fn headline(day: Day, event: Event) -> Text {
   match event {
     :bulletin(number) if number == bulletin_count - 1 => "The last forecast is in."
     :bulletin(number) => "Forecast {number + 1} of {bulletin_count} is in."
+    :no_room(group, field) => "Bus {group + 1} will find no room at {places[field].name}."
     :turned_away(group, from, to) =>
       "{places[from].name} is full. Bus {group + 1} is heading for {places[to].name}."
     :photo(group) =>

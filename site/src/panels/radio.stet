@@ -21,12 +21,12 @@ pub view Radio() {
     </header>
     if game.day.news.is_empty() {
       <p class="quiet">
-        "New forecasts will come in here, and word of any bus that's turned away."
+        "New forecasts will come in here, and word of any bus that will find no room or is turned away."
       </p>
     }
     <ol>
       for index, news in reverse game.day.news key index {
-        <li class.trouble={news.event is :turned_away(_, _, _)}>
+        <li class.trouble={news.event is :no_room(_, _) | :turned_away(_, _, _)}>
           <time>{words.clock(news.second)}</time>
           if group_in(news.event) is some(group) {
             <button class="plain" on.click={game.show(group)}>
@@ -44,6 +44,6 @@ pub view Radio() {
 fn group_in(event: Event) -> Size? {
   match event {
     :bulletin(_) => none
-    :turned_away(group, _, _) | :photo(group) => group
+    :no_room(group, _) | :turned_away(group, _, _) | :photo(group) => group
   }
 }

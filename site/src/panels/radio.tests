@@ -1,6 +1,7 @@
 import test_tabs { css, wait }
 import ../helpers { day_at, open_game, orders_given, text_of }
 import ../rules/day { Order }
+import ../rules/helpers as rule_helpers { at, kiln_tor, teasel_tor }
 
 with test_tabs
 
@@ -41,12 +42,41 @@ test "a bus that's turned away says where it's going, and can be sent elsewhere"
   expect tab.is_visible("Play") and text_of(tab, "#tile-4 .caption") == "Diverted"
 
   // Teasel Tor is 42 km away, and the next nearest is Miller Acre at 51.
-  expect text_of(tab, "li.trouble button")
-    == "Bramble Ridge is full. Bus 4 is heading for Teasel Tor."
+  expect tab.texts(css("li.trouble button")) == [
+    "Bramble Ridge is full. Bus 4 is heading for Teasel Tor.",
+    "Bus 4 will find no room at Bramble Ridge.",
+  ]
+
   tab.click("Show bus 4")
   expect text_of(tab, "#doing")
     .starts_with("Turned away from Bramble Ridge, and driving to Teasel Tor.")
   tab.click("Send to Damson Wood")
   expect text_of(tab, "#doing").starts_with("Driving to Damson Wood.")
   expect orders_given(tab) == [(3, 17), (3, 13)]
+}
+
+test "a warning stops the clock, and both its toast and its line lead to the bus" {
+  set_time_limit(120s)
+  warning = "Bus 12 will find no room at Teasel Tor."
+  orders = [Order { second: at(10, 15), group: 11, field: teasel_tor }]
+  tab = open_game(second: at(10, 29), orders: orders)
+  tab.click("Play")
+  wait(2s)
+  expect text_of(tab, "#clock") == "10:31" and tab.is_visible("Play")
+  expect text_of(tab, "li.trouble time") == "10:31" and text_of(tab, "li.trouble button") == warning
+  expect text_of(tab, "#tile-12 .caption") == "No room" and tab.has_text(css(".toasts"), warning)
+  tab.click(each("Show bus 12", warning))
+  expect text_of(tab, "aside h2") == "Shadow Band Brass Band"
+}
+
+test "with the switch off, the clock runs on through warnings, which come lower number first" {
+  set_time_limit(120s)
+  orders = [11, 9].map(group => Order { second: at(10, 15), group, field: kiln_tor })
+  tab = open_game(second: at(10, 15), orders: orders)
+  tab.click("Stop the clock for news")
+  tab.click("Play")
+  wait(2s)
+  expect text_of(tab, "#clock") > "10:18" and tab.is_visible("Pause")
+  expect tab.texts(css("li.trouble button")).reversed()
+    == ["Bus 10 will find no room at Kiln Tor.", "Bus 12 will find no room at Kiln Tor."]
 }

@@ -22,12 +22,16 @@ pub const nightfall = landfall - 4 * 60
 pub data Order { second: Int, group: Size, field: Size }
 pub Order is Json
 
-pub type Event = bulletin(Bulletin) | turned_away(group: Size, from: Size, to: Size) | photo(Size)
+pub type Event =
+  | bulletin(Bulletin)
+  | no_room(group: Size, field: Size)
+  | turned_away(group: Size, from: Size, to: Size)
+  | photo(Size)
 
 pub data News { second: Int, event: Event }
 
 // The player's groups are the fleet's first twenty buses, and the rest are rivals. `chances` has
-// the latest forecast for each place.
+// the latest forecast for each place, and `warned` says which groups have been warned on this trip.
 pub type Day {
   pub readonly world: Frozen<World>,
   pub readonly fleet: Fleet,
@@ -36,10 +40,12 @@ pub type Day {
   pub readonly logs: List<Log>,
   pub readonly orders: List<Order>,
   pub readonly news: List<News>,
+  warned: List<Bool>,
 }
   // The fleet is on this world's map, and begins with this world's groups.
   claim identical(@fleet.atlas, @world.atlas)
   claim @fleet.buses.size >= group_count and @logs.size == group_count
+  claim @warned.size == group_count
   claim every number, group in @world.groups { @fleet.buses[number].gear == group.gear }
   // The seconds that a group says it saw are its score, and it has a photograph of a clear
   // totality, with its gear set up, just if it scored.
@@ -87,6 +93,7 @@ fn daybreak(take world: Frozen<World>) -> Day {
     logs: List.filled(group_count, Log()),
     orders: [],
     news: [],
+    warned: List.filled(group_count, false),
     world,
   }
 }
@@ -173,7 +180,7 @@ pub fn Day.order(edit self, group: Size, field: Size) -> Bool {
 
   claim every other, bus in old @fleet.buses { other == group or @fleet.buses[other] == bus }
   claim @fleet.now == old @fleet.now and @fleet.buses.size == old @fleet.buses.size
-  claim identical(self, Day { ..old self, fleet: @fleet, orders: @orders })
+  claim identical(self, Day { ..old self, fleet: @fleet, orders: @orders, warned: @warned })
   claim total_score(self) == total_score(old self)
   claim identical(ordered(old self, group, field), some(self))
 
@@ -183,6 +190,7 @@ pub fn Day.order(edit self, group: Size, field: Size) -> Bool {
 fn Day.obey(edit self, group: Size, field: Size) -> Bool {
   if group >= group_count or @logs[group].is_sent { return false }
   if @world.atlas.places.get(field)?.is_field() != true { return false }
+  if field != @fleet.buses[group].destination { @warned[group] = false }
   @fleet.redirect(group, field, @traffic)
   @orders.push(Order { second: @now(), group, field })
   true
@@ -221,6 +229,7 @@ fn Day.tick(edit self) {
   if @bulletin() != bulletin_at(second) { @issue_bulletin() }
   if @now() % traffic_interval == 0 { @update_traffic() }
   @dispatch_rivals()
+  if @now() % 60 == 0 and @now() < nightfall { @warn_of_full_fields() }
 }
 
 // No log opens before nightfall, and from then on each takes in the second truly.
@@ -279,7 +288,18 @@ fn keep_logs(
 
 fn Day.report_turning_away(edit self, group: Size, wanted: Size) {
   destination = @fleet.buses[group].destination
-  if destination != wanted { @announce(:turned_away(group, wanted, destination)) }
+  if destination == wanted { return }
+  @warned[group] = false
+  @announce(:turned_away(group, wanted, destination))
+}
+
+// This comes last in its second, so that it goes by the very plans that the tiles then show.
+fn Day.warn_of_full_fields(edit self) {
+  for group in 0..group_count {
+    if @warned[group] or @current_plan(group).verdict(@now()) != :full { continue }
+    @warned[group] = true
+    @announce(:no_room(group, @fleet.buses[group].destination))
+  }
 }
 
 fn Day.issue_bulletin(edit self) {

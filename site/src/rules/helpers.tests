@@ -64,3 +64,14 @@ pub fn Trial.run_until(edit self, second: Int) {
 }
 
 pub fn Trial.send(edit self, number: Size, field: Size) { @fleet.redirect(number, field, @traffic) }
+
+// The second of the day at which the clock shows this time.
+pub fn at(hour: Int, minute: Int, second: Int = 0) -> Int { ((hour - 8) * 60 + minute) * 60 + second }
+
+// These fields are on the continent of eclipse 1.
+pub const gannet_ridge = 16
+pub const teasel_tor = 20
+pub const kiln_tor = 21
+pub const yarrow_ridge = 22
+pub const marten_pass = 23
+pub const lark_tor = 32
