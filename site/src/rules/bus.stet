@@ -26,20 +26,24 @@ pub fn Leg.seconds_to(self, place: Size, traffic: Traffic) -> Int {
   rest + traffic.seconds_between(@to, place)
 }
 
-// Only a parked bus takes up a space. `unpacked` counts the seconds of unpacking that it has done.
+// `unpacked` counts the seconds of unpacking that a parked bus has done.
 pub type Position = driving(Leg) | at_gate(Size) | parked(field: Size, unpacked: Size)
 
+// A bus takes up a space where it's parked, and one at its destination while it has a hold.
 pub data Bus {
   gear: Gear,
   position: Position,
   destination: Size,
   score: Size = 0,
   turned_away_from: Size? = none,
+  has_hold: Bool = false,
 }
 
 pub fn Bus.is_parked_at(self, field: Int) -> Bool {
   @position is :parked(here, _) and here == field
 }
+
+pub fn Bus.has_hold_at(self, field: Int) -> Bool { @has_hold and @destination == field }
 
 // A group that has been told to leave has started packing, so it's no longer unpacked.
 pub fn Bus.is_unpacked(self) -> Bool { @position == :parked(@destination, @gear.unpacking) }
@@ -82,7 +86,7 @@ pub fn Bus.next_position(self, atlas: Atlas, traffic: Traffic) -> Position {
 
 // The bus as it is once it's let in at its gate.
 pub fn Bus.parked(self) -> Bus {
-  Bus { ..self, position: :parked(@destination, 0), turned_away_from: none }
+  Bus { ..self, position: :parked(@destination, 0), turned_away_from: none, has_hold: false }
 }
 
 pub fn first_leg(from: Size, destination: Size, atlas: Atlas, traffic: Traffic) -> Leg {
@@ -91,8 +95,8 @@ pub fn first_leg(from: Size, destination: Size, atlas: Atlas, traffic: Traffic) 
   Leg { road, from, to: way.other_end(from), done: 0, length: way.meters }
 }
 
-// The bus as it is once it's told to go to `field`. If that's a change of plan, it turns round on
-// the road when that's quicker.
+// The bus as it is once it's told to go to `field`. If that's a change of plan, it gives up any
+// hold, and turns round on the road when that's quicker.
 pub fn Bus.sent_to(self, field: Size, traffic: Traffic) -> Bus {
   var position = @position
   if field != @destination
@@ -101,5 +105,5 @@ pub fn Bus.sent_to(self, field: Size, traffic: Traffic) -> Bus {
     position = :driving(leg.reversed())
   }
 
-  Bus { ..self, position, destination: field, turned_away_from: none }
+  Bus { ..self, position, destination: field, turned_away_from: none, has_hold: @has_hold_at(field) }
 }

@@ -36,3 +36,11 @@ test "a rival goes for the best forecast that has room" {
   trial.run_until(200)
   expect rival.choose_field(trial.fleet, trial.traffic, chances) == isle
 }
+
+test "a rival passes over a field whose last space is held" {
+  rival = Rival { leaves: 0, town, whims: List.filled(5, 1.0) }
+  var trial = Trial()
+  trial.fleet.add(:cameras, edge, heath)
+  expect trial.hold(0)
+  expect rival.choose_field(trial.fleet, trial.traffic, [1.0, 0.1, 0.9, 0.2, 0.6]) == isle
+}

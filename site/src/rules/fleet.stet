@@ -12,9 +12,11 @@ pub type Fleet {
   pub readonly buses: List<Bus>,
   pub readonly now: Second,
 }
-  // A field never takes more buses than it has spaces.
+  // A field's parked buses and held spaces together never outnumber its spaces.
   claim every field, place in @atlas.places { spaces_taken(@buses, field) <= place.spaces }
   claim every bus in @buses { is_possible(bus, @atlas) }
+  // No bus has two spaces at one field.
+  claim every bus in @buses { not (bus.has_hold and bus.is_parked_at(bus.destination)) }
   // The map never changes, no bus goes missing, and no group ever swaps its gear.
   claim every method {
     identical(@atlas, old @atlas)
@@ -24,6 +26,7 @@ pub type Fleet {
 
 pub spec fn spaces_taken(buses: [Bus], field: Int) -> Int {
   buses.count(bus => bus.position is :parked(here, _) and here == field)
+    + buses.count(bus => bus.has_hold and bus.destination == field)
 }
 
 // A bus only ever drives on one of the map's roads, from one end to the other and at its true
@@ -47,8 +50,16 @@ pub fn Fleet.new(take atlas: Frozen<Atlas>) -> Fleet {
 pub fn Fleet.has_room(self, field: Size) -> Bool {
   claim result == (spaces_taken(@buses, field) < @atlas.places[field].spaces)
 
-  @buses.count(bus => bus.is_parked_at(field)) < @atlas.places[field].spaces
+  @free_spaces(field) > 0
 }
+
+pub fn Fleet.free_spaces(self, field: Size) -> Int {
+  claim result == @atlas.places[field].spaces - spaces_taken(@buses, field)
+
+  @atlas.places[field].spaces - @buses.count(bus => bus.is_parked_at(field)) - @held_spaces(field)
+}
+
+pub fn Fleet.held_spaces(self, field: Size) -> Int { @buses.count(bus => bus.has_hold_at(field)) }
 
 // A new bus starts on the road, packed, with no score.
 pub fn Fleet.add(edit self, gear: Gear, start: Size, destination: Size) {
@@ -60,6 +71,7 @@ pub fn Fleet.add(edit self, gear: Gear, start: Size, destination: Size) {
 
 // An order replaces the bus's destination, even one that it was given when it was turned away. It
 // changes no score, and it can't move, park or unpack anyone. At most the bus turns on the spot.
+// It ends a hold just if it's for a different field.
 pub spec fn has_obeyed(before: Bus, after: Bus, field: Size) -> Bool {
   has_turned = before.position is :driving(leg)
     and after.position is :driving(back)
@@ -68,6 +80,7 @@ pub spec fn has_obeyed(before: Bus, after: Bus, field: Size) -> Bool {
   after.destination == field
     and after.turned_away_from is none
     and after.score == before.score
+    and after.has_hold == (before.has_hold and field == before.destination)
     and (after.position == before.position or has_turned)
 }
 
@@ -78,6 +91,18 @@ pub fn Fleet.redirect(edit self, number: Size, field: Size, traffic: Traffic) {
   claim every other, bus in old @buses { other == number or @buses[other] == bus }
 
   @buses[number] = @buses[number].sent_to(field, traffic)
+}
+
+// Holds a space for a bus at the field that it's heading for.
+pub fn Fleet.hold(edit self, number: Size) {
+  require number < @buses.size
+  proved require @has_room(@buses[number].destination)
+  proved require not @buses[number].is_parked_at(@buses[number].destination)
+  claim @buses.size == old @buses.size and @now == old @now
+  claim @buses[number] == Bus { ..old @buses[number], has_hold: true }
+  claim every other, bus in old @buses { other == number or @buses[other] == bus }
+
+  @buses[number].has_hold = true
 }
 
 // The rule for scoring: parked and fully unpacked, in the shadow at every instant of the second,
@@ -106,10 +131,10 @@ spec fn is_nearest_with_room(fleet: Fleet, gate: Size, field: Size) -> Bool {
   }
 }
 
-// The rule for a bus that was heading for `wanted`. If it's at that gate and the field is full, it
-// now heads for the nearest one with room, if there is one. Otherwise it keeps its destination.
+// The rule for a bus that was heading for `wanted`. If it's at that gate with no hold and the field
+// is full, it now heads for the nearest one with room, if any. Otherwise it keeps its destination.
 spec fn is_headed_rightly(fleet: Fleet, bus: Bus, wanted: Size) -> Bool {
-  is_refused = bus.position == :at_gate(wanted) and not fleet.has_room(wanted)
+  is_refused = bus.position == :at_gate(wanted) and not bus.has_hold and not fleet.has_room(wanted)
   if is_refused and (any field in 0..fleet.atlas.places.size { fleet.has_room(field) }) {
     is_nearest_with_room(fleet, wanted, bus.destination)
   } else {
@@ -140,12 +165,25 @@ spec fn is_fair_move(before: Bus, after: Position, traffic: Traffic) -> Bool {
   }
 }
 
-// No bus is left standing outside a field that has room, or sees a higher number let in before it.
+// A bus that holds a space is never turned away, or kept waiting at the gate. Time ends a hold just
+// when its bus parks there, and never begins one.
+spec fn is_hold_honored(before: Bus, after: Bus) -> Bool {
+  if not before.has_hold { return not after.has_hold }
+  is_let_in = after.position == :parked(before.destination, 0)
+  after.destination == before.destination
+    and is_let_in == (before.position == :at_gate(before.destination))
+    and after.has_hold == not is_let_in
+}
+
+// No bus is left standing outside a field that has room, or sees a higher number let in before it
+// without a hold.
 spec fn are_let_in_fairly(before: [Bus], after: Fleet) -> Bool {
   every number, bus in before {
     if bus.position == :at_gate(bus.destination) and after.buses[number].position == bus.position {
       not after.has_room(bus.destination) and every later in number + 1..before.size {
-        before[later].position != bus.position or after.buses[later].position is not :parked(_, _)
+        before[later].position != bus.position
+          or before[later].has_hold
+          or after.buses[later].position is not :parked(_, _)
       }
     }
   }
@@ -167,6 +205,7 @@ pub spec fn keeps_the_rules(
         and after.buses[number].gear == bus.gear
         and is_fair_move(bus, after.buses[number].position, traffic)
         and is_headed_rightly(after, after.buses[number], bus.destination)
+        and is_hold_honored(bus, after.buses[number])
     }
 }
 
@@ -202,6 +241,7 @@ spec fn has_advanced(
   after.score == before.score + (if earns(before, atlas, weather, second) { 1 } else { 0 })
     and after.gear == before.gear
     and after.destination == before.destination
+    and after.has_hold == before.has_hold
     and is_fair_move(before, after.position, traffic)
     and (before.position is :parked(_, _) or after.position is not :parked(_, _))
 }
@@ -229,18 +269,22 @@ fn Fleet.let_in(edit self, were_waiting: [Bool]) {
 
   claim every number, bus in old @buses {
     if were_waiting[number] and @buses[number] == bus {
-      not @has_room(bus.destination) and every later in number + 1..@buses.size {
-        (old @buses)[later].destination != bus.destination or @buses[later] == (old @buses)[later]
-      }
+      not bus.has_hold
+        and not @has_room(bus.destination)
+        and every later in number + 1..@buses.size {
+          (old @buses)[later].destination != bus.destination
+            or (old @buses)[later].has_hold
+            or @buses[later] == (old @buses)[later]
+        }
     }
   }
 
   for number, was_waiting in were_waiting {
-    if was_waiting and @has_room(@buses[number].destination) {
-      @buses[number] = @buses[number].parked()
-    }
+    if was_waiting and @has_space_for(@buses[number]) { @buses[number] = @buses[number].parked() }
   }
 }
+
+fn Fleet.has_space_for(self, bus: Bus) -> Bool { bus.has_hold or @has_room(bus.destination) }
 
 // If every field is full, a bus waits at the gate.
 fn Fleet.turn_away(edit self) {
@@ -248,6 +292,7 @@ fn Fleet.turn_away(edit self) {
   claim every number, bus in old @buses {
     @buses[number].score == bus.score
       and @buses[number].position == bus.position
+      and @buses[number].has_hold == bus.has_hold
       and is_headed_rightly(self, @buses[number], bus.destination)
   }
 
@@ -257,7 +302,7 @@ fn Fleet.turn_away(edit self) {
 
   for number in 0..@buses.size {
     bus = @buses[number]
-    if not bus.is_arriving() or @has_room(bus.destination) { continue }
+    if not bus.is_arriving() or @has_space_for(bus) { continue }
     field = @nearest_with_room(bus.destination) else continue
     @buses[number] = Bus { ..bus, destination: field, turned_away_from: bus.destination }
   }

@@ -134,3 +134,47 @@ test "a jam slows a bus to a quarter of its speed" {
   trial.run_until(402)
   expect trial.fleet.buses[0].position == :parked(green, 0)
 }
+
+test "a holder parks as promptly as at an empty field, ahead of a lower number" {
+  var trial = Trial()
+  for _ in 0..2 { trial.fleet.add(:cameras, town, green) }
+  expect trial.hold(1)
+  trial.run_until(101)
+  expect trial.fleet.buses.map(bus => bus.destination) == [heath, green]
+  trial.run_until(102)
+  expect trial.fleet.buses[1].position == :parked(green, 0) and not trial.fleet.buses[1].has_hold
+}
+
+test "a bus at the gate loses the last space to a hold, and passes over another that's held" {
+  var trial = Trial()
+  trial.fleet.add(:cameras, green, green)
+  trial.fleet.add(:cameras, isle, green)
+  trial.fleet.add(:cameras, isle, heath)
+  expect trial.hold(1) and trial.hold(2)
+  trial.run_until(1)
+  expect trial.fleet.buses[0].turned_away_from == green and trial.fleet.buses[0].destination == edge
+}
+
+test "a holder that's packing up elsewhere has both spaces until it has packed" {
+  var trial = Trial()
+  trial.fleet.add(:telescopes, green, green)
+  trial.run_until(2000)
+  trial.send(0, heath)
+  expect trial.hold(0)
+  trial.run_until(2600)
+  expect not trial.fleet.has_room(green) and not trial.fleet.has_room(heath)
+  trial.run_until(2601)
+  expect trial.fleet.has_room(green) and not trial.fleet.has_room(heath)
+}
+
+test "an order for a different field frees a held space at once, and for good" {
+  var trial = Trial()
+  trial.fleet.add(:cameras, town, green)
+  expect trial.hold(0)
+  trial.send(0, green)
+  expect not trial.fleet.has_room(green)
+  trial.send(0, heath)
+  expect trial.fleet.has_room(green) and trial.fleet.has_room(heath)
+  trial.send(0, green)
+  expect trial.fleet.has_room(green)
+}

@@ -65,6 +65,14 @@ pub fn Trial.run_until(edit self, second: Int) {
 
 pub fn Trial.send(edit self, number: Size, field: Size) { @fleet.redirect(number, field, @traffic) }
 
+// Holds a space for a bus if it can have one, and says whether it did.
+pub fn Trial.hold(edit self, number: Size) -> Bool {
+  bus = @fleet.buses[number]
+  if bus.is_parked_at(bus.destination) or not @fleet.has_room(bus.destination) { return false }
+  @fleet.hold(number)
+  true
+}
+
 // The second of the day at which the clock shows this time.
 pub fn at(hour: Int, minute: Int, second: Int = 0) -> Int { ((hour - 8) * 60 + minute) * 60 + second }
 
