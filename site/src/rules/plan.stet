@@ -9,7 +9,7 @@ const safe_margin = 10 * 60
 
 pub type Verdict = in_time | tight | partly_late | too_late | full
 
-// `rivals` counts the other buses that will have a space by the time this one gets there.
+// `rivals` counts the other buses that will have or hold a space by the time this one gets there.
 pub data Plan {
   field: Size,
   arrives: Int,
@@ -87,7 +87,9 @@ fn count_ahead(fleet: Fleet, traffic: Traffic, number: Size, field: Size, wait: 
   var stays = List<Span>(), arrivals = List<Int>()
   for other, bus in fleet.buses {
     if other == number { continue }
-    if bus.destination == field {
+    if bus.has_hold_at(field) {
+      stays.push(Span { from: 0, until: Int.max_value() })
+    } else if bus.destination == field {
       // Within a second, the lower number is let in first.
       arrival = seconds_to_park(bus, traffic)
       if bus.is_parked_at(field) or (arrival, other) < (wait, number) { arrivals.push(arrival) }
@@ -96,8 +98,10 @@ fn count_ahead(fleet: Fleet, traffic: Traffic, number: Size, field: Size, wait: 
     }
   }
 
+  // If this bus holds a space, the others have one fewer to share.
+  own = if fleet.buses[number].has_hold_at(field) { 1 } else { 0 }
   for arrival in arrivals.sorted() {
-    is_let_in = count_in_the_way(stays, arrival) < fleet.atlas.places[field].spaces
+    is_let_in = count_in_the_way(stays, arrival) + own < fleet.atlas.places[field].spaces
     if is_let_in { stays.push(Span { from: arrival, until: Int.max_value() }) }
   }
 

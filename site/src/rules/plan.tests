@@ -155,7 +155,25 @@ test "a bus that will be turned away doesn't count as taking the space" {
   expect plan.verdict(2000) == :in_time
 }
 
-test "amid any comings and goings, a plan promises a space just if there will be one" (seed: u16) {
+test "a holder's plan has its space, and the plan of a bus that's ahead of it doesn't" {
+  var trial = Trial()
+  trial.fleet.add(:cameras, town, heath)
+  trial.fleet.add(:cameras, edge, heath)
+  expect trial.hold(0)
+  expect plan_for(trial, 0, heath).verdict(0) == :in_time
+    and plan_for(trial, 0, heath).expected() == 222
+  expect plan_for(trial, 1, heath).verdict(0) == :full
+
+  // The hold is for Heath alone.
+  trial.fleet.add(:cameras, green, green)
+  expect plan_for(trial, 0, green).verdict(0) == :full
+    and plan_for(trial, 1, edge).free_spaces() == 2
+}
+
+test "amid any comings, goings and holds, a plan promises a space just if there will be one" (
+  seed: u16,
+  has_holds: Bool,
+) {
   // Town takes in all who are turned away from Green, and it's so near that they often tie.
   var rng = random.new(seed)
   places = county().places
@@ -168,12 +186,14 @@ test "amid any comings and goings, a plan promises a space just if there will be
   for _ in 0..6 { crowd.fleet.add(:cameras, town, town) }
   for second in 1..=60 {
     for _ in 0..rng.below(3) { crowd.send(rng.below(6), rng.below(2)) }
+    if has_holds and rng.chance(0.4) { _ = crowd.hold(rng.below(6)) }
     for number in 0..6 {
       plan = plan_for(crowd, number, green)
       var trial = copy crowd
       trial.send(number, green)
       trial.run_until(plan.arrives)
       expect trial.fleet.buses[number].is_parked_at(green) == (plan.free_spaces() > 0)
+      if crowd.fleet.buses[number].has_hold_at(green) { expect plan.free_spaces() > 0 }
     }
 
     crowd.run_until(second)
