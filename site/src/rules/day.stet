@@ -11,6 +11,7 @@ import ./traffic { Traffic }
 import ./weather { Bulletin, bulletin_at }
 import ./world { World }
 
+part calls
 part replay
 
 // The roads change this often, in seconds.
@@ -19,7 +20,8 @@ const traffic_interval = 5 * 60
 // The shadow can't be over land before this.
 pub const nightfall = landfall - 4 * 60
 
-pub data Order { second: Int, group: Size, field: Size }
+// Calls are kept among the orders, since it matters which came first within a second.
+pub data Order { second: Int, group: Size, field: Size, is_call: Bool = false }
 pub Order is Json
 
 pub type Event =
@@ -58,6 +60,9 @@ pub type Day {
     every log in @logs { log.is_sent and log.sighting is not none }
   }
   claim is_each_announced_once(@logs, @news)
+  // The player makes at most six calls, and no rival ever holds a space.
+  claim calls_made(@orders) <= 6
+  claim every number, bus in @fleet.buses { number < 20 or not bus.has_hold }
   claim every method { identical(@world, old @world) }
   // Whatever the page does to a day, its orders are enough to play it again.
   claim every pub method {
@@ -108,7 +113,7 @@ pub fn Day.replay(take world: Frozen<World>, orders: [Order], until: Int) -> Day
     invariant identical(after_orders(old world, orders[..done]), some(day))
 
     day.run_until(order.second)
-    _ = day.order(order.group, order.field)
+    _ = if order.is_call { day.call(order.group) } else { day.order(order.group, order.field) }
   }
 
   day.run_until(until)

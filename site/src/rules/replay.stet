@@ -1,7 +1,7 @@
 // The proof that a day can be played again from its orders, which is how it's saved.
 part of day
 
-// A day's three steps as plain functions, which claims can call. To a proof, the result is none if
+// A day's four steps as plain functions, which claims can call. To a proof, the result is none if
 // the step panics.
 fn begun(world: Frozen<World>) -> Day? { daybreak(world) }
 
@@ -17,6 +17,12 @@ fn ordered(day: Day, group: Size, field: Size) -> Day? {
   next
 }
 
+fn called(day: Day, group: Size) -> Day? {
+  var next = copy day
+  _ = next.phone_ahead(group)
+  next
+}
+
 spec fn run_on(day: Day, until: Int) -> Day? {
   decreases day_length - day.fleet.now
 
@@ -26,8 +32,8 @@ spec fn run_on(day: Day, until: Int) -> Day? {
 
 spec fn after_orders(world: Frozen<World>, orders: [Order]) -> Day? {
   last = orders.last() else return begun(world)
-  day = try after_orders(world, orders[..orders.size - 1])
-  ordered(try run_on(day, last.second), last.group, last.field)
+  day = try run_on(try after_orders(world, orders[..orders.size - 1]), last.second)
+  if last.is_call { called(day, last.group) } else { ordered(day, last.group, last.field) }
 }
 
 spec fn played(world: Frozen<World>, orders: [Order], until: Int) -> Day? {
@@ -38,7 +44,7 @@ spec fn is_replayable(day: Day) -> Bool {
   identical(played(day.world, day.orders, day.fleet.now), some(day))
 }
 
-// Replaying gives back the very same day, down to its rivals, roads, logs and news.
+// Replaying gives back the very same day, down to its rivals, roads, holds, logs and news.
 pub proof fn replay_restores(day: Day) {
   require is_replayable(day)
   claim if Day.replay(day.world, day.orders, day.now()) returns again { identical(again, day) }

@@ -1,0 +1,68 @@
+// Phoning ahead to hold a space.
+part of day
+
+const calls_a_day = 6
+
+pub type Refusal = finished | parked | has_hold | no_calls | no_room
+
+spec fn calls_made(orders: [Order]) -> Int { orders.count(order => order.is_call) }
+
+pub fn Day.calls_left(self) -> Int {
+  claim result == 6 - calls_made(@orders)
+
+  calls_a_day - @orders.count(order => order.is_call)
+}
+
+// Why a call for this group would be refused if it were heading for `field`, or none if it
+// wouldn't.
+pub fn Day.refusal(self, group: Size, field: Size) -> Refusal? {
+  bus = @fleet.buses[group]
+  if @logs[group].is_sent { return :finished }
+  if bus.is_parked_at(field) { return :parked }
+  if bus.has_hold_at(field) { return :has_hold }
+  if @calls_left() == 0 { return :no_calls }
+  if @fleet.has_room(field) { none } else { :no_room }
+}
+
+// The rule for a call. It takes no notice of who else is on the way.
+spec fn is_granted(day: Day, group: Size) -> Bool {
+  if group >= 20 { return false }
+  bus = day.fleet.buses[group]
+  not day.logs[group].is_sent
+    and not (bus.position is :parked(here, _) and here == bus.destination)
+    and not bus.has_hold
+    and calls_made(day.orders) < 6
+    and spaces_taken(day.fleet.buses, bus.destination)
+      < day.world.atlas.places[bus.destination].spaces
+}
+
+// Spends a call to hold a space where this group is heading. Returns false, and does nothing, if
+// it's refused.
+pub fn Day.call(edit self, group: Size) -> Bool {
+  claim result == is_granted(old self, group)
+  claim if not result { identical(self, old self) }
+  claim if result {
+    bus = (old @fleet).buses[group]
+    @fleet.buses[group] == Bus { ..bus, has_hold: true }
+      and @orders
+        == old @orders
+          + [Order { second: @fleet.now, group, field: bus.destination, is_call: true }]
+  }
+
+  claim every other, bus in old @fleet.buses { other == group or @fleet.buses[other] == bus }
+  claim @fleet.now == old @fleet.now and @fleet.buses.size == old @fleet.buses.size
+  claim identical(self, Day { ..old self, fleet: @fleet, orders: @orders })
+  claim identical(called(old self, group), some(self))
+
+  @phone_ahead(group)
+}
+
+// This is apart from `call`, since that one's claim about replays calls it.
+fn Day.phone_ahead(edit self, group: Size) -> Bool {
+  if group >= group_count { return false }
+  field = @fleet.buses[group].destination
+  if @refusal(group, field) is not none { return false }
+  @fleet.hold(group)
+  @orders.push(Order { second: @now(), group, field, is_call: true })
+  true
+}
