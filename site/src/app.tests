@@ -38,6 +38,8 @@ test "the page fits a phone, and a bus can be sent from there" with test_tabs {
   expect tab.bounding_box(css("#map")).height > 250.0 and not tab.is_disabled("Zoom out")
   tab.click("Send to Vetch Sands")
   expect orders_given(tab) == [(19, 52)]
+  tab.click("Hold a space")
+  expect text_of(tab, "#calls") == "5" and tab.is_visible("Held")
 }
 
 test "a whole day, played by always taking the top choice, beats the brochure" with test_tabs {

@@ -68,7 +68,8 @@ fn break_news(event: Event) {
       game.set_overlay(:forecast)
       toasts.show(headline(game.day, event), duration: 3s)
     }
-    :no_room(group, _) | :turned_away(group, _, _) => offer_to_show(group, headline(game.day, event))
+    :no_room(group, _) | :turned_away(group, _, _) =>
+      offer_to_show(group, headline(game.day, event))
     :photo(_) => return
   }
 

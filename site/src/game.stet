@@ -56,6 +56,10 @@ pub fn send(group: Size, field: Size) {
   if @day.fleet.buses[group].destination != field and @day.order(group, field) { save() }
 }
 
+pub fn call(group: Size) {
+  if @day.call(group) { save() }
+}
+
 pub fn save() {
   if not saved.keep(@day) { catch_up() }
 }

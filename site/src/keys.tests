@@ -39,3 +39,13 @@ test "the clock waits while the help is open" {
   wait(2s)
   expect text_of(tab, "#clock") > "08:03"
 }
+
+test "H spends no call with no bus picked, or while the help or the menu is open" {
+  set_time_limit(120s)
+  tab = open_game()
+  for key in ["h", "n", "?", "h"] { tab.press(key) }
+  tab.click("Got it")
+  tab.click("Menu")
+  tab.press("h")
+  expect text_of(tab, "#calls") == "6"
+}

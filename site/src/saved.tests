@@ -1,5 +1,7 @@
 import test_tabs { css, open_tab, wait }
 import ./helpers { open_game, orders_given, text_of }
+import ./rules/day { Order }
+import ./rules/helpers as rule_helpers { at, teasel_tor }
 
 with test_tabs
 
@@ -54,6 +56,7 @@ test "a save that has been tampered with does no harm" {
   for text in [
     "nonsense",
     `{"seed":0}`,
+    `{"seed":1,"orders":[{"second":0,"group":70,"field":999,"is_call":true}]}`,
     `{"seed":1,"second":-5,"orders":[{"second":-9,"group":70,"field":999}]}`,
   ] {
     tab.store(:local, "progress", text)
@@ -143,4 +146,48 @@ test "the menu leads back to each other day that's under way" {
     expect earliest <= text_of(tab, "#clock") <= latest and text_of(tab, ".play") == "Play"
     expect tab.address() == "/?eclipse={seed}"
   }
+}
+
+test "a reload keeps the hold, the calls and the warning, and starting again gives six calls" {
+  set_time_limit(300s)
+  orders = [Order { second: at(10, 15), group: 11, field: teasel_tor }]
+  tab = open_game(second: at(10, 31), orders: orders)
+  for label in ["Bus 12", "Hold a space", "Fast", "Play"] { tab.click(label) }
+
+  // The clock stops for the forecast.
+  wait(4s)
+  tab.reload()
+  expect text_of(tab, "#clock") == "11:00" and text_of(tab, "#calls") == "5"
+  expect text_of(tab, "#tile-12 .held") == "Held" and text_of(tab, "li.trouble time") == "10:31"
+  expect text_of(tab, "li.trouble button") == "Bus 12 will find no room at Teasel Tor."
+
+  for label in ["Stop the clock for news", "Fast", "Play"] { tab.click(label) }
+  wait(35s)
+  expect text_of(tab, ".album h2") == "6,101 seconds of totality"
+  expect tab.texts(css(".album dd"))[0] == "5,711 s"
+  tab.click("Try this eclipse again")
+  expect text_of(tab, "#clock") == "08:00" and text_of(tab, "#calls") == "6"
+}
+
+test "a call is saved at once, and a tab that has fallen behind doesn't undo it" {
+  set_time_limit(120s)
+  tab = open_game()
+  behind = open_tab("/")
+  for label in ["Bus 1", "Hold a space"] { tab.click(label) }
+  for label in ["Bus 2", "Hold a space"] { behind.click(label) }
+  expect behind.is_visible(catching_up) and text_of(behind, "#calls") == "5"
+  expect text_of(behind, ".tile:has(.held) b") == "1"
+}
+
+test "a day that was saved before there were calls opens with all six, and with its warnings" {
+  set_time_limit(120s)
+  tab = open_game()
+  tab.store(
+    :local,
+    "progress",
+    `{"seed":1,"second":9600,"orders":[{"second":8100,"group":11,"field":20}],"earlier":[]}`,
+  )
+  tab.reload()
+  expect text_of(tab, "#clock") == "10:40" and text_of(tab, "#calls") == "6"
+  expect text_of(tab, "li.trouble button") == "Bus 12 will find no room at Teasel Tor."
 }

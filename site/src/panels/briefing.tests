@@ -18,3 +18,10 @@ test "with no orders, the brochure's prompt goes at 08:01" {
   tab = open_game(second: second)
   expect text_of(tab, "#clock") == time and tab.count(css(".prompt")) == prompts
 }
+
+test "a call leaves the brochure's prompt up, since it's still true" {
+  set_time_limit(120s)
+  tab = open_game()
+  for label in ["Bus 4", "Hold a space", "Let go of this bus"] { tab.click(label) }
+  expect text_of(tab, "#calls") == "5" and tab.count(css(".prompt")) == 1
+}

@@ -30,12 +30,45 @@ pub view BusPanel(group: Size) {
     <p id="doing" class="verdict-{plan.verdict(game.day.now()).name}">
       "{doing(game.day, group)} " <span>{advice(plan, game.day.now())}</span>
     </p>
+    <Call group={group}/>
     <Choices group={group} key={group}/>
     <p class="hint">
       "Pick a field here or on the map. Its worth is the seconds that this group could watch there, times the odds of a clear sky."
     </p>
   } else {
+    <p id="call">{word_on_call(game.day, group)}</p>
     <Postcard group={group}/>
+  }
+}
+
+// The button isn't `disabled`, since it would then lose the focus as soon as it had been used.
+view Call(group: Size) {
+  live refusal = game.day.refusal(group, game.day.fleet.buses[group].destination)
+
+  <div class="call">
+    <button
+      class="small"
+      aria-disabled={@refusal is not none}
+      aria-describedby="call"
+      on.click={game.call(group)}
+    >
+      <Icon name={icons.phone}/>"Hold a space"
+    </button>
+    <p id="call" role="status">{word_on_call(game.day, group)}</p>
+  </div>
+}
+
+// What a call would do, or why it would be refused.
+fn word_on_call(day: Day, group: Size) -> Text {
+  field = day.fleet.buses[group].destination
+  name = day.world.atlas.places[field].name
+  refusal = day.refusal(group, field) else return "Spend a call to be sure of a space at {name}."
+  match refusal {
+    :finished => "Its photograph has gone, so it takes no orders or calls."
+    :parked => "It's already parked at {name}."
+    :has_hold => "It holds a space at {name}."
+    :no_calls => "You have no calls left."
+    :no_room => "{name} has no room now."
   }
 }
 

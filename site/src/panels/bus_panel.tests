@@ -1,6 +1,8 @@
-import test_tabs { css }
+import test_tabs { css, wait }
 import ../helpers { open_game, orders_given, text_of }
+import ../rules/day { Order }
 import ../rules/eclipse { landfall }
+import ../rules/helpers as rule_helpers { at, teasel_tor }
 
 with test_tabs
 
@@ -64,4 +66,61 @@ test "a group whose darkness has just ended isn't called too late" {
   tab.click("Bus 4")
   expect text_of(tab, "#tile-4 .tally") == "444 s"
   expect text_of(tab, "#doing") == "At Miller Acre. Unpacked and ready."
+}
+
+test "the button or H holds a space, and the tile says so until the bus has parked" {
+  set_time_limit(120s)
+  orders = [Order { second: at(10, 15), group: 11, field: teasel_tor }]
+  tab = open_game(second: at(10, 31), orders: orders)
+  expect text_of(tab, ".calls") == "6 calls left"
+  tab.click("Bus 12")
+  expect text_of(tab, "#call") == "Spend a call to be sure of a space at Teasel Tor."
+  expect text_of(tab, "#tile-12 .caption") == "No room" and tab.count(css(".tile .held")) == 0
+  if each(true, false) { tab.click("Hold a space") } else { tab.press("h") }
+  expect text_of(tab, "#calls") == "5"
+    and text_of(tab, "#call") == "It holds a space at Teasel Tor."
+  expect text_of(tab, "#tile-12 .held") == "Held" and tab.count(css(".tile .held")) == 1
+  expect text_of(tab, "#tile-12 .caption") == "Driving"
+
+  tab.click("Let go of this bus")
+  tab.click("Stop the clock for news")
+  tab.click("Fast")
+  tab.click("Play")
+  wait(11s)
+  expect text_of(tab, "#clock") > "12:12" and tab.count(css(".tile .held")) == 0
+}
+
+test "the panel says why a call is refused, and none is spent" {
+  set_time_limit(120s)
+  tab = open_game(second: at(10, 15))
+  tab.click("Bus 12")
+  tab.click("Send to Kiln Tor")
+  tab.press("h")
+  expect text_of(tab, "#call") == "Kiln Tor has no room now."
+  tab.click("Bus 13")
+  tab.press("h")
+  expect text_of(tab, "#call") == "It's already parked at Ember Meadow."
+  expect text_of(tab, "#calls") == "6" and tab.count(css(".tile .held")) == 0
+}
+
+test "the calls run out after six" {
+  set_time_limit(120s)
+  tab = open_game()
+  var counts = List<Text>()
+  for _ in 1..=7 {
+    for key in ["n", "h", "h"] { tab.press(key) }
+    counts.push(text_of(tab, "#calls"))
+  }
+
+  expect counts == ["5", "4", "3", "2", "1", "0", "0"]
+  expect text_of(tab, "#call") == "You have no calls left." and tab.count(css(".tile .held")) == 6
+}
+
+test "a group that has sent its photograph takes no call" {
+  set_time_limit(120s)
+  tab = open_game(second: landfall + 700)
+  tab.click("Bus 1")
+  tab.press("h")
+  expect text_of(tab, "#call") == "Its photograph has gone, so it takes no orders or calls."
+  expect text_of(tab, "#calls") == "6"
 }

@@ -36,6 +36,19 @@ nav {
 
 .face { display: block }
 
+.held {
+  position: absolute;
+  top: 0;
+  right: 0;
+  padding-inline: 0.2rem;
+  border-bottom-left-radius: 6px;
+  background: white;
+  color: #0d1424;
+  font-size: 0.66rem;
+  font-weight: 700;
+  line-height: 1.15rem;
+}
+
 .window {
   position: relative;
   display: grid;

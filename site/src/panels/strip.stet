@@ -36,6 +36,7 @@ view Tile(group: Size) {
     <b class="badge-number" style.background-color={@status.color}>"{group + 1}"</b>
     <span id="news-{group + 1}" class="face">
       if @has_begun { <Tally group={group}/> } else { <Prospect group={group}/> }
+      if game.day.fleet.buses[group].has_hold { <span class="held">"Held"</span> }
     </span>
   </button>
 }

@@ -47,3 +47,13 @@ test "a tile's corona goes out when its darkness ends" {
   tab = open_game(second: landfall + after_landfall)
   expect tab.count(css("#tile-4 .seen")) == coronas
 }
+
+test "a holder's tile keeps its warning, and still says Held once its eclipse has come" {
+  set_time_limit(120s)
+  (second, caption) = each((14_400, "Too late"), (landfall + 1500, "0 s"))
+  tab = open_game(second: second, orders: [
+    Order { second: 14_400, group: 0, field: 45 },
+    Order { second: 14_400, group: 0, field: 45, is_call: true },
+  ])
+  expect text_of(tab, "#tile-1 .held") == "Held" and text_of(tab, "#tile-1 .caption") == caption
+}

@@ -34,12 +34,15 @@ time { font-size: 1.25rem; font-weight: 700; font-variant-numeric: tabular-nums;
 .past { left: 0; background: var(--sun) }
 .rail i { width: 3px; background: var(--background) }
 
-.score { min-width: 5.5rem; color: var(--muted-foreground); font-size: 0.75rem; text-align: right }
-.score strong { display: block; color: var(--sun); font-size: 1.4rem; font-variant-numeric: tabular-nums; line-height: 1.1 }
+.calls, .score { color: var(--muted-foreground); font-size: 0.75rem; text-align: right; white-space: nowrap }
+.calls { min-width: 3.2rem }
+.score { min-width: 5.5rem }
+strong { display: block; color: var(--foreground); font-size: 1.4rem; font-variant-numeric: tabular-nums; line-height: 1.1 }
+.score strong { color: var(--sun) }
 
 @media (max-width: 1000px) {
   header { flex-wrap: wrap; gap: 0.35rem 0.6rem; padding: 0.4rem 0.6rem }
-  .title { flex: 1 0 calc(100% - 10rem); gap: 0.6rem }
+  .title { flex: 1 0 calc(100% - 13.8rem); gap: 0.6rem }
   .controls, .timeline { order: 1 }
   .controls { gap: 0.4rem }
   .controls .segmented button { padding-inline: 0.45rem }
@@ -47,5 +50,6 @@ time { font-size: 1.25rem; font-weight: 700; font-variant-numeric: tabular-nums;
 }
 
 @media (max-width: 520px) {
-  #coming { display: none }
+  #coming, .corona { display: none }
+  h1 { font-size: 1rem }
 }

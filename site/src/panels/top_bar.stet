@@ -10,6 +10,8 @@ import ../saved
 import ../words
 
 pub view TopBar() {
+  live calls = game.day.calls_left()
+
   <header>
     <div class="title">
       <span class="corona"></span>
@@ -29,6 +31,9 @@ pub view TopBar() {
       </div>
     </div>
     <Timeline/>
+    <p class="calls">
+      <strong id="calls">"{@calls}"</strong>if @calls == 1 { "call left" } else { "calls left" }
+    </p>
     <p class="score"><strong id="score">{game.day.score().with_commas()}</strong>"seconds seen"</p>
     <menus.Menu aria-label="Menu" class="ghost icon">
       view label() { <Icon name={icons.menu}/> }

@@ -105,5 +105,11 @@ pub fn Bus.sent_to(self, field: Size, traffic: Traffic) -> Bus {
     position = :driving(leg.reversed())
   }
 
-  Bus { ..self, position, destination: field, turned_away_from: none, has_hold: @has_hold_at(field) }
+  Bus {
+    ..self,
+    position,
+    destination: field,
+    turned_away_from: none,
+    has_hold: @has_hold_at(field),
+  }
 }

@@ -74,7 +74,9 @@ pub fn Trial.hold(edit self, number: Size) -> Bool {
 }
 
 // The second of the day at which the clock shows this time.
-pub fn at(hour: Int, minute: Int, second: Int = 0) -> Int { ((hour - 8) * 60 + minute) * 60 + second }
+pub fn at(hour: Int, minute: Int, second: Int = 0) -> Int {
+  ((hour - 8) * 60 + minute) * 60 + second
+}
 
 // These fields are on the continent of eclipse 1.
 pub const gannet_ridge = 16
