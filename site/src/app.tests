@@ -42,6 +42,16 @@ test "the page fits a phone, and a bus can be sent from there" with test_tabs {
   expect text_of(tab, "#calls") == "5" and tab.is_visible("Held")
 }
 
+test "on a phone, the help opens at its top" with test_tabs {
+  set_time_limit(120s)
+  tab = open_game()
+  tab.resize(390, 700)
+  tab.press("?")
+  expect tab.bounding_box(css(".help h2")).y > 0.0
+  tab.click("Got it")
+  expect tab.count(css(".help")) == 0
+}
+
 test "a whole day, played by always taking the top choice, beats the brochure" with test_tabs {
   set_time_limit(300s)
   tab = open_tab("/")

@@ -44,6 +44,7 @@ test "H spends no call with no bus picked, or while the help or the menu is open
   set_time_limit(120s)
   tab = open_game()
   for key in ["h", "n", "?", "h"] { tab.press(key) }
+  expect tab.has_text(css(".help"), "Calls. You have six a day.")
   tab.click("Got it")
   tab.click("Menu")
   tab.press("h")

@@ -10,7 +10,8 @@ const card_height = 130.0
 pub view FieldCard(field: Size, camera: Camera) {
   live place = game.day.world.atlas.places[field]
   live darkness = @place.station.darkness()
-  live free = @place.spaces - game.day.fleet.buses.count(bus => bus.is_parked_at(field))
+  live free = game.day.fleet.free_spaces(field)
+  live held = game.day.fleet.held_spaces(field)
   live at = camera.to_screen(@place.at)
   live left = (@at.x - card_width / 2.0).clamp(6.0, max(camera.width - card_width - 6.0, 6.0))
 
@@ -24,7 +25,7 @@ pub view FieldCard(field: Size, camera: Camera) {
       <strong>{@place.name}</strong><span>"{words.percent(game.day.chances[field])}% clear"</span>
     </p>
     <p>"Dark for {words.length(@darkness.length())} from {words.clock(@darkness.from)}"</p>
-    <p>"{@free} of {@place.spaces} spaces free now"</p>
+    <p>"{@free} of {@place.spaces} spaces free now" if @held > 0 { ", {@held} held" }</p>
     if game.steered is some(group) {
       plan = game.day.plan(group, field)
       verdict = plan.verdict(game.day.now())

@@ -15,6 +15,7 @@ pub const ink = "#0d1424"
 
 pub const our_color = "#ffc53d"
 const rival_color = "#b79cff"
+const held_color = "#ffffff"
 const vacant_color = "#3b4760"
 
 table road_style(flow: Flow) -> (Str, F64) {
@@ -92,6 +93,7 @@ fn space_colors(day: Day, field: Size) -> List<Str> {
     }
   }
 
+  colors.grow_by(day.fleet.held_spaces(field), held_color)
   while colors.size < day.world.atlas.places[field].spaces { colors.push(vacant_color) }
   colors
 }

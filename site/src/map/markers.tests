@@ -1,6 +1,7 @@
-import test_tabs { BrowserTab, css }
+import test_tabs { BrowserTab, css, wait }
 import ../helpers { brightness, camera_of, day_at, open_game }
 import ../rules/eclipse { landfall }
+import ../rules/helpers as rule_helpers { at, yarrow_ridge }
 
 with test_tabs
 
@@ -17,24 +18,43 @@ fn nearest(color: (Int, Int, Int), choices: [(Str, (Int, Int, Int))]) -> Text {
   best?.0 else ""
 }
 
+// Whose each piece of a field's ring seems to be, clockwise from the top.
+fn ring_of(tab: BrowserTab, day: Day, field: Size) -> List<Text> {
+  layout = Layout(day, camera_of(tab))
+  palette = [
+    ("ours", (255, 197, 61)), ("rival", (183, 156, 255)), ("held", (255, 255, 255)),
+    ("free", (59, 71, 96)),
+  ]
+  spaces = day.world.atlas.places[field].spaces
+  List.filled_by(spaces, piece => {
+    angle = (F64(piece) + 0.5) * tau / F64(spaces)
+    pixel = layout.places[field] + point(angle.sin(), -angle.cos()) * 12.5 * layout.unit
+    nearest(color_at(tab, pixel), palette)
+  })
+}
+
 test "each field's ring shows who has its spaces" {
   set_time_limit(120s)
   (tab, day) = (open_game(second: 14_000), day_at(14_000))
-  layout = Layout(day, camera_of(tab))
-  palette = [("ours", (255, 197, 61)), ("rival", (183, 156, 255)), ("free", (59, 71, 96))]
   for field in [1, 5, 12, 14, 17, 22, 27] {
-    spaces = day.world.atlas.places[field].spaces
-    pieces = List.filled_by(spaces, piece => {
-      angle = (F64(piece) + 0.5) * tau / F64(spaces)
-      pixel = layout.places[field] + point(angle.sin(), -angle.cos()) * 12.5 * layout.unit
-      nearest(color_at(tab, pixel), palette)
-    })
-
+    pieces = ring_of(tab, day, field)
     expect pieces.count(piece => piece == "ours")
       == day.fleet.buses[..20].count(bus => bus.is_parked_at(field))
     expect pieces.count(piece => piece == "rival")
       == day.fleet.buses[20..].count(bus => bus.is_parked_at(field))
   }
+}
+
+test "a held space is white in the ring from the moment of the call, as the key says" {
+  set_time_limit(120s)
+  (tab, day) = (open_game(second: at(10, 15)), day_at(at(10, 15)))
+  expect ring_of(tab, day, yarrow_ridge) == ["rival", "free"]
+  expect tab.has_text(css("aside ul"), "A white piece is a space that's held")
+  for label in ["Bus 12", "Send to Yarrow Ridge", "Bus 12"] { tab.click(label) }
+  wait(1s)
+  tab.press("h")
+  wait(1s)
+  expect ring_of(tab, day, yarrow_ridge) == ["rival", "held"]
 }
 
 test "just the jammed roads are red" {

@@ -24,6 +24,7 @@ i { display: grid; place-items: center; font-size: 0.68rem; font-style: normal; 
   color: white;
 }
 
+.held { border-color: white #3b4760 #3b4760 }
 .bus { width: 24px; height: 15px; border-radius: 4px; background: linear-gradient(90deg, #6ee7b7 45%, #ffc53d 45%); color: #0d1424 }
 .rival { width: 8px; height: 8px; border-radius: 50%; background: #b79cff }
 .road { width: 28px; height: 4px; background: linear-gradient(90deg, #ff9f43 46%, #0000 46% 54%, #f43f5e 54%) }

@@ -33,6 +33,10 @@ view Legend() {
       "A field, and its odds of a clear sky. The ring has a piece for each space."
     </li>
     <li>
+      <span class="key"><i class="field held"></i></span>
+      "A white piece is a space that's held by a call."
+    </li>
+    <li>
       <span class="key"><i class="bus">"7"</i></span>
       "One of your buses. It turns green as it unpacks."
     </li>

@@ -1,8 +1,8 @@
-import test_tabs { css, wait }
+import test_tabs { BrowserTab, css, wait }
 import ../helpers { open_game, orders_given, text_of }
 import ../rules/day { Order }
 import ../rules/eclipse { landfall }
-import ../rules/helpers as rule_helpers { at, teasel_tor }
+import ../rules/helpers as rule_helpers { at, teasel_tor, yarrow_ridge }
 
 with test_tabs
 
@@ -68,6 +68,11 @@ test "a group whose darkness has just ended isn't called too late" {
   expect text_of(tab, "#doing") == "At Miller Acre. Unpacked and ready."
 }
 
+// The note and the worth of the field that the picked bus is heading for.
+fn own_row(tab: BrowserTab) -> Text {
+  text_of(tab, "tr:has([aria-current=true]) :is(small, strong)")
+}
+
 test "the button or H holds a space, and the tile says so until the bus has parked" {
   set_time_limit(120s)
   orders = [Order { second: at(10, 15), group: 11, field: teasel_tor }]
@@ -97,6 +102,7 @@ test "the panel says why a call is refused, and none is spent" {
   tab.click("Send to Kiln Tor")
   tab.press("h")
   expect text_of(tab, "#call") == "Kiln Tor has no room now."
+  expect own_row(tab) == "No room|0 s"
   tab.click("Bus 13")
   tab.press("h")
   expect text_of(tab, "#call") == "It's already parked at Ember Meadow."
@@ -123,4 +129,39 @@ test "a group that has sent its photograph takes no call" {
   tab.press("h")
   expect text_of(tab, "#call") == "Its photograph has gone, so it takes no orders or calls."
   expect text_of(tab, "#calls") == "6"
+}
+
+test "the table says where a call would win a space, and the card counts it once it's held" {
+  set_time_limit(120s)
+  tab = open_game(second: at(10, 15))
+  for label in ["Bus 6", "Send to Yarrow Ridge", "Bus 12"] { tab.click(label) }
+  expect text_of(tab, "[aria-label='Send to Yarrow Ridge'] small") == "No room unless held"
+  tab.click("Send to Yarrow Ridge")
+  expect own_row(tab) == "No room unless held|0 s" and tab.is_visible("1 of 2 spaces free now")
+  tab.click("Bus 6")
+  expect own_row(tab) == "No room unless held|0 s"
+
+  // Yarrow Ridge has 324 seconds of darkness, and odds of 83%.
+  for label in ["Bus 12", "Hold a space"] { tab.click(label) }
+  expect own_row(tab) == "44 min spare · 1 free|268 s"
+  tab.hover("Send to Yarrow Ridge")
+  expect tab.is_visible("0 of 2 spaces free now, 1 held")
+  tab.click("Bus 6")
+  tab.press("h")
+  expect own_row(tab) == "No room|0 s" and text_of(tab, "#calls") == "5"
+
+  for label in ["Bus 12", "Send to Lark Tor", "Bus 6", "Hold a space"] { tab.click(label) }
+  expect text_of(tab, ".tile:has(.held) b") == "6" and text_of(tab, "#calls") == "4"
+}
+
+test "with no calls left, the table says just No room" {
+  set_time_limit(120s)
+  (calls, note) = each((5, "No room unless held|0 s"), (6, "No room|0 s"))
+  orders = List.filled_by(calls, group => Order { second: 0, group, field: 0, is_call: true })
+  tab = open_game(
+    second: at(10, 15),
+    orders: orders + [Order { second: at(10, 15), group: 11, field: yarrow_ridge }],
+  )
+  tab.click("Bus 12")
+  expect own_row(tab) == note
 }

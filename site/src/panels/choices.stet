@@ -35,7 +35,7 @@ fn choices_for(day: Day, group: Size) -> List<Choice> {
     choices.push(Choice {
       field,
       name: day.world.atlas.places[field].name,
-      note: note_on(plan, verdict),
+      note: note_on(plan, verdict, day.refusal(group, field) is none),
       verdict,
       clear: words.percent(plan.chance),
       dark: plan.darkness.length(),
@@ -46,12 +46,13 @@ fn choices_for(day: Day, group: Size) -> List<Choice> {
   choices
 }
 
-fn note_on(plan: Plan, verdict: Verdict) -> Text {
+fn note_on(plan: Plan, verdict: Verdict, can_hold: Bool) -> Text {
   spaces = "{plan.free_spaces()} free"
   match verdict {
     :in_time | :tight => "{words.wait(max(plan.margin(), 0))} spare · {spaces}"
     :partly_late => "{words.wait(-plan.margin())} late · {spaces}"
     :too_late => "Too late"
+    :full if can_hold => "No room unless held"
     :full => "No room"
   }
 }

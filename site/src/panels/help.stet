@@ -22,7 +22,11 @@ pub view Help() {
       </li>
       <li>
         <b>"Spaces. "</b>
-        "A field has two to four, and they go to whoever comes first. A bus that's turned away heads for the nearest field with room, unless you send it somewhere else."
+        "A field has two to four, and they go to whoever comes first. A bus that's turned away heads for the nearest field with room, unless you send it somewhere else. The radio warns you once a trip if a bus will find no room."
+      </li>
+      <li>
+        <b>"Calls. "</b>
+        "You have six a day. Each holds a space for the picked bus at the field that it's heading for, if that has room now, whoever else is on the way. The hold lasts until the bus parks there or you send it elsewhere, and a spent call never comes back."
       </li>
     </ul>
     <shortcuts.Sheet commands={keys.commands}/>
