@@ -25,7 +25,9 @@ pub view FieldCard(field: Size, camera: Camera) {
       <strong>{@place.name}</strong><span>"{words.percent(game.day.chances[field])}% clear"</span>
     </p>
     <p>"Dark for {words.length(@darkness.length())} from {words.clock(@darkness.from)}"</p>
-    <p>"{@free} of {@place.spaces} spaces free now" if @held > 0 { ", {@held} held" }</p>
+    <p>
+      "{@free} of {@place.spaces} spaces free now" if @held > 0 { ", {@held} held" }
+    </p>
     if game.steered is some(group) {
       plan = game.day.plan(group, field)
       verdict = plan.verdict(game.day.now())

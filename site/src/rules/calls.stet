@@ -66,3 +66,12 @@ fn Day.phone_ahead(edit self, group: Size) -> Bool {
   @orders.push(Order { second: @now(), group, field, is_call: true })
   true
 }
+
+// The table's "No room unless held" can be relied on. It goes by `refusal`, which foretells the
+// answer to a call that's made just after the bus has been sent there.
+pub proof fn refusal_foretells_call(day: Day, group: Size, field: Size) {
+  require group < 20 and day.world.atlas.places.get(field) is some(place) and place.spaces > 0
+  claim if ordered(day, group, field) is some(sent) {
+    is_granted(sent, group) == (day.refusal(group, field) is none)
+  }
+}

@@ -13,6 +13,7 @@ import ./world { World }
 
 part calls
 part replay
+part warnings
 
 // The roads change this often, in seconds.
 const traffic_interval = 5 * 60
@@ -186,6 +187,10 @@ pub fn Day.order(edit self, group: Size, field: Size) -> Bool {
   claim every other, bus in old @fleet.buses { other == group or @fleet.buses[other] == bus }
   claim @fleet.now == old @fleet.now and @fleet.buses.size == old @fleet.buses.size
   claim identical(self, Day { ..old self, fleet: @fleet, orders: @orders, warned: @warned })
+  claim every other, was_warned in old @warned {
+    @warned[other] == (was_warned and is_same_trip(old @fleet, @fleet, other))
+  }
+
   claim total_score(self) == total_score(old self)
   claim identical(ordered(old self, group, field), some(self))
 
@@ -224,13 +229,23 @@ fn Day.tick(edit self) {
       + was.buses[..20].count(bus => earns(bus, was.atlas, @world.weather, was.now))
   claim every rival in @fleet.buses[was.buses.size..] { rival.score == 0 }
   claim are_true_accounts(old @logs, @logs, @world, was.buses, was.now)
+  claim are_warned_rightly(old self, self)
   claim @orders == old @orders
 
   second = @now()
   before = @fleet.buses[..group_count].map(bus => bus)
   @fleet.tick(@world.weather, @traffic)
   keep_logs(edit @logs, edit @news, @world, before, @fleet.buses, second)
-  for group, bus in before { @report_turning_away(group, bus.destination) }
+  for group, bus in before {
+    invariant every number in 0..20 {
+      @warned[number]
+          == ((old @warned)[number] and (number >= group or is_same_trip(was, @fleet, number)))
+        and warnings_of(@news, number) == warnings_of(old @news, number)
+    }
+
+    @report_turning_away(group, bus.destination)
+  }
+
   if @bulletin() != bulletin_at(second) { @issue_bulletin() }
   if @now() % traffic_interval == 0 { @update_traffic() }
   @dispatch_rivals()
@@ -272,6 +287,7 @@ fn keep_logs(
 
   claim logs.size == old logs.size and are_true_accounts(old logs, logs, world, before, second)
   claim is_each_announced_once(logs, news)
+  claim every group in 0..20 { warnings_of(news, group) == warnings_of(old news, group) }
   claim if second == day_length - 1 {
     every log in logs { log.is_sent }
   }
@@ -292,19 +308,17 @@ fn keep_logs(
 }
 
 fn Day.report_turning_away(edit self, group: Size, wanted: Size) {
+  claim identical(self, Day { ..old self, news: @news, warned: @warned })
+  claim every number in 0..20 {
+    is_new_trip = number == group and @fleet.buses[group].destination != wanted
+    @warned[number] == ((old @warned)[number] and not is_new_trip)
+      and warnings_of(@news, number) == warnings_of(old @news, number)
+  }
+
   destination = @fleet.buses[group].destination
   if destination == wanted { return }
   @warned[group] = false
   @announce(:turned_away(group, wanted, destination))
-}
-
-// This comes last in its second, so that it goes by the very plans that the tiles then show.
-fn Day.warn_of_full_fields(edit self) {
-  for group in 0..group_count {
-    if @warned[group] or @current_plan(group).verdict(@now()) != :full { continue }
-    @warned[group] = true
-    @announce(:no_room(group, @fleet.buses[group].destination))
-  }
 }
 
 fn Day.issue_bulletin(edit self) {

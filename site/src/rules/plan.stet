@@ -1,7 +1,7 @@
 // What would come of sending a bus to a field, if the roads stay as they are now.
 import ./bus { Bus, packing_rate }
 import ./eclipse { Span }
-import ./fleet { Fleet }
+import ./fleet { Fleet, spaces_taken }
 import ./traffic { Traffic }
 
 // A plan with less than this many seconds to spare could be undone by one jam.
@@ -21,6 +21,9 @@ pub data Plan {
 }
 
 pub fn Plan.new(fleet: Fleet, traffic: Traffic, number: Size, field: Size, chance: F64) -> Plan {
+  // A holder's plan always has its space.
+  claim if fleet.buses[number].has_hold_at(field) { result.free_spaces() > 0 }
+
   bus = fleet.buses[number].sent_to(field, traffic)
   place = fleet.atlas.places[field]
   arrives = fleet.now + seconds_to_park(bus, traffic)
@@ -84,8 +87,17 @@ fn seconds_to_leave(unpacked: Size) -> Int { unpacked.ceil_div(packing_rate) + 1
 
 // A stay is the time that a bus has a space at this field, in seconds from now.
 fn count_ahead(fleet: Fleet, traffic: Traffic, number: Size, field: Size, wait: Int) -> Size {
+  require field < fleet.atlas.places.size
+  spec spaces = fleet.atlas.places[field].spaces
+  claim if fleet.buses[number].has_hold_at(field) and wait >= 0 { result < spaces }
+
   var stays = List<Span>(), arrivals = List<Int>()
   for other, bus in fleet.buses {
+    invariant every stay in stays { stay.from == 0 }
+    invariant every arrival in arrivals { arrival >= 0 }
+    invariant stays.size + Int(number < other and fleet.buses[number].has_hold_at(field))
+      <= spaces_taken(fleet.buses[..other], field)
+
     if other == number { continue }
     if bus.has_hold_at(field) {
       stays.push(Span { from: 0, until: Int.max_value() })
@@ -100,12 +112,38 @@ fn count_ahead(fleet: Fleet, traffic: Traffic, number: Size, field: Size, wait: 
 
   // If this bus holds a space, the others have one fewer to share.
   own = if fleet.buses[number].has_hold_at(field) { 1 } else { 0 }
-  for arrival in arrivals.sorted() {
+  arrivals.sort()
+  for done, arrival in arrivals {
+    invariant every stay in stays {
+      every later in arrivals[done..] { stay.from <= later }
+    }
+
+    invariant own == 0
+      or every second: Int { second < 0 or stays.count(stay => stay.has(second)) < spaces }
+
+    prove every second: Int {
+      second < arrival
+        or stays.count(stay => stay.has(second)) <= stays.count(stay => stay.has(arrival))
+    } by {
+      stays_only_end(stays, arrival, second)
+    }
+
     is_let_in = count_in_the_way(stays, arrival) + own < fleet.atlas.places[field].spaces
     if is_let_in { stays.push(Span { from: arrival, until: Int.max_value() }) }
   }
 
+  prove own == 0 or wait < 0 or stays.count(stay => stay.has(wait)) < spaces
+  prove own == 0 or stays.count(stay => stay.has(max(wait - 1, 1))) < spaces
   count_in_the_way(stays, wait)
+}
+
+// Once every stay has begun, the field only empties.
+proof fn stays_only_end(stays: [Span], first: Int, later: Int) {
+  require every stay in stays { stay.from <= first }
+  claim later < first
+    or stays.count(stay => stay.has(later)) <= stays.count(stay => stay.has(first))
+
+  if stays.size > 0 { stays_only_end(stays[1..], first, later) }
 }
 
 // A bus needs room as it reaches the gate, and again a second later as it parks. So only one that's

@@ -8,6 +8,7 @@ pub const unreachable = 1_000_000_000
 // Each list is a square table, with a row for each place to start from.
 pub type Routes { pub readonly size: Size, costs: List<Int>, first_links: List<Size> }
   claim @costs.size == @size * @size
+  claim every cost in @costs { cost >= 0 }
 
 // This is the Floyd-Warshall algorithm, which is quick enough for some sixty places.
 pub fn Routes.new(size: Size, links: [Link]) -> Routes {
