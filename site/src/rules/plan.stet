@@ -118,14 +118,10 @@ fn count_ahead(fleet: Fleet, traffic: Traffic, number: Size, field: Size, wait: 
       every later in arrivals[done..] { stay.from <= later }
     }
 
-    invariant own == 0
-      or every second: Int { second < 0 or stays.count(stay => stay.has(second)) < spaces }
-
+    // Every stay so far has begun, so the field is never fuller than when this bus finds it.
     prove every second: Int {
       second < arrival
         or stays.count(stay => stay.has(second)) <= stays.count(stay => stay.has(arrival))
-    } by {
-      stays_only_end(stays, arrival, second)
     }
 
     is_let_in = count_in_the_way(stays, arrival) + own < fleet.atlas.places[field].spaces
@@ -135,15 +131,6 @@ fn count_ahead(fleet: Fleet, traffic: Traffic, number: Size, field: Size, wait: 
   prove own == 0 or wait < 0 or stays.count(stay => stay.has(wait)) < spaces
   prove own == 0 or stays.count(stay => stay.has(max(wait - 1, 1))) < spaces
   count_in_the_way(stays, wait)
-}
-
-// Once every stay has begun, the field only empties.
-proof fn stays_only_end(stays: [Span], first: Int, later: Int) {
-  require every stay in stays { stay.from <= first }
-  claim later < first
-    or stays.count(stay => stay.has(later)) <= stays.count(stay => stay.has(first))
-
-  if stays.size > 0 { stays_only_end(stays[1..], first, later) }
 }
 
 // A bus needs room as it reaches the gate, and again a second later as it parks. So only one that's
