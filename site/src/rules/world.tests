@@ -72,6 +72,8 @@ test "every eclipse has roads that stay on the map and reach everywhere, and roo
     expect atlas.roads.all(road => road.meters > 0 and 0.0 <= road.bend.x <= track.map_width)
     expect atlas.fields().all(field => atlas.distance(0, field) < routes.unreachable)
     expect atlas.towns().all(town => atlas.distance(0, town) < routes.unreachable)
-    expect atlas.places.sum(place => place.spaces) > 20 + world.crowds.rivals.size
+
+    // Six of the buses may hold a second space while they pack.
+    expect atlas.places.sum(place => place.spaces) > 20 + world.crowds.rivals.size + 6
   }
 }
