@@ -29,6 +29,10 @@ pub fn Leg.seconds_to(self, place: Size, traffic: Traffic) -> Int {
 // `unpacked` counts the seconds of unpacking that a parked bus has done.
 pub type Position = driving(Leg) | at_gate(Size) | parked(field: Size, unpacked: Size)
 
+// What has become of a bus's last order. While that stands, `field` is where the bus was heading
+// just before it, and `had_hold` says whether it held a space there.
+pub type LastOrder = not_given | standing(field: Size, had_hold: Bool) | taken_back | turned_away
+
 // A bus takes up a space where it's parked, and one at its destination while it has a hold.
 pub data Bus {
   gear: Gear,
@@ -37,6 +41,7 @@ pub data Bus {
   score: Size = 0,
   turned_away_from: Size? = none,
   has_hold: Bool = false,
+  last_order: LastOrder = :not_given,
 }
 
 pub fn Bus.is_parked_at(self, field: Int) -> Bool {
@@ -89,6 +94,16 @@ pub fn Bus.parked(self) -> Bus {
   Bus { ..self, position: :parked(@destination, 0), turned_away_from: none, has_hold: false }
 }
 
+// The bus as it is once it's turned away from its gate, and makes for `field`.
+pub fn Bus.diverted_to(self, field: Size) -> Bus {
+  Bus {
+    ..self,
+    destination: field,
+    turned_away_from: @destination,
+    last_order: if @last_order is :standing(_, _) { :turned_away } else { @last_order },
+  }
+}
+
 pub fn first_leg(from: Size, destination: Size, atlas: Atlas, traffic: Traffic) -> Leg {
   road = traffic.first_road(from, destination)
   way = atlas.roads[road]
@@ -96,7 +111,7 @@ pub fn first_leg(from: Size, destination: Size, atlas: Atlas, traffic: Traffic) 
 }
 
 // The bus as it is once it's told to go to `field`. If that's a change of plan, it gives up any
-// hold, and turns round on the road when that's quicker.
+// hold, remembers the old plan, and turns round on the road when that's quicker.
 pub fn Bus.sent_to(self, field: Size, traffic: Traffic) -> Bus {
   var position = @position
   if field != @destination
@@ -111,5 +126,6 @@ pub fn Bus.sent_to(self, field: Size, traffic: Traffic) -> Bus {
     destination: field,
     turned_away_from: none,
     has_hold: @has_hold_at(field),
+    last_order: if field == @destination { @last_order } else { :standing(@destination, @has_hold) },
   }
 }

@@ -105,6 +105,22 @@ pub fn Fleet.hold(edit self, number: Size) {
   @buses[number].has_hold = true
 }
 
+// A space that an order gave up may have gone to another bus, and then it can't be held again.
+pub fn Fleet.can_take_back(self, number: Size) -> Bool {
+  @buses[number].last_order is :standing(field, had_hold) and (not had_hold or @has_room(field))
+}
+
+// Sends a bus back to where it was heading before its last order, with any hold that it had there.
+pub fn Fleet.take_back(edit self, number: Size, traffic: Traffic) {
+  require number < @buses.size
+  proved require @can_take_back(number)
+
+  :standing(field, had_hold) = @buses[number].last_order else panic("its last order stands")
+  @redirect(number, field, traffic)
+  if had_hold { @hold(number) }
+  @buses[number].last_order = :taken_back
+}
+
 // The rule for scoring: parked and fully unpacked, in the shadow at every instant of the second,
 // and under clear sky.
 pub spec fn earns(bus: Bus, atlas: Atlas, weather: Weather, second: Int) -> Bool {
@@ -304,7 +320,7 @@ fn Fleet.turn_away(edit self) {
     bus = @buses[number]
     if not bus.is_arriving() or @has_space_for(bus) { continue }
     field = @nearest_with_room(bus.destination) else continue
-    @buses[number] = Bus { ..bus, destination: field, turned_away_from: bus.destination }
+    @buses[number] = bus.diverted_to(field)
   }
 }
 

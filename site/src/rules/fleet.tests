@@ -178,3 +178,59 @@ test "an order for a different field frees a held space at once, and for good" {
   trial.send(0, green)
   expect trial.fleet.has_room(green)
 }
+
+test "taking back an order goes one step, and neither a hold nor a repeat is an order" {
+  var trial = Trial()
+  trial.fleet.add(:cameras, town, green)
+  trial.send(0, green)
+  expect not trial.take_back(0)
+  for field in [heath, edge, edge] { trial.send(0, field) }
+  expect trial.hold(0) and trial.take_back(0) and not trial.take_back(0)
+  expect trial.fleet.buses[0].destination == heath and not trial.fleet.buses[0].has_hold
+  trial.send(0, isle)
+  expect trial.take_back(0) and trial.fleet.buses[0].destination == heath
+}
+
+test "a bus that has parked at the mistaken field can still go back, and holds its space again" {
+  var trial = Trial()
+  trial.fleet.add(:cameras, town, heath)
+  expect trial.hold(0)
+  trial.send(0, green)
+  trial.run_until(2000)
+  expect trial.fleet.buses[0].is_unpacked() and trial.take_back(0)
+  expect trial.fleet.buses[0].position == :parked(green, 720)
+  expect trial.fleet.buses[0].has_hold_at(heath) and not trial.fleet.has_room(heath)
+}
+
+test "an order that ended a hold can't be taken back while another bus has the space" {
+  var trial = Trial()
+  for _ in 0..2 { trial.fleet.add(:cameras, town, green) }
+  expect trial.hold(0)
+  trial.send(0, edge)
+  if each(true, false) { expect trial.hold(1) } else { trial.run_until(102) }
+  expect not trial.take_back(0)
+
+  trial.send(1, isle)
+  trial.run_until(103)
+  expect trial.take_back(0) and trial.fleet.buses[0].has_hold_at(green)
+}
+
+test "a bus that held no space can go back to a field that's full" {
+  var trial = Trial()
+  for _ in 0..2 { trial.fleet.add(:cameras, town, green) }
+  trial.send(0, edge)
+  expect trial.hold(1) and trial.take_back(0)
+  expect trial.fleet.buses[0].destination == green and not trial.fleet.buses[0].has_hold
+}
+
+test "being turned away leaves nothing to take back, until the next order" {
+  var trial = Trial()
+  trial.fleet.add(:cameras, green, green)
+  trial.fleet.add(:cameras, town, isle)
+  trial.send(1, green)
+  trial.run_until(each(101, 2000))
+  trial.send(1, heath)
+  expect trial.fleet.buses[1].last_order == :turned_away and not trial.take_back(1)
+  trial.send(1, edge)
+  expect trial.take_back(1) and trial.fleet.buses[1].destination == heath
+}

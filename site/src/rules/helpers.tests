@@ -73,6 +73,13 @@ pub fn Trial.hold(edit self, number: Size) -> Bool {
   true
 }
 
+// Takes back a bus's last order if it can, and says whether it did.
+pub fn Trial.take_back(edit self, number: Size) -> Bool {
+  if not @fleet.can_take_back(number) { return false }
+  @fleet.take_back(number, @traffic)
+  true
+}
+
 // The second of the day at which the clock shows this time.
 pub fn at(hour: Int, minute: Int, second: Int = 0) -> Int {
   ((hour - 8) * 60 + minute) * 60 + second
