@@ -126,6 +126,10 @@ pub fn Bus.sent_to(self, field: Size, traffic: Traffic) -> Bus {
     destination: field,
     turned_away_from: none,
     has_hold: @has_hold_at(field),
-    last_order: if field == @destination { @last_order } else { :standing(@destination, @has_hold) },
+    last_order: if field == @destination {
+      @last_order
+    } else {
+      :standing(@destination, @has_hold)
+    },
   }
 }

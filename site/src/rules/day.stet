@@ -13,6 +13,7 @@ import ./world { World }
 
 part calls
 part replay
+part taking_back
 part warnings
 
 // The roads change this often, in seconds.
@@ -21,8 +22,16 @@ const traffic_interval = 5 * 60
 // The shadow can't be over land before this.
 pub const nightfall = landfall - 4 * 60
 
-// Calls are kept among the orders, since it matters which came first within a second.
-pub data Order { second: Int, group: Size, field: Size, is_call: Bool = false }
+// Calls and takings back are kept among the orders, since it matters which came first within a
+// second. `field` is where the bus is heading afterward.
+pub data Order {
+  second: Int,
+  group: Size,
+  field: Size,
+  is_call: Bool = false,
+  is_take_back: Bool = false,
+}
+
 pub Order is Json
 
 pub type Event =
@@ -114,7 +123,13 @@ pub fn Day.replay(take world: Frozen<World>, orders: [Order], until: Int) -> Day
     invariant identical(after_orders(old world, orders[..done]), some(day))
 
     day.run_until(order.second)
-    _ = if order.is_call { day.call(order.group) } else { day.order(order.group, order.field) }
+    _ = if order.is_call {
+      day.call(order.group)
+    } else if order.is_take_back {
+      day.take_back(order.group)
+    } else {
+      day.order(order.group, order.field)
+    }
   }
 
   day.run_until(until)

@@ -1,7 +1,7 @@
 // The proof that a day can be played again from its orders, which is how it's saved.
 part of day
 
-// A day's four steps as plain functions, which claims can call. To a proof, the result is none if
+// A day's five steps as plain functions, which claims can call. To a proof, the result is none if
 // the step panics.
 fn begun(world: Frozen<World>) -> Day? { daybreak(world) }
 
@@ -23,6 +23,12 @@ fn called(day: Day, group: Size) -> Day? {
   next
 }
 
+fn taken_back(day: Day, group: Size) -> Day? {
+  var next = copy day
+  _ = next.go_back(group)
+  next
+}
+
 spec fn run_on(day: Day, until: Int) -> Day? {
   decreases day_length - day.fleet.now
 
@@ -33,7 +39,8 @@ spec fn run_on(day: Day, until: Int) -> Day? {
 spec fn after_orders(world: Frozen<World>, orders: [Order]) -> Day? {
   last = orders.last() else return begun(world)
   day = try run_on(try after_orders(world, orders[..orders.size - 1]), last.second)
-  if last.is_call { called(day, last.group) } else { ordered(day, last.group, last.field) }
+  if last.is_call { return called(day, last.group) }
+  if last.is_take_back { taken_back(day, last.group) } else { ordered(day, last.group, last.field) }
 }
 
 spec fn played(world: Frozen<World>, orders: [Order], until: Int) -> Day? {
