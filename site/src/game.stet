@@ -60,6 +60,10 @@ pub fn call(group: Size) {
   if @day.call(group) { save() }
 }
 
+pub fn take_back(group: Size) {
+  if @day.take_back(group) { save() }
+}
+
 pub fn save() {
   if not saved.keep(@day) { catch_up() }
 }

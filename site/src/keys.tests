@@ -50,3 +50,15 @@ test "H spends no call with no bus picked, or while the help or the menu is open
   tab.press("h")
   expect text_of(tab, "#calls") == "6"
 }
+
+test "U takes nothing back with no bus picked, or while the help or the menu is open" {
+  set_time_limit(120s)
+  tab = open_game()
+  for label in ["Bus 1", "Send to Gorse Cove", "Let go of this bus"] { tab.click(label) }
+  for key in ["u", "n", "?", "u"] { tab.press(key) }
+  for label in ["Got it", "Menu"] { tab.click(label) }
+  tab.press("u")
+  expect orders_given(tab) == [(0, 0)]
+  for key in ["escape", "u"] { tab.press(key) }
+  expect orders_given(tab) == [(0, 0), (0, 1)]
+}

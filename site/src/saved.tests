@@ -1,7 +1,7 @@
 import test_tabs { css, open_tab, wait }
 import ./helpers { open_game, orders_given, text_of }
 import ./rules/day { Order }
-import ./rules/helpers as rule_helpers { at, teasel_tor }
+import ./rules/helpers as rule_helpers { at, lark_tor, teasel_tor }
 
 with test_tabs
 
@@ -57,6 +57,8 @@ test "a save that has been tampered with does no harm" {
     "nonsense",
     `{"seed":0}`,
     `{"seed":1,"orders":[{"second":0,"group":70,"field":999,"is_call":true}]}`,
+    `{"seed":1,"orders":[{"second":0,"group":70,"field":999,"is_take_back":true}]}`,
+    `{"seed":1,"orders":[{"second":0,"group":0,"field":999,"is_take_back":true}]}`,
     `{"seed":1,"second":-5,"orders":[{"second":-9,"group":70,"field":999}]}`,
   ] {
     tab.store(:local, "progress", text)
@@ -190,4 +192,47 @@ test "a day that was saved before there were calls opens with all six, and with 
   tab.reload()
   expect text_of(tab, "#clock") == "10:40" and text_of(tab, "#calls") == "6"
   expect text_of(tab, "li.trouble button") == "Bus 12 will find no room at Teasel Tor."
+}
+
+test "a reload keeps what can be taken back, and what has been" {
+  set_time_limit(300s)
+  orders = [
+    Order { second: at(10, 15), group: 11, field: teasel_tor },
+    Order { second: at(10, 31), group: 11, field: teasel_tor, is_call: true },
+    Order { second: at(10, 31), group: 11, field: lark_tor },
+  ]
+
+  tab = open_game(second: at(10, 36), orders: orders)
+  for label in ["Bus 12", "Take back"] { tab.click(label) }
+  tab.reload()
+  tab.click("Bus 12")
+  expect text_of(tab, "#call") == "It holds a space at Teasel Tor."
+    and text_of(tab, "#calls") == "5"
+  expect text_of(tab, "#way-back") == "Its last order has been taken back already."
+
+  for label in ["Let go of this bus", "Stop the clock for news", "Fast", "Play"] {
+    tab.click(label)
+  }
+
+  wait(38s)
+  expect text_of(tab, ".album h2") == "6,101 seconds of totality"
+}
+
+test "an order in an old save can be taken back, but not by a tab that has fallen behind" {
+  set_time_limit(120s)
+  tab = open_game()
+  tab.store(
+    :local,
+    "progress",
+    `{"seed":1,"second":8100,"orders":[{"second":8100,"group":11,"field":20,"is_call":false}]}`,
+  )
+  tab.reload()
+  behind = open_tab("/")
+  for label in ["Bus 12", "Send to Marten Pass"] { tab.click(label) }
+  behind.click("Bus 12")
+  expect text_of(behind, "#way-back") == "Go back to Lark Tor."
+  behind.click("Take back")
+  expect behind.is_visible(catching_up) and orders_given(tab).size == 2
+  behind.click("Bus 12")
+  expect text_of(behind, "#way-back") == "Go back to Teasel Tor."
 }

@@ -13,14 +13,14 @@ b {
   text-align: center;
 }
 
-#gear, #call, .hint { color: var(--muted-foreground); font-size: 0.78rem }
+#gear, #call, #way-back, .hint { color: var(--muted-foreground); font-size: 0.78rem }
 
 /* A fixed height keeps the table still when an order changes these words. */
 #doing { flex: none; height: 4.3rem; padding: 0.45rem 0.7rem; border-radius: 8px; background: var(--muted); font-size: 0.88rem; line-height: 1.28; align-content: center }
 #doing span { color: var(--tone) }
 
-.call { display: flex; flex: none; align-items: center; gap: 0.6rem; height: 2.2rem; line-height: 1.2 }
-.call button { flex: none }
+.offer { display: flex; flex: none; align-items: center; gap: 0.6rem; height: 2.2rem; line-height: 1.2 }
+.offer button { flex: none; min-width: 9em }
 
 @media (max-width: 900px), (max-height: 620px) {
   #doing { height: 3.4rem; padding-block: 0; font-size: 0.82rem }

@@ -31,21 +31,23 @@ pub view BusPanel(group: Size) {
       "{doing(game.day, group)} " <span>{advice(plan, game.day.now())}</span>
     </p>
     <Call group={group}/>
+    <TakeBack group={group}/>
     <Choices group={group} key={group}/>
     <p class="hint">
       "Pick a field here or on the map. Its worth is the seconds that this group could watch there, times the odds of a clear sky."
     </p>
   } else {
     <p id="call">{word_on_call(game.day, group)}</p>
+    <TakeBack group={group}/>
     <Postcard group={group}/>
   }
 }
 
-// The button isn't `disabled`, since it would then lose the focus as soon as it had been used.
+// These buttons aren't `disabled`, since they would then lose the focus as soon as they were used.
 view Call(group: Size) {
   live refusal = game.day.refusal(group, game.day.fleet.buses[group].destination)
 
-  <div class="call">
+  <div class="offer">
     <button
       class="small"
       aria-disabled={@refusal is not none}
@@ -55,6 +57,20 @@ view Call(group: Size) {
       <Icon name={icons.phone}/>"Hold a space"
     </button>
     <p id="call" role="status">{word_on_call(game.day, group)}</p>
+  </div>
+}
+
+view TakeBack(group: Size) {
+  <div class="offer">
+    <button
+      class="small"
+      aria-disabled={not game.day.can_take_back(group)}
+      aria-describedby="way-back"
+      on.click={game.take_back(group)}
+    >
+      <Icon name={icons.undo_2}/>"Take back"
+    </button>
+    <p id="way-back" role="status">{word_on_taking_back(game.day, group)}</p>
   </div>
 }
 
@@ -69,6 +85,21 @@ fn word_on_call(day: Day, group: Size) -> Text {
     :has_hold => "It holds a space at {name}."
     :no_calls => "You have no calls left."
     :no_room => "{name} has no room now."
+  }
+}
+
+// Where the bus would go back to, or why it can't.
+fn word_on_taking_back(day: Day, group: Size) -> Text {
+  if day.logs[group].is_sent { return "It's too late, since its photograph has gone." }
+  match day.fleet.buses[group].last_order {
+    :not_given => "It has had no order to take back."
+    :taken_back => "Its last order has been taken back already."
+    :turned_away => "It has been turned away since its last order."
+    :standing(field, had_hold) => {
+      name = day.world.atlas.places[field].name
+      if not day.can_take_back(group) { return "{name} has no room now for the space it held." }
+      if had_hold { "Go back to {name}, and hold its space again." } else { "Go back to {name}." }
+    }
   }
 }
 

@@ -2,7 +2,7 @@ import test_tabs { BrowserTab, css, wait }
 import ../helpers { open_game, orders_given, text_of }
 import ../rules/day { Order }
 import ../rules/eclipse { landfall }
-import ../rules/helpers as rule_helpers { at, teasel_tor, yarrow_ridge }
+import ../rules/helpers as rule_helpers { at, ember_meadow, lark_tor, teasel_tor, yarrow_ridge }
 
 with test_tabs
 
@@ -164,4 +164,103 @@ test "with no calls left, the table says just No room" {
   )
   tab.click("Bus 12")
   expect own_row(tab) == note
+}
+
+// Whether "Take back" is offered, and what the panel says beside it.
+fn way_back(tab: BrowserTab) -> (Bool, Text) {
+  (tab.attribute("Take back", "aria-disabled") != "true", text_of(tab, "#way-back"))
+}
+
+test "the button or U takes back an order, and then there's nothing more to take back" {
+  set_time_limit(120s)
+  tab = open_game(second: at(10, 15))
+  for label in ["Bus 12", "Send to Teasel Tor"] { tab.click(label) }
+  expect way_back(tab) == (true, "Go back to Lark Tor.")
+  expect text_of(tab, "#tile-12 .caption") == "Packing"
+  if each(true, false) { tab.click("Take back") } else { tab.press("u") }
+  expect text_of(tab, "#tile-12 .caption") == "Ready"
+  expect way_back(tab) == (false, "Its last order has been taken back already.")
+  for key in ["u", "n", "u"] { tab.press(key) }
+  expect way_back(tab) == (false, "It has had no order to take back.")
+  expect orders_given(tab) == [(11, teasel_tor), (11, lark_tor)]
+}
+
+test "a group that's half packed goes back to unpacking" {
+  set_time_limit(120s)
+  orders = [Order { second: at(10, 15), group: 11, field: teasel_tor }]
+  tab = open_game(second: at(10, 18), orders: orders)
+  for label in ["Bus 12", "Take back"] { tab.click(label) }
+  expect text_of(tab, "#tile-12 .caption") == "Unpacking"
+  expect text_of(tab, "#doing").starts_with("Unpacking at Lark Tor. Ready at 10:24,")
+}
+
+test "Held goes with a slip, and comes back when that's taken back" {
+  set_time_limit(120s)
+  orders = [Order { second: at(10, 15), group: 11, field: teasel_tor }]
+  tab = open_game(second: at(10, 31), orders: orders)
+  for label in ["Bus 12", "Hold a space", "Send to Ember Meadow"] { tab.click(label) }
+  expect tab.count(css(".tile .held")) == 0
+  expect way_back(tab) == (true, "Go back to Teasel Tor, and hold its space again.")
+  tab.click("Take back")
+  expect text_of(tab, "#tile-12 .held") == "Held" and text_of(tab, "#calls") == "5"
+}
+
+test "a hold at the mistaken field ends, and its call stays spent" {
+  set_time_limit(120s)
+  tab = open_game(second: at(10, 15))
+  for label in ["Bus 12", "Send to Teasel Tor", "Hold a space", "Take back"] { tab.click(label) }
+  expect text_of(tab, "#doing") == "At Lark Tor. Unpacked and ready."
+  expect tab.count(css(".tile .held")) == 0 and text_of(tab, "#calls") == "5"
+}
+
+test "each bus has its own last order, and picking its field again isn't one" {
+  set_time_limit(120s)
+  tab = open_game(second: at(10, 15))
+  tab.click("Bus 12")
+  for field in ["Teasel Tor", "Marten Pass", "Ember Meadow", "Ember Meadow"] {
+    tab.click("Send to {field}")
+  }
+
+  for label in ["Bus 6", "Send to Yarrow Ridge", "Bus 12", "Take back"] { tab.click(label) }
+  tab.press("u")
+  expect text_of(tab, "[aria-current=true] .name") == "Marten Pass"
+  for label in ["Bus 6", "Take back"] { tab.click(label) }
+  expect text_of(tab, "#doing") == "At Bramble Ridge. Unpacked and ready."
+}
+
+test "the panel says when a held space has gone, and offers it again once it's free" {
+  set_time_limit(120s)
+  tab = open_game(second: at(10, 15))
+  for label in ["Bus 12", "Send to Yarrow Ridge", "Hold a space", "Send to Ember Meadow"] {
+    tab.click(label)
+  }
+
+  for label in ["Bus 6", "Send to Yarrow Ridge", "Hold a space", "Bus 12"] { tab.click(label) }
+  tab.press("u")
+  expect way_back(tab) == (false, "Yarrow Ridge has no room now for the space it held.")
+  expect text_of(tab, "[aria-current=true] .name") == "Ember Meadow"
+  for label in ["Bus 6", "Take back", "Bus 12", "Take back"] { tab.click(label) }
+  expect text_of(tab, "#call") == "It holds a space at Yarrow Ridge."
+  expect text_of(tab, ".tile:has(.held) b") == "12" and text_of(tab, "#calls") == "4"
+}
+
+test "the panel says why a bus that was turned away can't go back" {
+  set_time_limit(120s)
+  orders = [Order { second: at(10, 15), group: 11, field: teasel_tor }]
+  tab = open_game(second: at(12, 13), orders: orders)
+  tab.click("Bus 12")
+  tab.press("u")
+  expect way_back(tab) == (false, "It has been turned away since its last order.")
+  expect text_of(tab, "#doing")
+    .starts_with("Turned away from Teasel Tor, and driving to Marten Pass.")
+}
+
+test "the panel says why a group that has sent its photograph can't go back" {
+  set_time_limit(120s)
+  orders = [Order { second: landfall, group: 0, field: ember_meadow }]
+  tab = open_game(second: landfall + 700, orders: orders)
+  tab.click("Bus 1")
+  tab.press("u")
+  expect way_back(tab) == (false, "It's too late, since its photograph has gone.")
+  expect orders_given(tab) == [(0, ember_meadow)]
 }
