@@ -1,4 +1,4 @@
-import test_tabs { css, open_tab, wait }
+import test_tabs { css, open_blank_tab, open_tab, wait }
 import ./helpers { open_game, orders_given, text_of }
 import ./rules/day { Day, Order }
 import ./rules/eclipse { day_length }
@@ -40,6 +40,25 @@ test "the page fits a phone, and a bus can be sent from there" with test_tabs {
   expect orders_given(tab) == [(19, 52)]
   tab.click("Hold a space")
   expect text_of(tab, "#calls") == "5" and tab.is_visible("Held")
+}
+
+test "on a phone, both buttons and two whole rows of the table are in view" with test_tabs {
+  set_time_limit(120s)
+  tab = open_blank_tab()
+  if each(true, false) { tab.add_touch_screen() }
+  tab.resize(390, 800)
+  tab.visit("/?eclipse=1")
+  for label in ["Bus 1", "Hold a space", "Send to Gorse Cove"] { tab.click(label) }
+  for _ in 1..=20 {
+    tab.press("n")
+    (table, row) = (tab.bounding_box(css(".choices")), tab.bounding_boxes(css("tbody tr"))[1])
+    expect row.y + row.height <= min(table.y + table.height, 800.0)
+    (hold, take_back) = (tab.bounding_box("Hold a space"), tab.bounding_box("Take back"))
+    expect hold.y + hold.height < take_back.y and take_back.y + take_back.height < table.y
+    expect tab.bounding_box(css("aside header")).y > tab.bounding_box(css("aside")).y
+  }
+
+  expect tab.bounding_box(css("#map")).height > 250.0
 }
 
 test "on a phone, the help opens at its top" with test_tabs {

@@ -19,10 +19,11 @@ b {
 #doing { flex: none; height: 4.3rem; padding: 0.45rem 0.7rem; border-radius: 8px; background: var(--muted); font-size: 0.88rem; line-height: 1.28; align-content: center }
 #doing span { color: var(--tone) }
 
-.offer { display: flex; flex: none; align-items: center; gap: 0.6rem; height: 2.2rem; line-height: 1.2 }
+.offer { display: flex; flex: none; align-items: center; gap: 0.6rem; min-height: 2.2rem; line-height: 1.2 }
 .offer button { flex: none; min-width: 9em }
 
 @media (max-width: 900px), (max-height: 620px) {
+  h2 { font-size: 1rem }
   #doing { height: 3.4rem; padding-block: 0; font-size: 0.82rem }
   .hint { display: none }
 }

@@ -8,3 +8,10 @@ button { display: block; padding: 0; text-align: left; cursor: pointer }
 [aria-current="true"] .name { color: var(--sun) }
 small { display: block; color: var(--tone); font-size: 0.74rem; white-space: nowrap }
 small.verdict-in_time { color: var(--muted-foreground) }
+
+/* These are still tall enough for a finger, and let a phone show two whole rows. */
+@media (pointer: coarse) {
+  .choices :global(td) { height: 2.9rem; padding-block: 0 }
+  .choices :global(th) { height: 2.2rem; padding-block: 0 }
+  .choices :global(th button) { min-height: 2.2rem }
+}
