@@ -71,6 +71,24 @@ test "on a phone, the help opens at its top" with test_tabs {
   expect tab.count(css(".help")) == 0
 }
 
+test "on a phone, Got it has a strip at the help's foot, which all its lines clear" with test_tabs {
+  set_time_limit(120s)
+  tab = open_game()
+  tab.resize(390, 800)
+  tab.press("?")
+  expect tab.has_text(css(".help"), "Taking back. This sends the picked bus back")
+  (help, strip) = (tab.bounding_box(css(".help")), tab.bounding_box(css(".help footer")))
+
+  // The dialog has a border of one pixel.
+  expect strip.width >= help.width - 2.0 and strip.y + strip.height >= help.y + help.height - 1.5
+  expect tab.bounding_boxes(css(".help kbd")).any(key => key.y > strip.y)
+
+  tab.scroll_by(css(".help"), 0.0, 2000.0)
+  wait(1s)
+  expect tab.bounding_box(css(".help footer")).y.is_near(strip.y, 1.0)
+  expect tab.bounding_boxes(css(".help kbd")).all(key => key.y + key.height < strip.y)
+}
+
 test "a whole day, played by always taking the top choice, beats the brochure" with test_tabs {
   set_time_limit(300s)
   tab = open_tab("/")

@@ -1,7 +1,14 @@
-.help { width: min(94vw, 44rem); max-width: none }
+.help { width: min(94vw, 44rem); max-width: none; padding: 1.5rem 1.5rem 0 }
 ul { display: grid; gap: 0.6rem; padding: 0; list-style: none }
 b { color: var(--sun) }
 
-/* The button gets the focus, so a small screen would otherwise open the help at its end. */
-footer { position: sticky; bottom: 0; pointer-events: none }
-footer button { pointer-events: auto; box-shadow: 0 0 0 8px var(--popover) }
+/* The button has a strip that's always in view. It gets the focus, so a small screen would
+   otherwise open the help at its end. */
+footer {
+  position: sticky;
+  bottom: 0;
+  margin-inline: -1.5rem;
+  padding: 0.7rem 1.5rem;
+  border-top: 1px solid var(--border);
+  background: var(--popover);
+}

@@ -28,6 +28,10 @@ pub view Help() {
         <b>"Calls. "</b>
         "You have six a day. Each holds a space for the picked bus at the field that it's heading for, if that has room now, whoever else is on the way. The hold lasts until the bus parks there or you send it elsewhere, and a spent call never comes back."
       </li>
+      <li>
+        <b>"Taking back. "</b>
+        "This sends the picked bus back to the field that it was heading for before its last order, from wherever it is now. If it held a space there, it holds it again for no call, so that field must have room. It goes one step only, and it's too late if the bus has since been turned away or sent its photograph."
+      </li>
     </ul>
     <shortcuts.Sheet commands={keys.commands}/>
     <footer><button class="primary" on.click={game.show_help(false)}>"Got it"</button></footer>
