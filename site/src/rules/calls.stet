@@ -7,6 +7,10 @@ pub type Refusal = finished | parked | has_hold | no_calls | no_room
 
 spec fn calls_made(orders: [Order]) -> Int { orders.count(order => order.is_call) }
 
+spec fn has_called(orders: [Order], group: Int, field: Int) -> Bool {
+  orders.any(order => order.is_call and order.group == group and order.field == field)
+}
+
 pub fn Day.calls_left(self) -> Int {
   claim result == 6 - calls_made(@orders)
 
@@ -63,7 +67,7 @@ fn Day.phone_ahead(edit self, group: Size) -> Bool {
   field = @fleet.buses[group].destination
   if @refusal(group, field) is not none { return false }
   @fleet.hold(group)
-  @orders.push(Order { second: @now(), group, field, is_call: true })
+  @orders.push(Order { second: @fleet.now, group, field, is_call: true })
   true
 }
 

@@ -3,7 +3,7 @@ import json { Json }
 import ./bus { Bus }
 import ./crowds { rival_gear }
 import ./eclipse { MapStation, Second, day_length, landfall }
-import ./fleet { Fleet, earns, has_obeyed, keeps_the_rules, spaces_taken }
+import ./fleet { Fleet, earns, has_gone_back, has_obeyed, keeps_the_rules, spaces_taken }
 import ./groups { group_count }
 import ./log { Log, is_true_account, seconds_in, shows_totality }
 import ./plan { Plan }
@@ -73,6 +73,11 @@ pub type Day {
   // The player makes at most six calls, and no rival ever holds a space.
   claim calls_made(@orders) <= 6
   claim every number, bus in @fleet.buses { number < 20 or not bus.has_hold }
+  // No space is ever held for nothing, however orders are given and taken back.
+  claim every number, bus in @fleet.buses {
+    (not bus.has_hold or has_called(@orders, number, bus.destination))
+      and (bus.last_order is not :standing(field, true) or has_called(@orders, number, field))
+  }
   claim every method { identical(@world, old @world) }
   // Whatever the page does to a day, its orders are enough to play it again.
   claim every pub method {

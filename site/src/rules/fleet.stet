@@ -17,6 +17,12 @@ pub type Fleet {
   claim every bus in @buses { is_possible(bus, @atlas) }
   // No bus has two spaces at one field.
   claim every bus in @buses { not (bus.has_hold and bus.is_parked_at(bus.destination)) }
+  // Taking back an order always begins a new trip, and never gives a bus two spaces at one field.
+  claim every bus in @buses {
+    if bus.last_order is :standing(field, had_hold) {
+      field != bus.destination and not (had_hold and bus.is_parked_at(field))
+    }
+  }
   // The map never changes, no bus goes missing, and no group ever swaps its gear.
   claim every method {
     identical(@atlas, old @atlas)
@@ -71,7 +77,7 @@ pub fn Fleet.add(edit self, gear: Gear, start: Size, destination: Size) {
 
 // An order replaces the bus's destination, even one that it was given when it was turned away. It
 // changes no score, and it can't move, park or unpack anyone. At most the bus turns on the spot.
-// It ends a hold just if it's for a different field.
+// Just if it's for a different field, it ends a hold and becomes the order to take back.
 pub spec fn has_obeyed(before: Bus, after: Bus, field: Size) -> Bool {
   has_turned = before.position is :driving(leg)
     and after.position is :driving(back)
@@ -82,6 +88,11 @@ pub spec fn has_obeyed(before: Bus, after: Bus, field: Size) -> Bool {
     and after.score == before.score
     and after.has_hold == (before.has_hold and field == before.destination)
     and (after.position == before.position or has_turned)
+    and if field == before.destination {
+      after.last_order == before.last_order
+    } else {
+      after.last_order == :standing(before.destination, before.has_hold)
+    }
 }
 
 pub fn Fleet.redirect(edit self, number: Size, field: Size, traffic: Traffic) {
@@ -110,10 +121,20 @@ pub fn Fleet.can_take_back(self, number: Size) -> Bool {
   @buses[number].last_order is :standing(field, had_hold) and (not had_hold or @has_room(field))
 }
 
+// The bus is just as an order for its old field would leave it, except that it has the hold that it
+// had there, and nothing more to take back.
+pub spec fn has_gone_back(before: Bus, after: Bus, traffic: Traffic) -> Bool {
+  :standing(field, had_hold) = before.last_order else return false
+  after == Bus { ..before.sent_to(field, traffic), has_hold: had_hold, last_order: :taken_back }
+}
+
 // Sends a bus back to where it was heading before its last order, with any hold that it had there.
 pub fn Fleet.take_back(edit self, number: Size, traffic: Traffic) {
   require number < @buses.size
   proved require @can_take_back(number)
+  claim @buses.size == old @buses.size and @now == old @now
+  claim has_gone_back(old @buses[number], @buses[number], traffic)
+  claim every other, bus in old @buses { other == number or @buses[other] == bus }
 
   :standing(field, had_hold) = @buses[number].last_order else panic("its last order stands")
   @redirect(number, field, traffic)
@@ -191,6 +212,12 @@ spec fn is_hold_honored(before: Bus, after: Bus) -> Bool {
     and after.has_hold == not is_let_in
 }
 
+// An order can be taken back however long ago it was given, until its bus is turned away.
+spec fn is_last_order_kept(before: Bus, after: Bus) -> Bool {
+  is_lost = before.last_order is :standing(_, _) and after.destination != before.destination
+  after.last_order == (if is_lost { :turned_away } else { before.last_order })
+}
+
 // No bus is left standing outside a field that has room, or sees a higher number let in before it
 // without a hold.
 spec fn are_let_in_fairly(before: [Bus], after: Fleet) -> Bool {
@@ -222,6 +249,7 @@ pub spec fn keeps_the_rules(
         and is_fair_move(bus, after.buses[number].position, traffic)
         and is_headed_rightly(after, after.buses[number], bus.destination)
         and is_hold_honored(bus, after.buses[number])
+        and is_last_order_kept(bus, after.buses[number])
     }
 }
 
@@ -258,6 +286,7 @@ spec fn has_advanced(
     and after.gear == before.gear
     and after.destination == before.destination
     and after.has_hold == before.has_hold
+    and after.last_order == before.last_order
     and is_fair_move(before, after.position, traffic)
     and (before.position is :parked(_, _) or after.position is not :parked(_, _))
 }
@@ -310,6 +339,7 @@ fn Fleet.turn_away(edit self) {
       and @buses[number].position == bus.position
       and @buses[number].has_hold == bus.has_hold
       and is_headed_rightly(self, @buses[number], bus.destination)
+      and is_last_order_kept(bus, @buses[number])
   }
 
   claim every field in 0..@atlas.places.size {
@@ -317,6 +347,20 @@ fn Fleet.turn_away(edit self) {
   }
 
   for number in 0..@buses.size {
+    invariant every field in 0..@atlas.places.size {
+      spaces_taken(@buses, field) == spaces_taken(old @buses, field)
+    }
+
+    // No space changes hands, so each bus can be judged by the fleet as it was.
+    invariant every other, was in old @buses {
+      if other >= number {
+        @buses[other] == was
+      } else {
+        is_headed_rightly(old self, @buses[other], was.destination)
+          and is_last_order_kept(was, @buses[other])
+      }
+    }
+
     bus = @buses[number]
     if not bus.is_arriving() or @has_space_for(bus) { continue }
     field = @nearest_with_room(bus.destination) else continue
