@@ -517,3 +517,18 @@ test "whatever the orders and calls, taking back follows the day's history, and 
   expect_true_logs(day)
   expect Day.replay(day.world, day.orders, day_length) == day
 }
+
+test "a save with orders and calls scores as it did before orders could be taken back" {
+  (seed, score, rivals_score) = each((1, 294, 4830), (2, 588, 3697), (5, 438, 3897))
+  orders = List.filled_by(90, n => {
+    Order {
+      second: n / 3 * 560,
+      group: n / 3 * 7 % 20,
+      field: n / 2 * 11 % 54,
+      is_call: n % 12 == 1,
+    }
+  })
+
+  day = Day.replay(Frozen.of(World(seed)), orders, day_length)
+  expect (day.score(), day.rivals_score(), day.calls_left()) == (score, rivals_score, 0)
+}
