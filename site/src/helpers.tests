@@ -15,11 +15,24 @@ pub fn day_at(second: Int, orders: [Order] = []) -> Day {
 pub fn open_game(second: Int = 0, orders: [Order] = [], seed: Int = 1) -> BrowserTab {
   tab = open_blank_tab()
   tab.resize(1380, 860)
+  load(tab, Kept { seed, second, orders })
+  tab
+}
+
+// The same for the first eclipse, with a touch screen.
+pub fn open_on_phone(width: Int, height: Int, second: Int, orders: [Order] = []) -> BrowserTab {
+  tab = open_blank_tab()
+  tab.add_touch_screen()
+  tab.resize(width, height)
+  load(tab, Kept { seed: 1, second, orders })
+  tab
+}
+
+fn load(tab: BrowserTab, day: Kept) {
   tab.set_frame_rate(4)
-  tab.store(:local, "progress", json.encode(Kept { seed, second, orders }))
+  tab.store(:local, "progress", json.encode(day))
   tab.visit("/")
   wait(1s)
-  tab
 }
 
 pub fn text_of(tab: BrowserTab, selector: Str) -> Text { tab.texts(css(selector)).join("|") }
@@ -51,4 +64,10 @@ pub fn click_at(tab: BrowserTab, pixel: Point) {
   point_at(tab, pixel)
   tab.pointer_down()
   tab.pointer_up()
+}
+
+// The finger lands on the map, or on whatever lies over it there.
+pub fn tap_at(tab: BrowserTab, pixel: Point) {
+  tab.finger_down(css(".chart"), pixel.x, pixel.y)
+  tab.finger_up()
 }
