@@ -27,10 +27,6 @@ pub fn Camera.to_screen(self, at: Point) -> Point {
   )
 }
 
-pub fn Camera.shows(self, pixel: Point) -> Bool {
-  0.0 <= pixel.x <= @width and 0.0 <= pixel.y <= @height
-}
-
 pub fn Camera.can_zoom_in(self) -> Bool { @zoom.scale < @most() }
 pub fn Camera.can_zoom_out(self) -> Bool { @zoom.scale > 1.0 }
 

@@ -6,7 +6,7 @@
   background: rgb(15 40 66);
 }
 
-canvas {
+.surface, canvas {
   position: absolute;
   inset: 0;
   width: 100%;

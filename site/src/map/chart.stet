@@ -17,21 +17,28 @@ live current_scene = Scene {
 
 pub view Chart() {
   <div class="chart">
-    <canvas
-      id="map"
-      role="img"
-      tabindex="0"
-      aria-label="Map of {game.day.world.name}"
+    // The card is in here with the canvas, so that a pan or a pinch can begin on it.
+    <div
+      class="surface"
       class.over-marker={pointing.is_over_marker}
-      on.mount={await keep_drawn(element)}
       on.pointerdown={pointing.press(event)}
       on.pointermove={pointing.move(event)}
       on.pointerup={pointing.lift(event)}
       on.pointercancel={pointing.cancel(event)}
       on.pointerleave={pointing.leave(event)}
-      on.keydown={pointing.press_key(event)}
+      on.click={pointing.click()}
       on.wheel.prevent={pointing.wheel(event)}
-    ></canvas>
+    >
+      <canvas
+        id="map"
+        role="img"
+        tabindex="0"
+        aria-label="Map of {game.day.world.name}"
+        on.mount={await keep_drawn(element)}
+        on.keydown={pointing.press_key(event)}
+      ></canvas>
+      if game.considered is some(field) { <FieldCard field={field} camera={pointing.camera}/> }
+    </div>
     <div class="segmented overlays" role="group" aria-label="Clouds to show">
       for overlay in Overlay.all {
         <button aria-pressed={game.overlay == overlay} on.click={game.set_overlay(overlay)}>
@@ -44,7 +51,6 @@ pub view Chart() {
       can_zoom_out={pointing.camera.can_zoom_out()}
       on.zoom={pointing.zoom_by(value)}
     />
-    if game.considered is some(field) { <FieldCard field={field} camera={pointing.camera}/> }
   </div>
 }
 

@@ -1,14 +1,15 @@
 #field-card {
   position: absolute;
   bottom: 0.6rem;
+  z-index: 1;
   padding: 0.5rem 0.7rem;
+  overflow: hidden;
   border: 1px solid var(--border);
   border-radius: 8px;
   background: #0b1120ee;
   box-shadow: 0 6px 20px #0008;
   color: var(--muted-foreground);
   font-size: 0.8rem;
-  pointer-events: none;
 }
 
 #field-card.at-top { top: 0.6rem; bottom: auto }

@@ -1,4 +1,5 @@
 // What the pointer does on the map: it picks buses, drags them to fields, and moves the camera.
+import browser
 import extra/gestures
 import ../game
 import ../rules/track { Point, distance, point }
@@ -10,11 +11,16 @@ const drag_slack = 6.0
 
 pub data Drag { group: Size, start: Point, at: Point, has_moved: Bool = false }
 
+// What the pointer is on. Besides a field's card, the map has buttons and toasts over it, and a
+// drag can leave it altogether.
+type Surface = map | card | other
+
 pub var camera = Camera {}
 pub var drag: Drag? = none
 pub var is_over_marker = false
 
 var pointers = gestures.Pointers.new()
+var pressed = Surface.other
 
 pub fn resize(width: F64, height: F64) {
   if (@camera.width, @camera.height) != (width, height) {
@@ -38,7 +44,8 @@ pub fn press(event: PointerEvent) {
   // A second finger ends the drag, so that a pinch can't send a bus somewhere.
   drop_drag()
   @pointers.press(event)
-  if @pointers.count() > 1 { return }
+  @pressed = surface_under(event)
+  if @pointers.count() > 1 or @pressed != :map { return }
 
   at = point(event.x, event.y)
   group = Layout(game.day, @camera).group_at(at) else return
@@ -51,11 +58,15 @@ pub fn move(event: PointerEvent) {
   if edit @drag is some(drag) {
     drag.at = at
     drag.has_moved = drag.has_moved or distance(at, drag.start) > drag_slack
-    if drag.has_moved { game.consider(drop_target(at)) }
+
+    // The card is no obstacle to a drag, since it makes way for the field that's behind it.
+    if drag.has_moved {
+      game.consider(if surface_under(event) == :other { none } else { drop_target(at) })
+    }
   } else if motion is some(pan) {
     @camera.follow(pan)
     game.consider(none)
-  } else if not event.touch {
+  } else if not event.touch and surface_under(event) == :map {
     layout = Layout(game.day, @camera)
     is_over_tag = layout.group_at(at) is not none
     game.consider(if is_over_tag { none } else { layout.field_at(at) })
@@ -65,18 +76,29 @@ pub fn move(event: PointerEvent) {
 
 pub fn lift(event: PointerEvent) {
   (at, is_tap) = (point(event.x, event.y), @pointers.lift(event))
-  if @drag is some(drag) {
-    if drag.has_moved and drop_target(at) is some(field) { game.send(drag.group, field) }
-    drop_drag()
-  } else if is_tap {
-    tap(at)
+  if @pressed == :map and surface_under(event) == :map {
+    if @drag is some(drag) {
+      if drag.has_moved and drop_target(at) is some(field) { game.send(drag.group, field) }
+    } else if is_tap {
+      tap(at)
+    }
   }
+
+  drop_drag()
 }
 
-// The pointer can be dragged off the canvas, where fields that are out of view mustn't catch it.
-fn drop_target(at: Point) -> Size? {
-  if @camera.shows(at) { Layout(game.day, @camera).field_at(at) } else { none }
+// A card that went as the finger lifted would leave the tap's click to any button behind it.
+pub fn click() {
+  if @pressed == :card { game.consider(none) }
 }
+
+fn surface_under(event: PointerEvent) -> Surface {
+  element = document.element_from_point(event.client_x, event.client_y) else return :other
+  if element.matches("#map") { return :map }
+  if element.matches("#field-card, #field-card *") { :card } else { :other }
+}
+
+fn drop_target(at: Point) -> Size? { Layout(game.day, @camera).field_at(at) }
 
 fn tap(at: Point) {
   layout = Layout(game.day, @camera)
