@@ -1,5 +1,6 @@
 import test_tabs { BrowserTab, css, wait }
 import ../helpers { camera_of, click_at, day_at, open_game, orders_given, point_at, text_of }
+import ../rules/helpers as rule_helpers { at, lark_tor, teasel_tor }
 
 with test_tabs
 
@@ -7,6 +8,7 @@ with test_tabs
 const farrow = 2
 const miller_acre = 12
 const damson_wood = 13
+const nettle_tor = 19
 const fallow_sands = 53
 
 fn layout_at_dawn(tab: BrowserTab) -> Layout { Layout(day_at(0), camera_of(tab)) }
@@ -135,4 +137,34 @@ test "the arrow keys pan a map that's zoomed in" {
   zoomed.zoom_by(2.0)
   point_at(tab, Layout(day_at(0), zoomed).places[23] + point(zoomed.width / 10.0, 0.0))
   expect text_of(tab, "#field-card strong") == "Marten Pass"
+}
+
+// The pixel of the map that's at this point of the window.
+fn from_window(tab: BrowserTab, x: F64, y: F64) -> Point {
+  map = tab.bounding_box(css("#map"))
+  point(x - map.x, y - map.y)
+}
+
+test "a drag from the picked bus's border takes that bus, and not the one behind it" {
+  set_time_limit(120s)
+  (x, group) = each((344.0, 5), (357.0, 6))
+  tab = open_game(second: at(10, 15))
+  tab.click("Bus 6")
+  point_at(tab, from_window(tab, x, 334.0))
+  tab.pointer_down()
+  point_at(tab, layout_at_dawn(tab).places[nettle_tor])
+  expect text_of(tab, "#field-card strong") == "Nettle Tor"
+  tab.pointer_up()
+  expect orders_given(tab) == [(group, nettle_tor)]
+}
+
+test "a click on the picked bus's border gives no order, but one on the field below it does" {
+  set_time_limit(120s)
+  tab = open_game(second: at(10, 15))
+  for label in ["Bus 12", "Send to Teasel Tor", "Hold a space"] { tab.click(label) }
+  for (x, y) in [(555.0, 405.0), (542.0, 410.0)] { click_at(tab, from_window(tab, x, y)) }
+  expect text_of(tab, "#call") == "It holds a space at Teasel Tor."
+  expect orders_given(tab) == [(11, teasel_tor), (11, teasel_tor)]
+  click_at(tab, from_window(tab, 542.0, 424.0))
+  expect orders_given(tab)[2..] == [(11, lark_tor)]
 }
