@@ -1,5 +1,6 @@
-import test_tabs { BrowserTab, css, wait }
-import ../helpers { camera_of, click_at, day_at, open_game, orders_given, point_at, text_of }
+import test_tabs { BrowserTab, TestColor, css, wait }
+import ../helpers { brightness, camera_of, click_at, day_at, open_game }
+import ../helpers { orders_given, point_at, text_of }
 import ../rules/helpers as rule_helpers { at, lark_tor, teasel_tor }
 
 with test_tabs
@@ -167,4 +168,39 @@ test "a click on the picked bus's border gives no order, but one on the field be
   expect orders_given(tab) == [(11, teasel_tor), (11, teasel_tor)]
   click_at(tab, from_window(tab, 542.0, 424.0))
   expect orders_given(tab)[2..] == [(11, lark_tor)]
+}
+
+fn is_green(color: TestColor) -> Bool { (color.r, color.g, color.b) == (110, 231, 183) }
+
+// This goes by the canvas's own colors. The picked bus has a white border, and its neighbor, which
+// it partly covers, is green.
+test "a click picks the bus that's seen at that pixel, and gives no order" {
+  set_time_limit(300s)
+  (picked, neighbor, width) = each((5, 6, 1380), (6, 5, 1800), (5, 6, 1100))
+  tab = open_game(second: at(10, 15))
+  tab.resize(width, 1000)
+  wait(1s)
+  layout = Layout(day_at(at(10, 15)), camera_of(tab))
+  click_at(tab, layout.tags[picked].center)
+  wait(1s)
+
+  var seen = List<(Point, Size)>()
+  for row in [-11.0, -5.0, 5.0, 10.0, 13.5] {
+    middle = layout.tags[picked].center + point(0.0, row * layout.unit)
+    line = List.filled_by(61, x => point(middle.x.floor() + F64(x) - 29.5, middle.y.floor() + 0.5))
+    colors = line.map(pixel => tab.color_at(css("#map"), pixel.x, pixel.y))
+    left = colors.find_where(color => brightness(color) > 250) else panic("there's a border")
+    right = colors.find_last_where(color => brightness(color) > 250) else left
+    seen.extend([(line[left], picked), (line[right], picked)])
+    if colors[..left].find_last_where(is_green) is some(x) { seen.push((line[x], neighbor)) }
+    if colors[right..].find_where(is_green) is some(x) { seen.push((line[right + x], neighbor)) }
+  }
+
+  expect seen.any(((_, group)) => group == neighbor)
+  for (pixel, group) in seen {
+    click_at(tab, pixel)
+    expect text_of(tab, ".tile[aria-pressed=true] b") == "{group + 1}"
+    expect orders_given(tab).is_empty()
+    if group != picked { click_at(tab, layout.tags[picked].center) }
+  }
 }
