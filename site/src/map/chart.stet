@@ -20,6 +20,7 @@ pub view Chart() {
     // The card is in here with the canvas, so that a pan or a pinch can begin on it.
     <div
       class="surface"
+      role="presentation"
       class.over-marker={pointing.is_over_marker}
       on.pointerdown={pointing.press(event)}
       on.pointermove={pointing.move(event)}

@@ -9,7 +9,7 @@ import ../rules/track { Point, point }
 import ../rules/traffic { Flow }
 import ../status { Status, status_of, unpacked_share }
 import ../words
-import ./layout { Layout, Tag, field_radius, tag_height, tag_width }
+import ./layout { Layout, Tag, field_radius, tag_outline }
 
 pub const ink = "#0d1424"
 
@@ -99,30 +99,26 @@ fn space_colors(day: Day, field: Size) -> List<Str> {
 }
 
 // A tag is a little bus, which turns green from the left as its group unpacks.
-pub fn draw_tag(pen: Pen, day: Day, group: Size, tag: Tag, unit: F64) {
-  status = status_of(day, group)
-  (width, height) = ((tag_width - 1.0) * unit, (tag_height - 2.0) * unit)
+pub fn draw_tag(pen: Pen, day: Day, group: Size, tag: Tag) {
+  (status, body, unit) = (status_of(day, group), tag.body(), tag.unit)
   if day.fleet.buses[group].position is :driving(_) {
     trace_line(pen, [tag.spot, tag.center])
     outline(pen, ink, 1.5)
     disc(pen, tag.spot, 2.6 * unit, ink)
   }
 
-  trace_box(pen, tag.center, width, height, 4.0 * unit)
+  body.trace(pen)
   fill(pen, status.color)
   if status is :packing | :unpacking {
     pen.save()
     pen.clip()
     pen.fill_style = Status.ready.color
-    corner = tag.center - point(width, height) / 2.0
-    pen.fill_rect(corner.x, corner.y, width * unpacked_share(day, group), height)
+    corner = body.center - body.size / 2.0
+    pen.fill_rect(corner.x, corner.y, body.size.x * unpacked_share(day, group), body.size.y)
     pen.restore()
   }
 
-  outline(pen, ink, 1.5)
-  for side in [-1.0, 1.0] {
-    disc(pen, tag.center + point(side * 0.3 * width, 0.54 * height), 2.2 * unit, ink)
-  }
-
+  outline(pen, ink, tag_outline)
+  for wheel in tag.wheels() { disc(pen, wheel.center, wheel.radius, ink) }
   write(pen, "{group + 1}", tag.center + point(0.0, 0.3), 10.5 * unit, ink)
 }

@@ -22,6 +22,8 @@ pub var is_over_marker = false
 var pointers = gestures.Pointers.new()
 var pressed = Surface.other
 
+live markers = Layout(game.day, @camera, picked: game.selected)
+
 pub fn resize(width: F64, height: F64) {
   if (@camera.width, @camera.height) != (width, height) {
     @camera = Camera { ..@camera, width, height }
@@ -48,7 +50,7 @@ pub fn press(event: PointerEvent) {
   if @pointers.count() > 1 or @pressed != :map { return }
 
   at = point(event.x, event.y)
-  group = Layout(game.day, @camera).group_at(at) else return
+  group = @markers.group_at(at) else return
   game.select(group)
   if game.steered is not none { @drag = Drag { group, start: at, at } }
 }
@@ -61,16 +63,14 @@ pub fn move(event: PointerEvent) {
 
     // The card is no obstacle to a drag, since it makes way for the field that's behind it.
     if drag.has_moved {
-      game.consider(if surface_under(event) == :other { none } else { drop_target(at) })
+      game.consider(if surface_under(event) == :other { none } else { @markers.field_at(at) })
     }
   } else if motion is some(pan) {
     @camera.follow(pan)
     game.consider(none)
   } else if not event.touch and surface_under(event) == :map {
-    layout = Layout(game.day, @camera)
-    is_over_tag = layout.group_at(at) is not none
-    game.consider(if is_over_tag { none } else { layout.field_at(at) })
-    @is_over_marker = is_over_tag or game.considered is not none
+    game.consider(@markers.field_at(at))
+    @is_over_marker = @markers.group_at(at) is not none or game.considered is not none
   }
 }
 
@@ -78,7 +78,7 @@ pub fn lift(event: PointerEvent) {
   (at, is_tap) = (point(event.x, event.y), @pointers.lift(event))
   if @pressed == :map and surface_under(event) == :map {
     if @drag is some(drag) {
-      if drag.has_moved and drop_target(at) is some(field) { game.send(drag.group, field) }
+      if drag.has_moved and @markers.field_at(at) is some(field) { game.send(drag.group, field) }
     } else if is_tap {
       tap(at)
     }
@@ -98,12 +98,9 @@ fn surface_under(event: PointerEvent) -> Surface {
   if element.matches("#field-card, #field-card *") { :card } else { :other }
 }
 
-fn drop_target(at: Point) -> Size? { Layout(game.day, @camera).field_at(at) }
-
 fn tap(at: Point) {
-  layout = Layout(game.day, @camera)
-  if layout.group_at(at) is not none { return }
-  field = layout.field_at(at)
+  if @markers.group_at(at) is not none { return }
+  field = @markers.field_at(at)
   if field is none { game.select(none) }
   game.consider(field)
   if field is some(chosen) and game.steered is some(group) { game.send(group, chosen) }
@@ -118,7 +115,9 @@ pub fn leave(event: PointerEvent) {
   if not event.touch { game.consider(none) }
 }
 
+// The press that picked the bus up can do nothing more, even if it hasn't moved.
 pub fn drop_drag() {
-  if @drag is not none { game.consider(none) }
-  @drag = none
+  if @drag is none { return }
+  game.consider(none)
+  (@drag, @pressed) = (none, :other)
 }

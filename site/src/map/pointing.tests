@@ -178,7 +178,9 @@ test "a click picks the bus that's seen at that pixel, and gives no order" {
   set_time_limit(300s)
   (picked, neighbor, width) = each((5, 6, 1380), (6, 5, 1800), (5, 6, 1100))
   tab = open_game(second: at(10, 15))
-  tab.resize(width, 1000)
+
+  // On a coarser screen, a small bus's border is too thin to have a pixel that's wholly white.
+  tab.resize(width, 860, pixel_ratio: if width < 1200 { 3.0 } else { 1.0 })
   wait(1s)
   layout = Layout(day_at(at(10, 15)), camera_of(tab))
   click_at(tab, layout.tags[picked].center)
@@ -186,8 +188,9 @@ test "a click picks the bus that's seen at that pixel, and gives no order" {
 
   var seen = List<(Point, Size)>()
   for row in [-11.0, -5.0, 5.0, 10.0, 13.5] {
-    middle = layout.tags[picked].center + point(0.0, row * layout.unit)
-    line = List.filled_by(61, x => point(middle.x.floor() + F64(x) - 29.5, middle.y.floor() + 0.5))
+    start = layout.tags[picked].center + point(-24.0, row) * layout.unit
+    length = (48.0 * layout.unit).to_int_clamped(0, 60)
+    line = List.filled_by(length, x => point(start.x.floor() + F64(x) + 0.5, start.y.floor() + 0.5))
     colors = line.map(pixel => tab.color_at(css("#map"), pixel.x, pixel.y))
     left = colors.find_where(color => brightness(color) > 250) else panic("there's a border")
     right = colors.find_last_where(color => brightness(color) > 250) else left
@@ -203,4 +206,15 @@ test "a click picks the bus that's seen at that pixel, and gives no order" {
     expect orders_given(tab).is_empty()
     if group != picked { click_at(tab, layout.tags[picked].center) }
   }
+}
+
+test "a press on a bus's border gives no order, even if a key picks another bus meanwhile" {
+  set_time_limit(120s)
+  tab = open_game(second: at(10, 15))
+  tab.click("Bus 12")
+  point_at(tab, from_window(tab, 555.0, 408.0))
+  tab.pointer_down()
+  tab.press("n")
+  tab.pointer_up()
+  expect text_of(tab, ".tile[aria-pressed=true] b") == "13" and orders_given(tab).is_empty()
 }

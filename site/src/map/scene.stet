@@ -1,13 +1,13 @@
 // Draws the whole map, from the sea up.
 import browser
-import ../paint/shapes { Pen, disc, fill, outline, trace_box, trace_line }
+import ../paint/shapes { Pen, disc, fill, outline, trace_line }
 import ../rules/bus { Bus }
 import ../rules/day { Day }
 import ../rules/groups { group_count }
 import ../rules/track { Point, point }
 import ./backdrop { Backdrop, Overlay }
 import ./camera { Camera }
-import ./layout { Layout, Tag, field_radius, tag_height, tag_width }
+import ./layout { Layout, field_radius }
 import ./markers
 import ./route { route_of }
 import ./shadow
@@ -22,7 +22,7 @@ pub data Scene {
 }
 
 pub fn Scene.draw(self, pen: Pen, day: Day, backdrop: Backdrop) {
-  layout = Layout(day, @camera)
+  layout = Layout(day, @camera, picked: @selected)
   pen.line_join = :round
   backdrop.draw(pen, @camera, day, @overlay)
   shadow.draw_track(pen, @camera, day.world.track)
@@ -61,43 +61,31 @@ fn Scene.trace_route(self, pen: Pen, day: Day, bus: Bus) {
   trace_line(pen, route_of(bus, day.world.atlas, day.traffic).map(at => @camera.to_screen(at)))
 }
 
-// While a bus is being steered, the fields where it could score nothing are faint.
+// While a bus is being steered, the fields where it could score nothing are faint. The halos come
+// first, so that none hides another field.
 fn Scene.draw_fields(self, pen: Pen, layout: Layout, day: Day) {
-  for field in layout.fields {
-    (at, radius) = (layout.places[field], (field_radius + 2.0) * layout.unit)
-    if day.steerable(@selected) is some(group) {
-      if day.fleet.buses[group].destination == field {
-        disc(pen, at, radius + 1.0, markers.our_color)
-      }
+  (steered, radius) = (day.steerable(@selected), (field_radius + 2.0) * layout.unit)
+  if steered is some(group) {
+    disc(pen, layout.places[day.fleet.buses[group].destination], radius + 1.0, markers.our_color)
+  }
 
-      if day.plan(group, field).best_case() == 0 and field != @considered {
-        pen.global_alpha = 0.38
-      }
+  if @considered is some(field) { disc(pen, layout.places[field], radius, "white") }
+  for field in layout.fields {
+    if steered is some(group) and day.plan(group, field).best_case() == 0 and field != @considered {
+      pen.global_alpha = 0.38
     }
 
-    if field == @considered { disc(pen, at, radius, "white") }
     markers.draw_field(pen, layout, day, field)
     pen.global_alpha = 1
   }
 }
 
 fn Scene.draw_tags(self, pen: Pen, layout: Layout, day: Day) {
-  for group, tag in layout.tags { markers.draw_tag(pen, day, group, tag, layout.unit) }
-  group = @selected else return
-  tag = if @hand is some(hand) {
-    Tag { spot: layout.tags[group].spot, center: hand - point(0.0, 30.0) }
-  } else {
-    layout.tags[group]
-  }
-
-  unit = layout.unit * 1.25
-  trace_box(
-    pen,
-    tag.center + point(0.0, unit),
-    (tag_width + 4.0) * unit,
-    (tag_height + 6.0) * unit,
-    7.0 * unit,
-  )
+  for group, tag in layout.tags { markers.draw_tag(pen, day, group, tag) }
+  group = layout.picked else return
+  var tag = layout.tags[group].enlarged()
+  if @hand is some(hand) { tag.center = hand - point(0.0, 30.0) }
+  tag.border().trace(pen)
   fill(pen, "white")
-  markers.draw_tag(pen, day, group, tag, unit)
+  markers.draw_tag(pen, day, group, tag)
 }

@@ -43,6 +43,17 @@ pub fn trace_box(pen: Pen, center: Point, width: F64, height: F64, radius: F64) 
   pen.round_rect(center.x - width / 2.0, center.y - height / 2.0, width, height, radius)
 }
 
+// Such a box as a value, so that the shape that's drawn is the very one that's pointed at.
+pub data Plate { center: Point, size: Point, radius: F64 }
+
+pub fn Plate.trace(self, pen: Pen) { trace_box(pen, @center, @size.x, @size.y, @radius) }
+
+// Whether a pixel is on the plate, or within `margin` of it.
+pub fn Plate.covers(self, pixel: Point, margin: F64) -> Bool {
+  gap = (pixel - @center).abs() - @size / 2.0
+  max(gap.x + @radius, 0.0).hypot(max(gap.y + @radius, 0.0)) <= @radius + margin
+}
+
 pub fn fill(pen: Pen, color: Str) {
   pen.fill_style = color
   pen.fill()
