@@ -1,6 +1,8 @@
 import test_tabs { BrowserTab, TestColor, css, open_tab, wait }
-import ./helpers { open_game, text_of }
-import ./rules/helpers as rule_helpers { at }
+import ./helpers { Kept, open_game, store_days, text_of }
+import ./rules/day { Order }
+import ./rules/eclipse { day_length }
+import ./rules/helpers as rule_helpers { at, teasel_tor }
 
 with test_tabs
 
@@ -60,4 +62,82 @@ test "a tab that catches up shows the photographs of the day that it has caught 
   wait(2s)
   expect behind.is_visible(catching_up) and text_of(behind, "#tile-1 .tally") == "382 s"
   expect subject_of(behind, 1) == "The eclipsed sun" and tile_pictures(behind) == tile_pictures(tab)
+}
+
+// All the words on the screen, and the pictures on the map, the tiles, the desk and the album.
+fn all_that_shows(tab: BrowserTab) -> (Text, List<List<TestColor>>) {
+  var canvases: List<Text> = ["#map", "aside canvas"]
+  for number in [1, 5, 12, 20] {
+    canvases.extend(["#tile-{number} canvas", ".prints > :nth-child({number}) canvas"])
+  }
+
+  canvases.retain(canvas => tab.count(css(canvas)) > 0)
+  (tab.screen(), canvases.map(canvas => picture(tab, canvas)))
+}
+
+// A page that has just been loaded knows of no other day, so it shows what's right.
+fn expect_as_if_reloaded(tab: BrowserTab) {
+  wait(1s)
+  shown = all_that_shows(tab)
+  tab.reload()
+  wait(7s)
+  expect shown == all_that_shows(tab)
+}
+
+fn dismiss_catching_up(tab: BrowserTab) {
+  expect text_of(tab, ".toasts > *").starts_with(catching_up) and tab.count(css(".toasts > *")) == 1
+  tab.click("Dismiss")
+}
+
+test "no news outlasts its day, however the day is left" {
+  set_time_limit(300s)
+  slip = Order { second: at(10, 15), group: 11, field: teasel_tor }
+  (other, further) = (Kept { seed: 42, second: 3600 }, Kept { seed: 1, second: at(11, 30) })
+  tab = open_game()
+  store_days(tab, Kept { seed: 1, second: at(10, 30), orders: [slip] }, [other])
+  tab.reload()
+
+  // This brings up a warning and a forecast.
+  for label in ["Fast", "Play"] { tab.click(label) }
+  wait(1s)
+  tab.click("Play")
+  wait(3500ms)
+  tab.click("Steady")
+  expect tab.count(css(".toasts > *")) == 2
+
+  for step in each(
+    "Menu|Another eclipse|Give it up",
+    "Menu|Start this eclipse again|Give it up",
+    "Menu|Back to eclipse 42",
+    "fall behind|Play|dismiss",
+    "fall behind|Play|Menu|Back to eclipse 42",
+  ).split('|') {
+    match step {
+      "fall behind" => store_days(tab, further, [other])
+      "dismiss" => dismiss_catching_up(tab)
+      else => tab.click(step)
+    }
+  }
+
+  expect_as_if_reloaded(tab)
+}
+
+test "no picture outlasts its day, on a tile, on the desk or in the album" {
+  set_time_limit(300s)
+  other = Kept { seed: 42, second: day_length - 1 }
+  tab = open_game()
+  store_days(tab, Kept { seed: 1, second: day_length }, [other])
+  tab.reload()
+  wait(7s)
+  if each(true, false) {
+    for label in ["Back to the map", "Menu", "Back to eclipse 42"] { tab.click(label) }
+  } else {
+    orders = [0, 4, 11, 19].map(group => Order { second: 0, group, field: 13 + group })
+    store_days(tab, Kept { seed: 1, second: day_length, orders }, [other])
+    tab.click("Try this eclipse again")
+    dismiss_catching_up(tab)
+  }
+
+  wait(6s)
+  expect_as_if_reloaded(tab)
 }

@@ -30,7 +30,7 @@ pub fn open_on_phone(width: Int, height: Int, second: Int, orders: [Order] = [])
 
 fn load(tab: BrowserTab, day: Kept) {
   tab.set_frame_rate(4)
-  tab.store(:local, "progress", json.encode(day))
+  store_days(tab, day, [])
   tab.visit("/")
   wait(1s)
 }
@@ -49,8 +49,14 @@ pub fn map_color(tab: BrowserTab, at: Point) -> TestColor {
 
 pub fn brightness(color: TestColor) -> Int { (color.r + color.g + color.b) / 3 }
 
-data Kept { seed: Int, second: Int, orders: List<Order> }
-Kept is json.Json
+pub data Kept { seed: Int, second: Int, orders: List<Order> = [] }
+pub Kept is json.Json
+
+// Saves days as another tab would.
+pub fn store_days(tab: BrowserTab, latest: Kept, earlier: [Kept]) {
+  head = json.encode(latest).strip_suffix("}") else ""
+  tab.store(:local, "progress", "{head},\"earlier\":{json.encode(earlier.map(day => day))}}")
+}
 
 // The orders that the page has given, as pairs of a group and a field.
 pub fn orders_given(tab: BrowserTab) -> List<(Int, Int)> {
