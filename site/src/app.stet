@@ -11,6 +11,10 @@ import ./panels/strip { Strip }
 import ./panels/top_bar { TopBar }
 import ./photo/postcard { Enlargement }
 
+// No toast is shown in a way that could outlast its day.
+claim never uses toasts.show
+claim never uses toasts.show_with_button except [game.announce]
+
 view Page() {
   <div class="game" on.keydown={keys.press(event)}>
     <TopBar/>

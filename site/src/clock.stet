@@ -1,5 +1,4 @@
 // The clock that runs the day, and stops it for news.
-import widgets/toasts
 import ./game
 import ./map/pointing
 import ./rules/day { Event, nightfall }
@@ -66,20 +65,12 @@ fn break_news(event: Event) {
   match event {
     :bulletin(_) => {
       game.set_overlay(:forecast)
-      toasts.show(headline(game.day, event), duration: 3s)
+      game.announce(headline(game.day, event), :info, 3s)
     }
     :no_room(group, _) | :turned_away(group, _, _) =>
-      offer_to_show(group, headline(game.day, event))
+      game.announce(headline(game.day, event), :warning, 6s, about: group)
     :photo(_) => return
   }
 
   if @stops_for_news and game.day.now() < nightfall { stop() }
-}
-
-action offer_to_show(group: Size, text: Text) {
-  overlap if running
-
-  if await toasts.show_with_button(text, "Show bus {group + 1}", kind: :warning, duration: 6s) {
-    game.show(group)
-  }
 }

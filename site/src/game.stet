@@ -12,7 +12,7 @@ import ./saved
 
 pub var day = saved.resume()
 
-// This counts the days that have been opened, so that the map can start afresh with each.
+// This counts the days that have been opened, so that the canvases can start afresh with each.
 pub var attempt = 0
 
 pub var overlay = overlay_for(@day)
@@ -70,7 +70,17 @@ pub fn save() {
 
 fn catch_up() {
   open(@day.world.seed)
-  toasts.show("This day has been played in another tab, so it goes on from there.", kind: :warning)
+  announce("This day has been played in another tab, so it goes on from there.", :warning, 5s)
+}
+
+// Shows a toast, which goes when its day does. Only one that has a button can be withdrawn, so
+// news that's about no bus has a blank one, which style.css hides.
+pub action announce(text: Text, kind: toasts.Kind, duration: Duration, about: Size? = none) {
+  overlap if running
+
+  button = if about is some(group) { "Show bus {group + 1}" } else { "" }
+  is_pressed = await toasts.show_with_button(text, button, kind: kind, duration: duration)
+  if is_pressed and about is some(group) { show(group) }
 }
 
 // Runs one second of the day, and returns its news.
@@ -115,11 +125,12 @@ action start(seed: Seed) {
 
 fn open(seed: Seed) {
   clock.stop()
+  announce.stop()
+  pointing.start_afresh()
   @day = saved.open(seed)
   @attempt += 1
   (@overlay, @shows_album, @enlarged) = (overlay_for(@day), @day.is_over(), none)
   select(none)
-  pointing.zoom_by(0.0)
   router.replace("?eclipse={seed}")
 }
 

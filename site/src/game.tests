@@ -1,5 +1,6 @@
 import test_tabs { BrowserTab, TestColor, css, open_tab, wait }
-import ./helpers { Kept, open_game, store_days, text_of }
+import ./helpers { Kept, camera_of, day_at, open_game, orders_given, store_days, text_of }
+import ./map/layout { Layout }
 import ./rules/day { Order }
 import ./rules/eclipse { day_length }
 import ./rules/helpers as rule_helpers { at, teasel_tor }
@@ -140,4 +141,20 @@ test "no picture outlasts its day, on a tile, on the desk or in the album" {
 
   wait(6s)
   expect_as_if_reloaded(tab)
+}
+
+test "a bus that's in the hand when the day changes is put back" {
+  set_time_limit(120s)
+  tab = open_game()
+  layout = Layout(day_at(0), camera_of(tab))
+  (tag, field) = (layout.tags[3].center, layout.places[13])
+  tab.finger_down(css("#map"), tag.x, tag.y)
+  tab.finger_move(css("#map"), field.x, field.y)
+  store_days(tab, Kept { seed: 1, second: 3600 }, [])
+  tab.press_in("Play", "enter")
+  tab.finger_up()
+  expect tab.is_visible(catching_up) and orders_given(tab).is_empty()
+  tab.click("Play")
+  wait(2s)
+  expect text_of(tab, "#clock") > "09:03"
 }

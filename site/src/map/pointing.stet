@@ -30,6 +30,13 @@ pub fn resize(width: F64, height: F64) {
   }
 }
 
+// A new day has a new canvas, which may never hear of the fingers that were on the old one.
+pub fn start_afresh() {
+  drop_drag()
+  @pointers = gestures.Pointers.new()
+  zoom_by(0.0)
+}
+
 pub fn look_at(at: Point) { @camera.look_at(at) }
 pub fn zoom_by(factor: F64) { @camera.zoom_by(factor) }
 pub fn wheel(event: PointerEvent) { @camera.follow(gestures.wheel(event, always_zooms: true)) }

@@ -11,8 +11,10 @@ import ./sun
 // giving each a `delay` in frames.
 pub view Photo(group: Size, height: Size, delay: Size = 0, ...canvas) {
   shot = Shot.of(game.day, group) else return
+
+  // A canvas is painted once, so each group needs a new one on each day.
   <canvas
-    key={group}
+    key={(game.attempt, group)}
     width={height * 3 / 2}
     height={height}
     role="img"
