@@ -1,5 +1,5 @@
-import test_tabs { css, open_tab, wait }
-import ./helpers { open_game, orders_given, text_of }
+import test_tabs { BrowserTab, css, open_blank_tab, open_tab, wait }
+import ./helpers { Kept, open_game, orders_given, store_days, text_of }
 import ./rules/day { Order }
 import ./rules/helpers as rule_helpers { at, lark_tor, teasel_tor }
 
@@ -235,4 +235,59 @@ test "an order in an old save can be taken back, but not by a tab that has falle
   expect behind.is_visible(catching_up) and orders_given(tab).size == 2
   behind.click("Bus 12")
   expect text_of(behind, "#way-back") == "Go back to Teasel Tor."
+}
+
+// A browser takes a moment to pass a save from one window to another. Here each window has storage
+// of its own, so that the moment lasts until `pass_on_saves`.
+data Windows { tabs: List<BrowserTab>, before: Map<Text, Text> }
+
+// The first is on eclipse 1 at the plain address, and the second has followed a link to 42.
+fn Windows.new(second: Int) -> Windows {
+  tabs: List<BrowserTab> = [open_blank_tab(), open_blank_tab(browser: "unheard")]
+  for index, tab in tabs {
+    tab.set_frame_rate(4)
+    store_days(tab, Kept { seed: 1, second }, [Kept { seed: 42, second }])
+    tab.visit(["/", "/?eclipse=42"][index])
+  }
+
+  Windows { before: storage_of(tabs[0]), tabs }
+}
+
+fn storage_of(tab: BrowserTab) -> Map<Text, Text> {
+  Map.of(tab.stored_keys(:local), key => (key, tab.stored(:local, key) else ""))
+}
+
+// Where both have written to one key, the second window's write is the later.
+fn Windows.pass_on_saves(self) {
+  for after in @tabs.map(storage_of) {
+    for key in @before.keys() + after.keys() {
+      if after.get(key) == @before.get(key) { continue }
+      for tab in @tabs { tab.store(:local, key, after.get(key)) }
+    }
+  }
+}
+
+test "two windows that give orders on different eclipses at the same instant both keep them" {
+  set_time_limit(120s)
+  windows = Windows(0)
+  for tab in windows.tabs {
+    tab.click("Bus 4")
+    tab.click("Send to {tab.texts(css("td button[aria-current=false] .name"))[0]}")
+  }
+
+  fields = windows.tabs.map(tab => text_of(tab, "[aria-current=true] .name"))
+  windows.pass_on_saves()
+  for tab in windows.tabs {
+    tab.click("Play")
+    expect not tab.is_visible(catching_up)
+    tab.click("Pause")
+  }
+
+  for index, tab in windows.tabs {
+    tab.reload()
+    tab.click("Bus 4")
+    expect text_of(tab, "[aria-current=true] .name") == fields[index]
+    tab.click("Menu")
+    expect tab.texts(css("[role=menuitem]"))[3..] == ["Back to eclipse {[42, 1][index]}"]
+  }
 }
