@@ -1,6 +1,7 @@
 import test_tabs { BrowserTab, css, open_blank_tab, open_tab, wait }
 import ./helpers { Kept, open_game, orders_given, store_days, text_of }
 import ./rules/day { Order }
+import ./rules/eclipse { day_length }
 import ./rules/helpers as rule_helpers { at, lark_tor, teasel_tor }
 
 with test_tabs
@@ -290,4 +291,57 @@ test "two windows that give orders on different eclipses at the same instant bot
     tab.click("Menu")
     expect tab.texts(css("[role=menuitem]"))[3..] == ["Back to eclipse {[42, 1][index]}"]
   }
+}
+
+fn day_shown(tab: BrowserTab) -> Text { text_of(tab, ".title p, #clock, #calls, .tile, .album dd") }
+
+test "whatever two windows save at the same instant, each keeps its day and its best score" {
+  set_time_limit(300s)
+  (second, first_steps, second_steps) = each(
+    (0, "Bus 1|Hold a space", "Play|wait|Pause"),
+    (3600, "Menu|Start this eclipse again|Give it up", "Bus 1|Hold a space"),
+    (3600, "Play|wait|Pause", "Menu|Another eclipse|Give it up"),
+    (day_length - 20, "Play|wait", "Play|wait"),
+  )
+  windows = Windows(second)
+  for index, tab in windows.tabs {
+    for step in [first_steps, second_steps][index].split('|') {
+      if step == "wait" { wait(2s) } else { tab.click(step) }
+    }
+  }
+
+  shown = windows.tabs.map(day_shown)
+  windows.pass_on_saves()
+  for index, tab in windows.tabs {
+    tab.reload()
+    expect day_shown(tab) == shown[index]
+  }
+}
+
+test "the days and best scores that were all saved under one key still open" {
+  set_time_limit(300s)
+  tab = open_blank_tab()
+  tab.set_frame_rate(4)
+  tab.store(
+    :local,
+    "progress",
+    `{"seed":42,"second":18660,"orders":[],"earlier":[{"seed":1,"second":17880,"orders":[]}]}`,
+  )
+  tab.store(:local, "bests", `[{"seed":1,"score":7000},{"seed":42,"score":2894}]`)
+  tab.visit("/")
+  expect text_of(tab, ".title p") == "Eclipse 42, over Pellam"
+  expect text_of(tab, ".album h2") == "2,894 seconds of totality"
+  expect tab.texts(css(".album dd"))[2] == "2,894 s"
+  for label in ["Back to the map", "Menu", "Back to eclipse 1"] { tab.click(label) }
+  expect text_of(tab, "#clock") == "12:58" and text_of(tab, "#score") == "3,863"
+
+  // A worse day doesn't replace the best score, and one that's given up doesn't come back.
+  for label in ["Fast", "Play"] { tab.click(label) }
+  wait(10s)
+  expect tab.texts(css(".album dd"))[2] == "7,000 s"
+  tab.click("Chase another eclipse")
+  tab.visit("/?eclipse=1")
+  expect text_of(tab, "#clock") == "08:00"
+  tab.click("Menu")
+  expect tab.count(css("[role=menuitem]")) == 3
 }
