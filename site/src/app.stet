@@ -10,10 +10,11 @@ import ./panels/help { Help }
 import ./panels/strip { Strip }
 import ./panels/top_bar { TopBar }
 import ./photo/postcard { Enlargement }
+import ./slots
 
-// No toast is shown in a way that could outlast its day.
+// No news is shown in a way that could outlast its day.
 claim never uses toasts.show
-claim never uses toasts.show_with_button except [game.announce]
+claim never uses toasts.show_with_button except [game.announce, slots.report_failure]
 
 view Page() {
   <div class="game" on.keydown={keys.press(event)}>

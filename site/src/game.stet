@@ -65,7 +65,14 @@ pub fn take_back(group: Size) {
 }
 
 pub fn save() {
-  if not saved.keep(@day) { catch_up() }
+  if saved.keep(@day) { name_in_address() } else { catch_up() }
+}
+
+// The plain address opens whichever eclipse was saved last, so a reload needs more to find this
+// one.
+fn name_in_address() {
+  seed = @day.world.seed
+  if saved.seed_in_address() != seed { router.replace("?eclipse={seed}") }
 }
 
 fn catch_up() {
@@ -131,7 +138,7 @@ fn open(seed: Seed) {
   @attempt += 1
   (@overlay, @shows_album, @enlarged) = (overlay_for(@day), @day.is_over(), none)
   select(none)
-  router.replace("?eclipse={seed}")
+  name_in_address()
 }
 
 fn may_leave_day() -> Bool {

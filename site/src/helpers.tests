@@ -54,13 +54,16 @@ pub Kept is json.Json
 
 // Saves days as another tab would.
 pub fn store_days(tab: BrowserTab, latest: Kept, earlier: [Kept]) {
-  head = json.encode(latest).strip_suffix("}") else ""
-  tab.store(:local, "progress", "{head},\"earlier\":{json.encode(earlier.map(day => day))}}")
+  days = [latest] + earlier
+  for day in days { tab.store(:local, "day/{day.seed}", json.encode(day)) }
+  tab.store(:local, "recent", json.encode(days.map(day => day.seed)))
 }
 
-// The orders that the page has given, as pairs of a group and a field.
+// The orders that the page has given on the last eclipse that it saved, as pairs of a group and a
+// field.
 pub fn orders_given(tab: BrowserTab) -> List<(Int, Int)> {
-  kept = json.decode<Kept>(tab.stored(:local, "progress") else "")
+  seed = json.decode<List<Int>>(tab.stored(:local, "recent") else "")[0]
+  kept = json.decode<Kept>(tab.stored(:local, "day/{seed}") else return [])
   kept.orders.map(order => (Int(order.group), Int(order.field)))
 }
 

@@ -53,7 +53,7 @@ test "a link opens its own eclipse, and a bad one opens the day that was being p
 
 test "a save that has been tampered with does no harm" {
   set_time_limit(120s)
-  tab = open_game()
+  (tab, key) = (open_blank_tab(), each("progress", "day/1"))
   for text in [
     "nonsense",
     `{"seed":0}`,
@@ -62,8 +62,8 @@ test "a save that has been tampered with does no harm" {
     `{"seed":1,"orders":[{"second":0,"group":0,"field":999,"is_take_back":true}]}`,
     `{"seed":1,"second":-5,"orders":[{"second":-9,"group":70,"field":999}]}`,
   ] {
-    tab.store(:local, "progress", text)
-    tab.reload()
+    tab.store(:local, key, text)
+    tab.visit(if key == "progress" { "/" } else { "/?eclipse=1" })
     expect text_of(tab, "#clock") == "08:00"
   }
 }
@@ -130,6 +130,7 @@ test "a save that fails isn't taken for another tab's" {
   }
 
   for label in ["Bus 1", "Send to Gorse Cove", "Bus 4", "Send to Damson Wood"] { tab.click(label) }
+  expect tab.is_visible("Your changes couldn't be saved on this device.")
   tab.set_storage_full(false)
   for label in ["Bus 20", "Send to Vetch Sands"] { tab.click(label) }
   expect orders_given(tab) == [(0, 0), (3, 13), (19, 52)] and not tab.is_visible(catching_up)
@@ -184,13 +185,13 @@ test "a call is saved at once, and a tab that has fallen behind doesn't undo it"
 
 test "a day that was saved before there were calls opens with all six, and with its warnings" {
   set_time_limit(120s)
-  tab = open_game()
+  tab = open_blank_tab()
   tab.store(
     :local,
     "progress",
     `{"seed":1,"second":9600,"orders":[{"second":8100,"group":11,"field":20}],"earlier":[]}`,
   )
-  tab.reload()
+  tab.visit("/")
   expect text_of(tab, "#clock") == "10:40" and text_of(tab, "#calls") == "6"
   expect text_of(tab, "li.trouble button") == "Bus 12 will find no room at Teasel Tor."
 }
@@ -221,13 +222,13 @@ test "a reload keeps what can be taken back, and what has been" {
 
 test "an order in an old save can be taken back, but not by a tab that has fallen behind" {
   set_time_limit(120s)
-  tab = open_game()
+  tab = open_blank_tab()
   tab.store(
     :local,
     "progress",
     `{"seed":1,"second":8100,"orders":[{"second":8100,"group":11,"field":20,"is_call":false}]}`,
   )
-  tab.reload()
+  tab.visit("/")
   behind = open_tab("/")
   for label in ["Bus 12", "Send to Marten Pass"] { tab.click(label) }
   behind.click("Bus 12")
@@ -242,13 +243,13 @@ test "an order in an old save can be taken back, but not by a tab that has falle
 // of its own, so that the moment lasts until `pass_on_saves`.
 data Windows { tabs: List<BrowserTab>, before: Map<Text, Text> }
 
-// The first is on eclipse 1 at the plain address, and the second has followed a link to 42.
-fn Windows.new(second: Int) -> Windows {
+// The first is on eclipse 1 at the plain address, and the second has followed a link.
+fn Windows.new(second: Int, link: Str = "/?eclipse=42") -> Windows {
   tabs: List<BrowserTab> = [open_blank_tab(), open_blank_tab(browser: "unheard")]
   for index, tab in tabs {
     tab.set_frame_rate(4)
     store_days(tab, Kept { seed: 1, second }, [Kept { seed: 42, second }])
-    tab.visit(["/", "/?eclipse=42"][index])
+    tab.visit(if index == 0 { "/" } else { link })
   }
 
   Windows { before: storage_of(tabs[0]), tabs }
@@ -318,6 +319,19 @@ test "whatever two windows save at the same instant, each keeps its day and its 
   }
 }
 
+test "of two saves of one eclipse at the same instant, the later stands, and the other is told" {
+  set_time_limit(120s)
+  windows = Windows(0, link: "/?eclipse=1")
+  for index, tab in windows.tabs {
+    for label in ["Bus {index + 1}", "Hold a space"] { tab.click(label) }
+  }
+
+  windows.pass_on_saves()
+  for tab in windows.tabs { tab.click("Play") }
+  expect windows.tabs.map(tab => tab.is_visible(catching_up)) == [true, false]
+  expect windows.tabs.all(tab => text_of(tab, ".tile:has(.held) b") == "2")
+}
+
 test "the days and best scores that were all saved under one key still open" {
   set_time_limit(300s)
   tab = open_blank_tab()
@@ -344,4 +358,26 @@ test "the days and best scores that were all saved under one key still open" {
   expect text_of(tab, "#clock") == "08:00"
   tab.click("Menu")
   expect tab.count(css("[role=menuitem]")) == 3
+}
+
+test "the menu follows what other tabs save, and a day that's given up takes no room" {
+  set_time_limit(120s)
+  (tab, other) = (open_game(), open_tab("/?eclipse=42"))
+  for label in ["Bus 1", "Hold a space"] { other.click(label) }
+  tab.click("Menu")
+  expect tab.texts(css("[role=menuitem]"))[3..] == ["Back to eclipse 42"]
+  for label in ["Menu", "Another eclipse", "Give it up"] { other.click(label) }
+  expect tab.count(css("[role=menuitem]")) == 3
+  expect tab.stored_keys(:local) == ["day/1", "recent"]
+  tab.visit("/")
+  expect text_of(tab, ".title p") == text_of(other, ".title p")
+}
+
+test "a tab that missed another's save still doesn't undo it" {
+  set_time_limit(120s)
+  tab = open_blank_tab()
+  tab.visit("/?eclipse=1")
+  tab.store(:local, each("day/1", "progress"), `{"seed":1,"second":3600}`, is_heard: false)
+  tab.click("Play")
+  expect tab.is_visible(catching_up) and text_of(tab, "#clock") == "09:00"
 }

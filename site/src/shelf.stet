@@ -6,11 +6,12 @@ import ./rules/world { Seed }
 
 // A day is kept as its orders, and is played again from those.
 pub data Progress { seed: Seed = 1, second: Int = 0, orders: List<Order> = [] }
-pub Progress is Json
+pub Progress is Json { is_saved = true }
 
 fn Progress.is_begun(self) -> Bool { @second != 0 or not @orders.is_empty() }
 
-// There's a day for each eclipse that has been begun. The first three fields are the latest one.
+// Each day now has a key of its own. Older versions kept them all on this shelf, which is still
+// read but never written. Its first three fields are its latest day.
 pub type Shelf {
   seed: Seed = 1,
   second: Int = 0,
@@ -25,48 +26,52 @@ pub fn Shelf.new(seed: Seed) -> Shelf { Shelf { seed } }
 pub fn Shelf.latest(self) -> Progress { Progress { seed: @seed, second: @second, orders: @orders } }
 
 // An eclipse that hasn't been played is at the start of its day.
-pub fn Shelf.progress_of(self, seed: Seed) -> Progress {
+fn Shelf.progress_of(self, seed: Seed) -> Progress {
   if seed == @seed { return @latest() }
   @earlier.first_where(day => day.seed == seed) else Progress { seed }
 }
 
-pub fn Shelf.under_way(self) -> List<Seed> {
-  days = [@latest()] + @earlier
-  days.filter(day => day.is_begun() and day.second < day_length).map(day => day.seed)
+// An eclipse's day is `own`, which is what's under its own key, or else the one on the shelf.
+pub fn day_of(seed: Seed, own: read Progress?, shelf: Shelf) -> Progress {
+  claim result.seed == seed
+
+  if own is some(day) and day.seed == seed { day } else { shelf.progress_of(seed) }
 }
 
 // Saves a day for a tab that last saw it as `seen`. Returns false if it has changed since then.
-pub fn Shelf.put(edit self, progress: Progress, seen: Progress) -> Bool {
-  // No tab saves over play that it hasn't seen, or changes another eclipse's day.
-  claim result == (old @progress_of(progress.seed) == seen)
-  claim every seed: Seed {
-    seed == progress.seed or @progress_of(seed) == old @progress_of(seed)
-  }
+pub fn put(edit own: Progress?, shelf: Shelf, progress: Progress, seen: Progress) -> Bool {
+  // No tab saves over play that it hasn't seen, and the shelf never shows through a save.
+  claim result == (day_of(progress.seed, old own, shelf) == seen)
+  claim if result { day_of(progress.seed, own, shelf) == progress } else { identical(own, old own) }
 
-  claim if result {
-    @progress_of(progress.seed) == progress and @latest() == progress
-  } else {
-    identical(self, old self)
-  }
+  if day_of(progress.seed, own, shelf) != seen { return false }
 
-  if @progress_of(progress.seed) != seen { return false }
-  var others = @earlier.filter(day => day.seed != progress.seed and day.seed != @seed)
-  if @seed != progress.seed and @latest().is_begun() { others.insert(0, @latest()) }
-  @earlier = others
-  (@seed, @second, @orders) = (progress.seed, progress.second, progress.orders)
+  // A day that's given up takes no room, unless it has to hide one on the shelf.
+  own = if progress == shelf.progress_of(progress.seed) { none } else { progress }
   true
 }
 
+// The eclipses that have been begun and haven't ended, with the `recent` ones first.
+pub fn under_way(recent: [Seed], own: Map<Seed, Progress>, shelf: Shelf) -> List<Seed> {
+  var days = Map<Seed, Progress>()
+  for seed in recent { days[seed] = day_of(seed, own.get(seed), shelf) }
+  for seed, day in own { days[seed] = day_of(seed, day, shelf) }
+  for day in [shelf.latest()] + shelf.earlier { _ = days.get_or_insert(day.seed, day) }
+  days.filter((_, day) => day.is_begun() and day.second < day_length).keys()
+}
+
 test "a day is under way once it has been begun, until it ends" {
-  var shelf = Shelf(1)
-  for day in [
+  days = [
     Progress { seed: 2, second: day_length },
     Progress { seed: 3, second: day_length - 1 },
     Progress { seed: 4 },
     Progress { seed: 5, orders: [Order { second: 0, group: 0, field: 0 }] },
-  ] {
-    expect shelf.put(day, Progress { seed: day.seed })
-  }
+  ]
 
-  expect shelf.under_way() == [5, 3]
+  own = Map.of(days, day => (day.seed, day))
+  expect under_way([5, 4, 3, 2], own, Shelf(1)) == [5, 3]
+
+  // A day's own key hides the shelf, and it's listed even if `recent` has lost it.
+  shelf = Shelf { seed: 4, second: 60, earlier: [Progress { seed: 6, second: 60 }] }
+  expect under_way([5], own, shelf) == [5, 3, 6]
 }

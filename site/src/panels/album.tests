@@ -34,7 +34,13 @@ test "a better day replaces the best score, and a worse one doesn't" {
   set_time_limit(120s)
   (best, shown) = each(("6000", "6,000 s"), ("5000", "5,367 s"))
   tab = open_game(second: day_length - 20, orders: [blunder])
-  tab.store(:local, "bests", `[{"seed":1,"score":` + best + `},{"seed":2,"score":7000}]`)
+  if each(true, false) {
+    tab.store(:local, "bests", `[{"seed":1,"score":` + best + `},{"seed":2,"score":7000}]`)
+  } else {
+    tab.store(:local, "best/1", `{"seed":1,"score":` + best + `}`)
+    tab.store(:local, "best/2", `{"seed":2,"score":7000}`)
+  }
+
   tab.click("Play")
   wait(2s)
   expect tab.texts(css(".album dd"))[2] == shown
