@@ -1,7 +1,8 @@
-import test_tabs { css, open_blank_tab, open_tab, wait }
-import ./helpers { open_game, orders_given, text_of }
+import test_tabs { BrowserTab, css, open_blank_tab, open_tab, wait }
+import ./helpers { open_game, open_on_phone, orders_given, text_of }
 import ./rules/day { Day, Order }
 import ./rules/eclipse { day_length }
+import ./rules/helpers as rule_helpers { at }
 import ./rules/world { World }
 
 test "the clock runs at the chosen pace, and only while it's playing" with test_tabs {
@@ -59,6 +60,53 @@ test "on a phone, both buttons and two whole rows of the table are in view" with
   }
 
   expect tab.bounding_box(css("#map")).height > 250.0
+}
+
+// Each part is within the window and clear of the others, and nothing in it is cut off.
+fn expect_whole_top_bar(tab: BrowserTab, width: Int) {
+  parts = tab.bounding_boxes(
+    css(".game > header :is(h1, .title p, button, #clock, #coming, .rail, .calls, .score)")
+  )
+  expect parts.size >= 11
+  for index, part in parts {
+    expect part.x >= 0.0 and part.x + part.width <= F64(width)
+    expect not parts[..index].any(other => other.overlaps(part))
+  }
+
+  expect not tab.overflows_horizontally(css("html, .game > header, .game > header *"))
+}
+
+fn expect_whole_columns(tab: BrowserTab, width: Int) {
+  expect not tab.overflows_horizontally(css("aside, .choices, .choices :is(td, .name, small)"))
+  headers = tab.bounding_boxes(css("th"))
+  expect headers.size == 4 and headers[3].x + headers[3].width <= F64(width)
+  for index, word in tab.bounding_boxes(css("th span")) {
+    expect headers[index].x <= word.x
+      and word.x + word.width <= headers[index].x + headers[index].width
+  }
+}
+
+fn whole_rows(tab: BrowserTab, height: Int) -> Int {
+  table = tab.bounding_box(css(".choices"))
+  foot = min(table.y + table.height, F64(height))
+  tab.bounding_boxes(css("tbody tr")).count(row => row.y + row.height <= foot)
+}
+
+test "a narrow phone shows the whole top bar, and all the columns of the top rows" with test_tabs {
+  set_time_limit(120s)
+  (width, height, rows) = each((360, 800, 2), (320, 700, 1))
+  tab = open_on_phone(width, height, at(10, 15))
+  tab.tap("Bus 12")
+  expect text_of(tab, "#clock") == "10:15"
+  expect_whole_top_bar(tab, width)
+  expect_whole_columns(tab, width)
+  expect whole_rows(tab, height) >= rows
+  expect tab.texts(css("td .name, td:not(:first-child)"))[..8].join(",")
+    == "Teasel Tor,91%,390 s,353 s,Ember Meadow,70%,425 s,299 s"
+
+  later = open_on_phone(width, height, at(12, 58))
+  expect text_of(later, "#score") == "3,863"
+  expect_whole_top_bar(later, width)
 }
 
 test "on a phone, the help opens at its top" with test_tabs {
