@@ -109,6 +109,46 @@ test "a narrow phone shows the whole top bar, and all the columns of the top row
   expect_whole_top_bar(later, width)
 }
 
+// These are on both sides of each width at which the styles change, and closest on a phone.
+const widths = [
+  320, 325, 330, 340, 350, 360, 370, 375, 380, 384, 385, 390, 400, 401, 412, 430, 480, 520, 521,
+  568, 640, 641, 768, 900, 901, 1000, 1001, 1024, 1100, 1101, 1360, 1920,
+]
+
+test "at every width, the top bar and the table's columns are whole" with test_tabs {
+  set_time_limit(300s)
+
+  // The longest notes are early in the day, and the top bar's longest words are late.
+  (has_touch, second) = each((true, 0), (false, at(12, 0)), (true, at(12, 0)), (true, at(12, 58)))
+  tab = if has_touch { open_on_phone(320, 800, second) } else { open_game(second: second) }
+  tab.click("Bus 20")
+  for width in widths {
+    tab.resize(width, 800)
+    expect_whole_top_bar(tab, width)
+    expect_whole_columns(tab, width)
+    if width >= 360 { expect whole_rows(tab, 800) >= 2 }
+  }
+
+  // A short window has the desk beside the map, if there's room for both.
+  for width in [320, 400, 401, 568] {
+    tab.resize(width, 300)
+    expect_whole_top_bar(tab, width)
+    expect_whole_columns(tab, width)
+  }
+}
+
+test "every bus's panel leaves room for the table's top rows on a narrow phone" with test_tabs {
+  set_time_limit(300s)
+  (width, height, rows) = each((360, 800, 2), (385, 800, 2), (320, 700, 1))
+  tab = open_on_phone(width, height, 0)
+  for label in ["Bus 1", "Hold a space", "Send to Gorse Cove"] { tab.click(label) }
+  for _ in 1..=20 {
+    tab.press("n")
+    expect whole_rows(tab, height) >= rows
+    expect tab.bounding_box(css("aside header")).y > tab.bounding_box(css("aside")).y
+  }
+}
+
 test "on a phone, the help opens at its top" with test_tabs {
   set_time_limit(120s)
   tab = open_game()
