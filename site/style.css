@@ -47,11 +47,15 @@ html.dark {
 .toasts { --toasts-inset: 4.4rem 25rem auto auto }
 .toasts button:empty { display: none }
 
-@media (max-width: 900px) and (orientation: portrait) {
+@media (max-width: 900px) and (orientation: portrait), (max-width: 400px) {
   /* On a phone, the desk takes a little from the map to keep two rows of its table in view. */
   .game { grid-template: "bar" auto "map" minmax(0, 5fr) "strip" auto "desk" minmax(min(24rem, 42dvh), 5fr) / minmax(0, 1fr) }
   .game aside { gap: 0.35rem; padding: 0.45rem 0.85rem; border-left: 0 }
   .toasts { --toasts-inset: 6.5rem 0.5rem auto auto }
+}
+
+@media (max-width: 384px) {
+  .game aside { padding-inline: 0.65rem }
 }
 
 /* How good a plan is, wherever it's shown. */

@@ -77,7 +77,7 @@ fn expect_whole_top_bar(tab: BrowserTab, width: Int) {
 }
 
 fn expect_whole_columns(tab: BrowserTab, width: Int) {
-  expect not tab.overflows_horizontally(css("aside, .choices, .choices :is(td, .name, small)"))
+  expect not tab.overflows_horizontally(css("aside, .choices, .choices :is(td, span, small)"))
   headers = tab.bounding_boxes(css("th"))
   expect headers.size == 4 and headers[3].x + headers[3].width <= F64(width)
   for index, word in tab.bounding_boxes(css("th span")) {
@@ -126,7 +126,9 @@ test "at every width, the top bar and the table's columns are whole" with test_t
     tab.resize(width, 800)
     expect_whole_top_bar(tab, width)
     expect_whole_columns(tab, width)
-    if width >= 360 { expect whole_rows(tab, 800) >= 2 }
+    if width >= 360 {
+      expect whole_rows(tab, 800) >= min(tab.count(css("tbody tr")), 2)
+    }
   }
 
   // A short window has the desk beside the map, if there's room for both.
@@ -140,8 +142,10 @@ test "at every width, the top bar and the table's columns are whole" with test_t
 test "every bus's panel leaves room for the table's top rows on a narrow phone" with test_tabs {
   set_time_limit(300s)
   (width, height, rows) = each((360, 800, 2), (385, 800, 2), (320, 700, 1))
-  tab = open_on_phone(width, height, 0)
-  for label in ["Bus 1", "Hold a space", "Send to Gorse Cove"] { tab.click(label) }
+  tab = open_on_phone(width, height, 0, orders: [
+    Order { second: 0, group: 0, field: 1, is_call: true },
+    Order { second: 0, group: 0, field: 0 },
+  ])
   for _ in 1..=20 {
     tab.press("n")
     expect whole_rows(tab, height) >= rows

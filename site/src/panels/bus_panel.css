@@ -27,3 +27,11 @@ b {
   #doing { height: 3.4rem; padding-block: 0; font-size: 0.82rem }
   .hint { display: none }
 }
+
+/* On a narrow phone, words that wrapped would push the table's rows off the screen. */
+@media (max-width: 384px) {
+  h2 { font-size: min(1rem, 4.2vw) }
+  b { width: 1.8rem; margin-right: 0.3rem }
+  header button { width: 2rem }
+  #gear, #call, #way-back { font-size: min(0.78rem, 3.5vw) }
+}

@@ -18,11 +18,12 @@ data Choice {
 
 Choice is Fields
 
+// These leave room for a scroll bar in the desk.
 const columns = [
-  data_table.column("name", "Field", width: 148),
-  data_table.column("clear", "Clear", width: 68, numeric: true),
-  data_table.column("dark", "Dark", width: 64, numeric: true),
-  data_table.column("worth", "Worth", width: 72, numeric: true),
+  data_table.column("name", "Field", width: 147),
+  data_table.column("clear", "Clear", width: 62, numeric: true),
+  data_table.column("dark", "Dark", width: 60, numeric: true),
+  data_table.column("worth", "Worth", width: 68, numeric: true),
 ]
 
 // The bus's own field is always listed, so that there's something to compare the others with.

@@ -40,9 +40,15 @@ time { font-size: 1.25rem; font-weight: 700; font-variant-numeric: tabular-nums;
 strong { display: block; color: var(--foreground); font-size: 1.4rem; font-variant-numeric: tabular-nums; line-height: 1.1 }
 .score strong { color: var(--sun) }
 
+@media (max-width: 1100px) {
+  header { column-gap: 0.8rem }
+}
+
+/* The clock and its controls get a row of their own, after an empty one that breaks the line. */
 @media (max-width: 1000px) {
-  header { flex-wrap: wrap; gap: 0.35rem 0.6rem; padding: 0.4rem 0.6rem }
-  .title { flex: 1 0 calc(100% - 13.8rem); gap: 0.6rem }
+  header { flex-wrap: wrap; gap: 0.175rem 0.6rem; padding: 0.4rem 0.6rem }
+  header::after { content: ""; flex-basis: 100% }
+  .title { flex: 1; gap: 0.6rem }
   .controls, .timeline { order: 1 }
   .controls { gap: 0.4rem }
   .controls .segmented button { padding-inline: 0.45rem }
@@ -51,5 +57,14 @@ strong { display: block; color: var(--foreground); font-size: 1.4rem; font-varia
 
 @media (max-width: 520px) {
   #coming, .corona { display: none }
-  h1 { font-size: 1rem }
+  h1 { font-size: 1rem; white-space: normal }
+  .timeline { min-width: auto }
+}
+
+@media (max-width: 384px) {
+  header { column-gap: 0.4rem; padding-inline: 0.4rem }
+  h1 { font-size: min(1rem, 4.4vw) }
+  .title p { font-size: min(0.78rem, 3.4vw) }
+  .calls, .score { min-width: 0; margin-left: 0.3rem; font-size: 0.7rem }
+  .controls button { font-size: 0.875rem }
 }
