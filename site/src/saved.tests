@@ -20,6 +20,25 @@ test "a reload comes back to the same moment, with the clock stopped" {
   expect text_of(tab, "#clock") == paused_at and tab.is_visible("Play")
 }
 
+test "the pause is saved, however the clock was stopped" {
+  set_time_limit(120s)
+  tab = open_game(second: 3600)
+  tab.click("Play")
+  wait(1300ms)
+  for label in each(
+    "Menu|Start this eclipse again|Keep playing",
+    "Menu|Another eclipse|Keep playing",
+    "Menu|Another eclipse",
+  ).split('|') {
+    tab.click(label)
+  }
+
+  paused_at = text_of(tab, "#clock")
+  expect "09:00" < paused_at < "09:05"
+  tab.reload()
+  expect text_of(tab, "#clock") == paused_at
+}
+
 test "a reload keeps each order at the second that it was given" {
   set_time_limit(120s)
   tab = open_game(second: 3600)
