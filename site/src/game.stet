@@ -123,7 +123,9 @@ pub fn go_back_to(seed: Seed) {
 action start(seed: Seed) {
   skip if running
 
+  was_running = clock.is_running
   clock.stop()
+  if was_running and not saved.keep(@day) { return catch_up() }
   if not await may_leave_day() { return }
   if not saved.give_up() { return catch_up() }
   open(seed)
