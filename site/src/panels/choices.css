@@ -1,6 +1,8 @@
 .choices { --row-background: var(--card); container-type: inline-size; flex: 1; min-height: 8rem; font-variant-numeric: tabular-nums }
 .choices :global(:is(td, th)) { padding-inline: 0.35rem; white-space: nowrap }
 .choices :global(td) { padding-block: 0.3rem }
+.choices :global(th button) { gap: 0.1rem }
+.choices :global(th span) { flex: none }
 .choices :global(tr:has([aria-current="true"])) { --row-background: #3a3014 }
 
 button { display: block; padding: 0; text-align: left; cursor: pointer }
@@ -13,10 +15,10 @@ small.verdict-in_time { color: var(--muted-foreground) }
 @container (width < 352px) {
   .choices :global(table) { min-width: 0; font-size: 0.875rem }
   .choices :global(:is(td, th)) { padding-inline: 0.15rem }
-  .choices :global(th) { width: 3rem; font-size: 0.75rem }
+  .choices :global(th) { width: 3.1rem; font-size: 0.75rem }
   .choices :global(th:first-child) { width: auto }
-  .choices :global(th:last-child) { width: 3.4rem }
-  .choices :global(th button) { gap: 0; margin-inline: 0; padding-inline: 0; font-size: inherit }
+  .choices :global(th:last-child) { width: 3.45rem }
+  .choices :global(th button) { margin-inline: 0; padding-inline: 0; font-size: inherit }
   small { white-space: normal }
 }
 
