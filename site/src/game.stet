@@ -68,8 +68,7 @@ pub fn save() {
   if saved.keep(@day) { name_in_address() } else { catch_up() }
 }
 
-// The plain address opens whichever eclipse was saved last, so a reload needs more to find this
-// one.
+// Otherwise a reload would open whichever eclipse any window saved last.
 fn name_in_address() {
   seed = @day.world.seed
   if saved.seed_in_address() != seed { router.replace("?eclipse={seed}") }

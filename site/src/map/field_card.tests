@@ -1,4 +1,5 @@
 import test_tabs { BoundingBox, BrowserTab, css, wait }
+import extra/gestures { Motion }
 import ../helpers { camera_of, day_at, open_on_phone, orders_given, tap_at, text_of }
 import ../rules/day { Order }
 import ../rules/helpers as rule_helpers { at, ember_meadow, teasel_tor }
@@ -98,6 +99,14 @@ test "a bus that's dropped on a field goes there just if nothing lies over that 
   day = day_at(at(10, 31), orders: orders)
   var camera = camera_of(tab)
   camera.look_at(day.fleet.buses[12].point(day.world.atlas))
+
+  // On the narrowest phone the toast covers the bus too, until the map is panned.
+  tab.point_at(css("#map"), 3.0, 120.0)
+  tab.pointer_down()
+  tab.point_at(css("#map"), 3.0, 145.0)
+  tab.pointer_up()
+  camera.follow(Motion { x: 3.0, y: 145.0, dy: 25.0 })
+
   (layout, map) = (Layout(day, camera), tab.bounding_box(css("#map")))
   var hidden = 0, seen = 0
   for field in layout.fields {
