@@ -18,6 +18,14 @@ test "the clock stops at a new forecast, and the odds change" {
   expect text_of(tab, ".overlays [aria-pressed=true]") == "Forecast"
 }
 
+test "a forecast's toast offers nothing to press but its cross, even to the keyboard" {
+  set_time_limit(120s)
+  tab = open_game(second: 2650)
+  tab.press("space")
+  wait(1s)
+  expect tab.texts(css(".toast > *")) == ["Forecast 2 of 6 is in.", "×"]
+}
+
 test "with the switch off, the clock runs on through the news" {
   set_time_limit(120s)
   tab = open_game(second: 2500)
