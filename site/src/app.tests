@@ -1,5 +1,5 @@
 import test_tabs { BrowserTab, css, open_blank_tab, open_tab, wait }
-import ./helpers { open_game, open_on_phone, orders_given, text_of }
+import ./helpers { click_each, open_game, open_on_phone, orders_given, text_of }
 import ./rules/day { Day, Order }
 import ./rules/eclipse { day_length }
 import ./rules/helpers as rule_helpers { at }
@@ -49,7 +49,7 @@ test "on a phone, both buttons and two whole rows of the table are in view" with
   if each(true, false) { tab.add_touch_screen() }
   tab.resize(390, 800)
   tab.visit("/?eclipse=1")
-  for label in ["Bus 1", "Hold a space", "Send to Gorse Cove"] { tab.click(label) }
+  click_each(tab, ["Bus 1", "Hold a space", "Send to Gorse Cove"])
   for _ in 1..=20 {
     tab.press("n")
     (table, row) = (tab.bounding_box(css(".choices")), tab.bounding_boxes(css("tbody tr"))[1])

@@ -1,5 +1,7 @@
 import test_tabs { BrowserTab, TestColor, css, open_tab, wait }
-import ./helpers { Kept, camera_of, day_at, open_game, orders_given, store_days, text_of }
+import ./helpers {
+  Kept, camera_of, click_each, day_at, open_game, orders_given, store_days, text_of,
+}
 import ./map/layout { Layout }
 import ./rules/day { Order }
 import ./rules/eclipse { day_length }
@@ -29,9 +31,9 @@ test "going back to an eclipse shows its own photographs" {
   set_time_limit(300s)
   tab = open_game(second: at(12, 58))
   tab.visit("/?eclipse=42")
-  for label in ["Stop the clock for news", "Fast", "Play"] { tab.click(label) }
+  click_each(tab, ["Stop the clock for news", "Fast", "Play"])
   wait(55s)
-  for label in ["Back to the map", "Menu", "Back to eclipse 1"] { tab.click(label) }
+  click_each(tab, ["Back to the map", "Menu", "Back to eclipse 1"])
   wait(2s)
   expect tab.texts(css(".tally"))[..11].join(",")
     == "0 s,0 s,0 s,444 s,444 s,440 s,440 s,437 s,437 s,443 s,443 s"
@@ -50,11 +52,8 @@ test "a tab that catches up shows the photographs of the day that it has caught 
   (tab, behind) = (open_game(second: at(12, 58)), open_tab("/"))
   behind.resize(1380, 860)
   behind.set_frame_rate(4)
-  for label in ["Menu", "Start this eclipse again", "Give it up", "Stop the clock for news"] {
-    tab.click(label)
-  }
-
-  for label in ["Bus 1", "Send to Damson Wood", "Fast", "Play"] { tab.click(label) }
+  click_each(tab, ["Menu", "Start this eclipse again", "Give it up", "Stop the clock for news"])
+  click_each(tab, ["Bus 1", "Send to Damson Wood", "Fast", "Play"])
   wait(36s)
   tab.click("Slow")
   expect test_tabs.becomes_true(60s, () => text_of(tab, "#clock") == "12:54")
@@ -90,6 +89,13 @@ fn dismiss_catching_up(tab: BrowserTab) {
   tab.click("Dismiss")
 }
 
+type Leaving =
+  | another_eclipse
+  | starting_again
+  | going_back
+  | catching_up
+  | catching_up_and_going_back
+
 test "no news outlasts its day, however the day is left" {
   set_time_limit(300s)
   slip = Order { second: at(10, 15), group: 11, field: teasel_tor }
@@ -99,25 +105,24 @@ test "no news outlasts its day, however the day is left" {
   tab.reload()
 
   // This brings up a warning and a forecast.
-  for label in ["Fast", "Play"] { tab.click(label) }
+  click_each(tab, ["Fast", "Play"])
   wait(1s)
   tab.click("Play")
   wait(3500ms)
   tab.click("Steady")
   expect tab.count(css(".toasts > *")) == 2
 
-  for step in each(
-    "Menu|Another eclipse|Give it up",
-    "Menu|Start this eclipse again|Give it up",
-    "Menu|Back to eclipse 42",
-    "fall behind|Play|dismiss",
-    "fall behind|Play|Menu|Back to eclipse 42",
-  ).split('|') {
-    match step {
-      "fall behind" => store_days(tab, further, [other])
-      "dismiss" => dismiss_catching_up(tab)
-      else => tab.click(step)
-    }
+  way = each(Leaving.all)
+  if way is :catching_up | :catching_up_and_going_back {
+    store_days(tab, further, [other])
+    tab.click("Play")
+  }
+
+  match way {
+    :another_eclipse => click_each(tab, ["Menu", "Another eclipse", "Give it up"])
+    :starting_again => click_each(tab, ["Menu", "Start this eclipse again", "Give it up"])
+    :going_back | :catching_up_and_going_back => click_each(tab, ["Menu", "Back to eclipse 42"])
+    :catching_up => dismiss_catching_up(tab)
   }
 
   expect_as_if_reloaded(tab)
@@ -131,7 +136,7 @@ test "no picture outlasts its day, on a tile, on the desk or in the album" {
   tab.reload()
   wait(7s)
   if each(true, false) {
-    for label in ["Back to the map", "Menu", "Back to eclipse 42"] { tab.click(label) }
+    click_each(tab, ["Back to the map", "Menu", "Back to eclipse 42"])
   } else {
     orders = [0, 4, 11, 19].map(group => Order { second: 0, group, field: 13 + group })
     store_days(tab, Kept { seed: 1, second: day_length, orders }, [other])

@@ -35,6 +35,14 @@ fn load(tab: BrowserTab, day: Kept) {
   wait(1s)
 }
 
+pub fn click_each(tab: BrowserTab, labels: [Str]) {
+  for label in labels { tab.click(label) }
+}
+
+pub fn press_each(tab: BrowserTab, keys: [Str]) {
+  for key in keys { tab.press(key) }
+}
+
 pub fn text_of(tab: BrowserTab, selector: Str) -> Text { tab.texts(css(selector)).join("|") }
 
 pub fn camera_of(tab: BrowserTab) -> Camera {

@@ -1,5 +1,5 @@
 import test_tabs { css, wait }
-import ./helpers { open_game, orders_given, text_of }
+import ./helpers { click_each, open_game, orders_given, press_each, text_of }
 
 with test_tabs
 
@@ -43,7 +43,7 @@ test "the clock waits while the help is open" {
 test "H spends no call with no bus picked, or while the help or the menu is open" {
   set_time_limit(120s)
   tab = open_game()
-  for key in ["h", "n", "?", "h"] { tab.press(key) }
+  press_each(tab, ["h", "n", "?", "h"])
   expect tab.has_text(css(".help"), "Calls. You have six a day.")
   tab.click("Got it")
   tab.click("Menu")
@@ -54,11 +54,11 @@ test "H spends no call with no bus picked, or while the help or the menu is open
 test "U takes nothing back with no bus picked, or while the help or the menu is open" {
   set_time_limit(120s)
   tab = open_game()
-  for label in ["Bus 1", "Send to Gorse Cove", "Let go of this bus"] { tab.click(label) }
-  for key in ["u", "n", "?", "u"] { tab.press(key) }
-  for label in ["Got it", "Menu"] { tab.click(label) }
+  click_each(tab, ["Bus 1", "Send to Gorse Cove", "Let go of this bus"])
+  press_each(tab, ["u", "n", "?", "u"])
+  click_each(tab, ["Got it", "Menu"])
   tab.press("u")
   expect orders_given(tab) == [(0, 0)]
-  for key in ["escape", "u"] { tab.press(key) }
+  press_each(tab, ["escape", "u"])
   expect orders_given(tab) == [(0, 0), (0, 1)]
 }

@@ -1,5 +1,5 @@
 import test_tabs { BrowserTab, css, open_blank_tab, open_tab, wait }
-import ./helpers { Kept, open_game, orders_given, store_days, text_of }
+import ./helpers { Kept, click_each, open_game, orders_given, store_days, text_of }
 import ./rules/day { Order }
 import ./rules/eclipse { day_length }
 import ./rules/helpers as rule_helpers { at, lark_tor, teasel_tor }
@@ -25,14 +25,12 @@ test "the pause is saved, however the clock was stopped" {
   tab = open_game(second: 3600)
   tab.click("Play")
   wait(1300ms)
-  for label in each(
-    "Menu|Start this eclipse again|Keep playing",
-    "Menu|Another eclipse|Keep playing",
-    "Menu|Another eclipse",
-  ).split('|') {
-    tab.click(label)
-  }
-
+  labels: List<Str> = each(
+    ["Menu", "Start this eclipse again", "Keep playing"],
+    ["Menu", "Another eclipse", "Keep playing"],
+    ["Menu", "Another eclipse"],
+  )
+  click_each(tab, labels)
   paused_at = text_of(tab, "#clock")
   expect "09:00" < paused_at < "09:05"
   tab.reload()
@@ -106,8 +104,9 @@ test "a tab that has fallen behind doesn't undo another's orders" {
   behind = open_tab("/")
   tab.click("Bus 4")
   tab.click("Send to Damson Wood")
-  clicks = each("Play", "Bus 1|Send to Gorse Cove", "Menu|Start this eclipse again")
-  for label in clicks.split('|') { behind.click(label) }
+  labels: List<Str> =
+    each(["Play"], ["Bus 1", "Send to Gorse Cove"], ["Menu", "Start this eclipse again"])
+  click_each(behind, labels)
   expect orders_given(tab) == [(3, 13)]
 
   expect behind.is_visible(catching_up)
@@ -144,14 +143,17 @@ test "a save that fails isn't taken for another tab's" {
   set_time_limit(120s)
   tab = open_game(second: 3600)
   tab.set_storage_full(true)
-  for label in ["Bus 4", "Send to Damson Wood", "Menu", "Start this eclipse again", "Give it up"] {
-    tab.click(label)
-  }
-
-  for label in ["Bus 1", "Send to Gorse Cove", "Bus 4", "Send to Damson Wood"] { tab.click(label) }
+  click_each(tab, [
+    "Bus 4",
+    "Send to Damson Wood",
+    "Menu",
+    "Start this eclipse again",
+    "Give it up",
+  ])
+  click_each(tab, ["Bus 1", "Send to Gorse Cove", "Bus 4", "Send to Damson Wood"])
   expect tab.is_visible("Your changes couldn't be saved on this device.")
   tab.set_storage_full(false)
-  for label in ["Bus 20", "Send to Vetch Sands"] { tab.click(label) }
+  click_each(tab, ["Bus 20", "Send to Vetch Sands"])
   expect orders_given(tab) == [(0, 0), (3, 13), (19, 52)] and not tab.is_visible(catching_up)
 }
 
@@ -175,7 +177,7 @@ test "a reload keeps the hold, the calls and the warning, and starting again giv
   set_time_limit(300s)
   orders = [Order { second: at(10, 15), group: 11, field: teasel_tor }]
   tab = open_game(second: at(10, 31), orders: orders)
-  for label in ["Bus 12", "Hold a space", "Fast", "Play"] { tab.click(label) }
+  click_each(tab, ["Bus 12", "Hold a space", "Fast", "Play"])
 
   // The clock stops for the forecast.
   wait(4s)
@@ -184,7 +186,7 @@ test "a reload keeps the hold, the calls and the warning, and starting again giv
   expect text_of(tab, "#tile-12 .held") == "Held" and text_of(tab, "li.trouble time") == "10:31"
   expect text_of(tab, "li.trouble button") == "Bus 12 will find no room at Teasel Tor."
 
-  for label in ["Stop the clock for news", "Fast", "Play"] { tab.click(label) }
+  click_each(tab, ["Stop the clock for news", "Fast", "Play"])
   wait(35s)
   expect text_of(tab, ".album h2") == "6,101 seconds of totality"
   expect tab.texts(css(".album dd"))[0] == "5,711 s"
@@ -196,8 +198,8 @@ test "a call is saved at once, and a tab that has fallen behind doesn't undo it"
   set_time_limit(120s)
   tab = open_game()
   behind = open_tab("/")
-  for label in ["Bus 1", "Hold a space"] { tab.click(label) }
-  for label in ["Bus 2", "Hold a space"] { behind.click(label) }
+  click_each(tab, ["Bus 1", "Hold a space"])
+  click_each(behind, ["Bus 2", "Hold a space"])
   expect behind.is_visible(catching_up) and text_of(behind, "#calls") == "5"
   expect text_of(behind, ".tile:has(.held) b") == "1"
 }
@@ -224,17 +226,14 @@ test "a reload keeps what can be taken back, and what has been" {
   ]
 
   tab = open_game(second: at(10, 36), orders: orders)
-  for label in ["Bus 12", "Take back"] { tab.click(label) }
+  click_each(tab, ["Bus 12", "Take back"])
   tab.reload()
   tab.click("Bus 12")
   expect text_of(tab, "#call") == "It holds a space at Teasel Tor."
     and text_of(tab, "#calls") == "5"
   expect text_of(tab, "#way-back") == "Its last order has been taken back already."
 
-  for label in ["Let go of this bus", "Stop the clock for news", "Fast", "Play"] {
-    tab.click(label)
-  }
-
+  click_each(tab, ["Let go of this bus", "Stop the clock for news", "Fast", "Play"])
   wait(38s)
   expect text_of(tab, ".album h2") == "6,101 seconds of totality"
 }
@@ -249,7 +248,7 @@ test "an order in an old save can be taken back, but not by a tab that has falle
   )
   tab.visit("/")
   behind = open_tab("/")
-  for label in ["Bus 12", "Send to Marten Pass"] { tab.click(label) }
+  click_each(tab, ["Bus 12", "Send to Marten Pass"])
   behind.click("Bus 12")
   expect text_of(behind, "#way-back") == "Go back to Lark Tor."
   behind.click("Take back")
@@ -315,21 +314,31 @@ test "two windows that give orders on different eclipses at the same instant bot
 
 fn day_shown(tab: BrowserTab) -> Text { text_of(tab, ".title p, #clock, #calls, .tile, .album dd") }
 
+type Reason = call | pause | end_of_day | starting_again | another_eclipse
+
+fn cause_save(tab: BrowserTab, reason: Reason) {
+  match reason {
+    :call => click_each(tab, ["Bus 1", "Hold a space"])
+    :pause | :end_of_day => {
+      tab.click("Play")
+      wait(2s)
+      if reason == :pause { tab.click("Pause") }
+    }
+    :starting_again => click_each(tab, ["Menu", "Start this eclipse again", "Give it up"])
+    :another_eclipse => click_each(tab, ["Menu", "Another eclipse", "Give it up"])
+  }
+}
+
 test "whatever two windows save at the same instant, each keeps its day and its best score" {
   set_time_limit(300s)
-  (second, first_steps, second_steps) = each(
-    (0, "Bus 1|Hold a space", "Play|wait|Pause"),
-    (3600, "Menu|Start this eclipse again|Give it up", "Bus 1|Hold a space"),
-    (3600, "Play|wait|Pause", "Menu|Another eclipse|Give it up"),
-    (day_length - 20, "Play|wait", "Play|wait"),
+  (second, reasons) = each(
+    (0, [Reason.call, Reason.pause]),
+    (3600, [Reason.starting_again, Reason.call]),
+    (3600, [Reason.pause, Reason.another_eclipse]),
+    (day_length - 20, [Reason.end_of_day, Reason.end_of_day]),
   )
   windows = Windows(second)
-  for index, tab in windows.tabs {
-    for step in [first_steps, second_steps][index].split('|') {
-      if step == "wait" { wait(2s) } else { tab.click(step) }
-    }
-  }
-
+  for index, tab in windows.tabs { cause_save(tab, reasons[index]) }
   shown = windows.tabs.map(day_shown)
   windows.pass_on_saves()
   for index, tab in windows.tabs {
@@ -341,9 +350,7 @@ test "whatever two windows save at the same instant, each keeps its day and its 
 test "of two saves of one eclipse at the same instant, the later stands, and the other is told" {
   set_time_limit(120s)
   windows = Windows(0, link: "/?eclipse=1")
-  for index, tab in windows.tabs {
-    for label in ["Bus {index + 1}", "Hold a space"] { tab.click(label) }
-  }
+  for index, tab in windows.tabs { click_each(tab, ["Bus {index + 1}", "Hold a space"]) }
 
   windows.pass_on_saves()
   for tab in windows.tabs { tab.click("Play") }
@@ -365,11 +372,11 @@ test "the days and best scores that were all saved under one key still open" {
   expect text_of(tab, ".title p") == "Eclipse 42, over Pellam"
   expect text_of(tab, ".album h2") == "2,894 seconds of totality"
   expect tab.texts(css(".album dd"))[2] == "2,894 s"
-  for label in ["Back to the map", "Menu", "Back to eclipse 1"] { tab.click(label) }
+  click_each(tab, ["Back to the map", "Menu", "Back to eclipse 1"])
   expect text_of(tab, "#clock") == "12:58" and text_of(tab, "#score") == "3,863"
 
   // A worse day doesn't replace the best score, and one that's given up doesn't come back.
-  for label in ["Fast", "Play"] { tab.click(label) }
+  click_each(tab, ["Fast", "Play"])
   wait(10s)
   expect tab.texts(css(".album dd"))[2] == "7,000 s"
   tab.click("Chase another eclipse")
@@ -382,10 +389,10 @@ test "the days and best scores that were all saved under one key still open" {
 test "the menu follows what other tabs save, and a day that's given up takes no room" {
   set_time_limit(120s)
   (tab, other) = (open_game(), open_tab("/?eclipse=42"))
-  for label in ["Bus 1", "Hold a space"] { other.click(label) }
+  click_each(other, ["Bus 1", "Hold a space"])
   tab.click("Menu")
   expect tab.texts(css("[role=menuitem]"))[3..] == ["Back to eclipse 42"]
-  for label in ["Menu", "Another eclipse", "Give it up"] { other.click(label) }
+  click_each(other, ["Menu", "Another eclipse", "Give it up"])
   expect tab.count(css("[role=menuitem]")) == 3
   expect tab.stored_keys(:local) == ["day/1", "recent"]
   tab.visit("/")

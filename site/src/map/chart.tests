@@ -1,5 +1,5 @@
 import test_tabs { BrowserTab, css, wait }
-import ../helpers { brightness, day_at, map_color, open_game, text_of }
+import ../helpers { brightness, day_at, map_color, open_game }
 import ../rules/day { Day, nightfall }
 import ../rules/eclipse { landfall }
 import ../rules/track { Point, distance, point }

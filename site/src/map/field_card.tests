@@ -1,6 +1,6 @@
 import test_tabs { BoundingBox, BrowserTab, css, wait }
 import extra/gestures { Motion }
-import ../helpers { camera_of, day_at, open_on_phone, orders_given, tap_at, text_of }
+import ../helpers { camera_of, click_each, day_at, open_on_phone, orders_given, tap_at, text_of }
 import ../rules/day { Order }
 import ../rules/helpers as rule_helpers { at, ember_meadow, teasel_tor }
 import ../rules/track { Point, point }
@@ -27,7 +27,8 @@ test "a tap on a field's card puts it away, and a slip can still be taken back" 
   set_time_limit(300s)
   tab = open_on_phone(390, 800, at(10, 15))
   layout = close_in_on(tab, 11)
-  for label in ["Send to Teasel Tor", "Hold a space"] { tab.tap(label) }
+  tab.tap("Send to Teasel Tor")
+  tab.tap("Hold a space")
   tap_at(tab, layout.places[ember_meadow])
   tap_at(tab, spot_on(tab, css("#field-card span", text: "70% clear"), 0.5, 0.5))
   expect text_of(tab, "#doing").starts_with("Packing up to go to Ember Meadow.")
@@ -37,10 +38,7 @@ test "a tap on a field's card puts it away, and a slip can still be taken back" 
   tab.tap("Take back")
   expect text_of(tab, "#call") == "It holds a space at Teasel Tor."
   expect text_of(tab, "#calls") == "5"
-  for label in ["Let go of this bus", "Stop the clock for news", "Fast", "Play"] {
-    tab.click(label)
-  }
-
+  click_each(tab, ["Let go of this bus", "Stop the clock for news", "Fast", "Play"])
   wait(40s)
   expect text_of(tab, ".album h2") == "6,101 seconds of totality"
 }

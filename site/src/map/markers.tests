@@ -1,5 +1,5 @@
 import test_tabs { BrowserTab, css, wait }
-import ../helpers { brightness, camera_of, day_at, open_game }
+import ../helpers { brightness, camera_of, click_each, day_at, open_game }
 import ../rules/eclipse { landfall }
 import ../rules/helpers as rule_helpers { at, yarrow_ridge }
 
@@ -50,7 +50,7 @@ test "a held space is white in the ring from the moment of the call, as the key 
   (tab, day) = (open_game(second: at(10, 15)), day_at(at(10, 15)))
   expect ring_of(tab, day, yarrow_ridge) == ["rival", "free"]
   expect tab.has_text(css("aside ul"), "A white piece is a space that's held")
-  for label in ["Bus 12", "Send to Yarrow Ridge", "Bus 12"] { tab.click(label) }
+  click_each(tab, ["Bus 12", "Send to Yarrow Ridge", "Bus 12"])
   wait(1s)
   tab.press("h")
   wait(1s)

@@ -1,6 +1,7 @@
 import test_tabs { BrowserTab, TestColor, css, wait }
-import ../helpers { brightness, camera_of, click_at, day_at, open_game }
-import ../helpers { orders_given, point_at, text_of }
+import ../helpers {
+  brightness, camera_of, click_at, click_each, day_at, open_game, orders_given, point_at, text_of,
+}
 import ../rules/helpers as rule_helpers { at, lark_tor, teasel_tor }
 
 with test_tabs
@@ -162,7 +163,7 @@ test "a drag from the picked bus's border takes that bus, and not the one behind
 test "a click on the picked bus's border gives no order, but one on the field below it does" {
   set_time_limit(120s)
   tab = open_game(second: at(10, 15))
-  for label in ["Bus 12", "Send to Teasel Tor", "Hold a space"] { tab.click(label) }
+  click_each(tab, ["Bus 12", "Send to Teasel Tor", "Hold a space"])
   for (x, y) in [(555.0, 405.0), (542.0, 410.0)] { click_at(tab, from_window(tab, x, y)) }
   expect text_of(tab, "#call") == "It holds a space at Teasel Tor."
   expect orders_given(tab) == [(11, teasel_tor), (11, teasel_tor)]

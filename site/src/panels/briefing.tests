@@ -1,5 +1,5 @@
 import test_tabs { css }
-import ../helpers { open_game, text_of }
+import ../helpers { click_each, open_game, text_of }
 
 with test_tabs
 
@@ -7,7 +7,7 @@ test "the brochure's prompt goes with the first order" {
   set_time_limit(120s)
   tab = open_game()
   expect text_of(tab, ".prompt").starts_with("Each bus is making for the field in the brochure.")
-  for label in ["Bus 4", "Send to Damson Wood", "Let go of this bus"] { tab.click(label) }
+  click_each(tab, ["Bus 4", "Send to Damson Wood", "Let go of this bus"])
   expect text_of(tab, "#clock") == "08:00" and tab.is_visible("Find twenty gaps in the clouds")
   expect tab.count(css(".prompt")) == 0
 }
@@ -22,6 +22,6 @@ test "with no orders, the brochure's prompt goes at 08:01" {
 test "a call leaves the brochure's prompt up, since it's still true" {
   set_time_limit(120s)
   tab = open_game()
-  for label in ["Bus 4", "Hold a space", "Let go of this bus"] { tab.click(label) }
+  click_each(tab, ["Bus 4", "Hold a space", "Let go of this bus"])
   expect text_of(tab, "#calls") == "5" and tab.count(css(".prompt")) == 1
 }

@@ -1,5 +1,5 @@
 import test_tabs { BrowserTab, css, wait }
-import ../helpers { open_game, orders_given, text_of }
+import ../helpers { click_each, open_game, orders_given, press_each, text_of }
 import ../rules/day { Order }
 import ../rules/eclipse { landfall }
 import ../rules/helpers as rule_helpers { at, ember_meadow, lark_tor, teasel_tor, yarrow_ridge }
@@ -114,7 +114,7 @@ test "the calls run out after six" {
   tab = open_game()
   var counts = List<Text>()
   for _ in 1..=7 {
-    for key in ["n", "h", "h"] { tab.press(key) }
+    press_each(tab, ["n", "h", "h"])
     counts.push(text_of(tab, "#calls"))
   }
 
@@ -134,7 +134,7 @@ test "a group that has sent its photograph takes no call" {
 test "the table says where a call would win a space, and the card counts it once it's held" {
   set_time_limit(120s)
   tab = open_game(second: at(10, 15))
-  for label in ["Bus 6", "Send to Yarrow Ridge", "Bus 12"] { tab.click(label) }
+  click_each(tab, ["Bus 6", "Send to Yarrow Ridge", "Bus 12"])
   expect text_of(tab, "[aria-label='Send to Yarrow Ridge'] small") == "No room unless held"
   tab.click("Send to Yarrow Ridge")
   expect own_row(tab) == "No room unless held|0 s" and tab.is_visible("1 of 2 spaces free now")
@@ -142,7 +142,7 @@ test "the table says where a call would win a space, and the card counts it once
   expect own_row(tab) == "No room unless held|0 s"
 
   // Yarrow Ridge has 324 seconds of darkness, and odds of 83%.
-  for label in ["Bus 12", "Hold a space"] { tab.click(label) }
+  click_each(tab, ["Bus 12", "Hold a space"])
   expect own_row(tab) == "44 min spare · 1 free|268 s"
   tab.hover("Send to Yarrow Ridge")
   expect tab.is_visible("0 of 2 spaces free now, 1 held")
@@ -150,7 +150,7 @@ test "the table says where a call would win a space, and the card counts it once
   tab.press("h")
   expect own_row(tab) == "No room|0 s" and text_of(tab, "#calls") == "5"
 
-  for label in ["Bus 12", "Send to Lark Tor", "Bus 6", "Hold a space"] { tab.click(label) }
+  click_each(tab, ["Bus 12", "Send to Lark Tor", "Bus 6", "Hold a space"])
   expect text_of(tab, ".tile:has(.held) b") == "6" and text_of(tab, "#calls") == "4"
 }
 
@@ -174,13 +174,13 @@ fn way_back(tab: BrowserTab) -> (Bool, Text) {
 test "the button or U takes back an order, and then there's nothing more to take back" {
   set_time_limit(120s)
   tab = open_game(second: at(10, 15))
-  for label in ["Bus 12", "Send to Teasel Tor"] { tab.click(label) }
+  click_each(tab, ["Bus 12", "Send to Teasel Tor"])
   expect way_back(tab) == (true, "Go back to Lark Tor.")
   expect text_of(tab, "#tile-12 .caption") == "Packing"
   if each(true, false) { tab.click("Take back") } else { tab.press("u") }
   expect text_of(tab, "#tile-12 .caption") == "Ready"
   expect way_back(tab) == (false, "Its last order has been taken back already.")
-  for key in ["u", "n", "u"] { tab.press(key) }
+  press_each(tab, ["u", "n", "u"])
   expect way_back(tab) == (false, "It has had no order to take back.")
   expect orders_given(tab) == [(11, teasel_tor), (11, lark_tor)]
 }
@@ -189,7 +189,7 @@ test "a group that's half packed goes back to unpacking" {
   set_time_limit(120s)
   orders = [Order { second: at(10, 15), group: 11, field: teasel_tor }]
   tab = open_game(second: at(10, 18), orders: orders)
-  for label in ["Bus 12", "Take back"] { tab.click(label) }
+  click_each(tab, ["Bus 12", "Take back"])
   expect text_of(tab, "#tile-12 .caption") == "Unpacking"
   expect text_of(tab, "#doing").starts_with("Unpacking at Lark Tor. Ready at 10:24,")
 }
@@ -198,7 +198,7 @@ test "Held goes with a slip, and comes back when that's taken back" {
   set_time_limit(120s)
   orders = [Order { second: at(10, 15), group: 11, field: teasel_tor }]
   tab = open_game(second: at(10, 31), orders: orders)
-  for label in ["Bus 12", "Hold a space", "Send to Ember Meadow"] { tab.click(label) }
+  click_each(tab, ["Bus 12", "Hold a space", "Send to Ember Meadow"])
   expect tab.count(css(".tile .held")) == 0
   expect way_back(tab) == (true, "Go back to Teasel Tor, and hold its space again.")
   tab.click("Take back")
@@ -208,7 +208,7 @@ test "Held goes with a slip, and comes back when that's taken back" {
 test "a hold at the mistaken field ends, and its call stays spent" {
   set_time_limit(120s)
   tab = open_game(second: at(10, 15))
-  for label in ["Bus 12", "Send to Teasel Tor", "Hold a space", "Take back"] { tab.click(label) }
+  click_each(tab, ["Bus 12", "Send to Teasel Tor", "Hold a space", "Take back"])
   expect text_of(tab, "#doing") == "At Lark Tor. Unpacked and ready."
   expect tab.count(css(".tile .held")) == 0 and text_of(tab, "#calls") == "5"
 }
@@ -221,25 +221,22 @@ test "each bus has its own last order, and picking its field again isn't one" {
     tab.click("Send to {field}")
   }
 
-  for label in ["Bus 6", "Send to Yarrow Ridge", "Bus 12", "Take back"] { tab.click(label) }
+  click_each(tab, ["Bus 6", "Send to Yarrow Ridge", "Bus 12", "Take back"])
   tab.press("u")
   expect text_of(tab, "[aria-current=true] .name") == "Marten Pass"
-  for label in ["Bus 6", "Take back"] { tab.click(label) }
+  click_each(tab, ["Bus 6", "Take back"])
   expect text_of(tab, "#doing") == "At Bramble Ridge. Unpacked and ready."
 }
 
 test "the panel says when a held space has gone, and offers it again once it's free" {
   set_time_limit(120s)
   tab = open_game(second: at(10, 15))
-  for label in ["Bus 12", "Send to Yarrow Ridge", "Hold a space", "Send to Ember Meadow"] {
-    tab.click(label)
-  }
-
-  for label in ["Bus 6", "Send to Yarrow Ridge", "Hold a space", "Bus 12"] { tab.click(label) }
+  click_each(tab, ["Bus 12", "Send to Yarrow Ridge", "Hold a space", "Send to Ember Meadow"])
+  click_each(tab, ["Bus 6", "Send to Yarrow Ridge", "Hold a space", "Bus 12"])
   tab.press("u")
   expect way_back(tab) == (false, "Yarrow Ridge has no room now for the space it held.")
   expect text_of(tab, "[aria-current=true] .name") == "Ember Meadow"
-  for label in ["Bus 6", "Take back", "Bus 12", "Take back"] { tab.click(label) }
+  click_each(tab, ["Bus 6", "Take back", "Bus 12", "Take back"])
   expect text_of(tab, "#call") == "It holds a space at Yarrow Ridge."
   expect text_of(tab, ".tile:has(.held) b") == "12" and text_of(tab, "#calls") == "4"
 }
