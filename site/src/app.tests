@@ -1,8 +1,8 @@
-import test_tabs { BrowserTab, css, open_blank_tab, open_tab, wait }
+import test_tabs { BrowserTab, css, open_tab, wait }
 import ./helpers { click_each, open_game, open_on_phone, orders_given, text_of }
 import ./rules/day { Day, Order }
 import ./rules/eclipse { day_length }
-import ./rules/helpers as rule_helpers { at }
+import ./rules/eclipse_one { at, clover_cove, gorse_cove, vetch_sands }
 import ./rules/world { World }
 
 test "the clock runs at the chosen pace, and only while it's playing" with test_tabs {
@@ -31,29 +31,31 @@ test "all twenty tiles are in view on a small laptop" with test_tabs {
 
 test "the page fits a phone, and a bus can be sent from there" with test_tabs {
   set_time_limit(120s)
-  tab = open_game()
-  tab.resize(390, 800)
+  tab = open_on_phone(390, 800, 0, has_touch: false)
   tab.click("Bus 20")
   expect not tab.overflows_horizontally(css("html"))
     and not tab.overflows_horizontally(css("aside"))
   expect tab.bounding_box(css("#map")).height > 250.0 and not tab.is_disabled("Zoom out")
   tab.click("Send to Vetch Sands")
-  expect orders_given(tab) == [(19, 52)]
+  expect orders_given(tab) == [(19, vetch_sands)]
   tab.click("Hold a space")
   expect text_of(tab, "#calls") == "5" and tab.is_visible("Held")
 }
 
+fn whole_rows(tab: BrowserTab, height: Int) -> Int {
+  table = tab.bounding_box(css(".choices"))
+  foot = min(table.y + table.height, F64(height))
+  tab.bounding_boxes(css("tbody tr")).count(row => row.y + row.height <= foot)
+}
+
 test "on a phone, both buttons and two whole rows of the table are in view" with test_tabs {
   set_time_limit(120s)
-  tab = open_blank_tab()
-  if each(true, false) { tab.add_touch_screen() }
-  tab.resize(390, 800)
-  tab.visit("/?eclipse=1")
+  tab = open_on_phone(390, 800, 0, has_touch: each(true, false))
   click_each(tab, ["Bus 1", "Hold a space", "Send to Gorse Cove"])
   for _ in 1..=20 {
     tab.press("n")
-    (table, row) = (tab.bounding_box(css(".choices")), tab.bounding_boxes(css("tbody tr"))[1])
-    expect row.y + row.height <= min(table.y + table.height, 800.0)
+    expect whole_rows(tab, 800) >= 2
+    table = tab.bounding_box(css(".choices"))
     (hold, take_back) = (tab.bounding_box("Hold a space"), tab.bounding_box("Take back"))
     expect hold.y + hold.height < take_back.y and take_back.y + take_back.height < table.y
     expect tab.bounding_box(css("aside header")).y > tab.bounding_box(css("aside")).y
@@ -84,12 +86,6 @@ fn expect_whole_columns(tab: BrowserTab, width: Int) {
     expect headers[index].x <= word.x
       and word.x + word.width <= headers[index].x + headers[index].width
   }
-}
-
-fn whole_rows(tab: BrowserTab, height: Int) -> Int {
-  table = tab.bounding_box(css(".choices"))
-  foot = min(table.y + table.height, F64(height))
-  tab.bounding_boxes(css("tbody tr")).count(row => row.y + row.height <= foot)
 }
 
 test "a narrow phone shows the whole top bar, and all the columns of the top rows" with test_tabs {
@@ -143,8 +139,8 @@ test "every bus's panel leaves room for the table's top rows on a narrow phone" 
   set_time_limit(300s)
   (width, height, rows) = each((360, 800, 2), (385, 800, 2), (320, 700, 1))
   tab = open_on_phone(width, height, 0, orders: [
-    Order { second: 0, group: 0, field: 1, is_call: true },
-    Order { second: 0, group: 0, field: 0 },
+    Order { second: 0, group: 0, field: clover_cove, is_call: true },
+    Order { second: 0, group: 0, field: gorse_cove },
   ])
   for _ in 1..=20 {
     tab.press("n")
@@ -155,8 +151,7 @@ test "every bus's panel leaves room for the table's top rows on a narrow phone" 
 
 test "on a phone, the help opens at its top" with test_tabs {
   set_time_limit(120s)
-  tab = open_game()
-  tab.resize(390, 700)
+  tab = open_on_phone(390, 700, 0, has_touch: false)
   tab.press("?")
   expect tab.bounding_box(css(".help h2")).y > 0.0
   tab.click("Got it")
@@ -165,8 +160,7 @@ test "on a phone, the help opens at its top" with test_tabs {
 
 test "on a phone, Got it has a strip at the help's foot, which all its lines clear" with test_tabs {
   set_time_limit(120s)
-  tab = open_game()
-  tab.resize(390, 800)
+  tab = open_on_phone(390, 800, 0, has_touch: false)
   tab.press("?")
   expect tab.has_text(css(".help"), "Taking back. This sends the picked bus back")
   (help, strip) = (tab.bounding_box(css(".help")), tab.bounding_box(css(".help footer")))

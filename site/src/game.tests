@@ -1,15 +1,15 @@
 import test_tabs { BrowserTab, TestColor, css, open_tab, wait }
 import ./helpers {
-  Kept, camera_of, click_each, day_at, open_game, orders_given, store_days, text_of,
+  Kept, camera_of, catching_up, click_each, open_game, orders_given, store_days, text_of,
 }
 import ./map/layout { Layout }
 import ./rules/day { Order }
 import ./rules/eclipse { day_length }
-import ./rules/helpers as rule_helpers { at, teasel_tor }
+import ./rules/eclipse_one {
+  at, bramble_ridge, damson_wood, day_at, lark_tor, teasel_tor, vesper_glade,
+}
 
 with test_tabs
-
-const catching_up = "This day has been played in another tab, so it goes on from there."
 
 // A few of a canvas's pixels, which are enough to tell one picture from another.
 fn picture(tab: BrowserTab, canvas: Str) -> List<TestColor> {
@@ -138,7 +138,9 @@ test "no picture outlasts its day, on a tile, on the desk or in the album" {
   if each(true, false) {
     click_each(tab, ["Back to the map", "Menu", "Back to eclipse 42"])
   } else {
-    orders = [0, 4, 11, 19].map(group => Order { second: 0, group, field: 13 + group })
+    orders = [(0, damson_wood), (4, bramble_ridge), (11, vesper_glade), (19, lark_tor)].map(
+      ((group, field)) => Order { second: 0, group, field }
+    )
     store_days(tab, Kept { seed: 1, second: day_length, orders }, [other])
     tab.click("Try this eclipse again")
     dismiss_catching_up(tab)
@@ -152,7 +154,7 @@ test "a bus that's in the hand when the day changes is put back" {
   set_time_limit(120s)
   tab = open_game()
   layout = Layout(day_at(0), camera_of(tab))
-  (tag, field) = (layout.tags[3].center, layout.places[13])
+  (tag, field) = (layout.tags[3].center, layout.places[damson_wood])
   tab.finger_down(css("#map"), tag.x, tag.y)
   tab.finger_move(css("#map"), field.x, field.y)
   store_days(tab, Kept { seed: 1, second: 3600 }, [])

@@ -2,14 +2,10 @@
 import json
 import test_tabs { BrowserTab, TestColor, css, open_blank_tab, wait }
 import ./map/camera { Camera }
-import ./rules/day { Day, Order }
+import ./rules/day { Order }
 import ./rules/track { Point }
-import ./rules/world { World }
 
-// The first eclipse, played by the rules alone, to hold the page up against.
-pub fn day_at(second: Int, orders: [Order] = []) -> Day {
-  Day.replay(Frozen.of(World(1)), orders, second)
-}
+pub const catching_up = "This day has been played in another tab, so it goes on from there."
 
 // Opens an eclipse as if it had been played up to this second, with these orders.
 pub fn open_game(second: Int = 0, orders: [Order] = [], seed: Int = 1) -> BrowserTab {
@@ -19,10 +15,16 @@ pub fn open_game(second: Int = 0, orders: [Order] = [], seed: Int = 1) -> Browse
   tab
 }
 
-// The same for the first eclipse, with a touch screen.
-pub fn open_on_phone(width: Int, height: Int, second: Int, orders: [Order] = []) -> BrowserTab {
+// The same for eclipse 1, on a small screen.
+pub fn open_on_phone(
+  width: Int,
+  height: Int,
+  second: Int,
+  orders: [Order] = [],
+  has_touch: Bool = true,
+) -> BrowserTab {
   tab = open_blank_tab()
-  tab.add_touch_screen()
+  if has_touch { tab.add_touch_screen() }
   tab.resize(width, height)
   load(tab, Kept { seed: 1, second, orders })
   tab

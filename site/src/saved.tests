@@ -1,12 +1,10 @@
 import test_tabs { BrowserTab, css, open_blank_tab, open_tab, wait }
-import ./helpers { Kept, click_each, open_game, orders_given, store_days, text_of }
+import ./helpers { Kept, catching_up, click_each, open_game, orders_given, store_days, text_of }
 import ./rules/day { Order }
 import ./rules/eclipse { day_length }
-import ./rules/helpers as rule_helpers { at, lark_tor, teasel_tor }
+import ./rules/eclipse_one { at, damson_wood, gorse_cove, lark_tor, teasel_tor, vetch_sands }
 
 with test_tabs
-
-const catching_up = "This day has been played in another tab, so it goes on from there."
 
 test "a reload comes back to the same moment, with the clock stopped" {
   set_time_limit(120s)
@@ -107,12 +105,12 @@ test "a tab that has fallen behind doesn't undo another's orders" {
   labels: List<Str> =
     each(["Play"], ["Bus 1", "Send to Gorse Cove"], ["Menu", "Start this eclipse again"])
   click_each(behind, labels)
-  expect orders_given(tab) == [(3, 13)]
+  expect orders_given(tab) == [(3, damson_wood)]
 
   expect behind.is_visible(catching_up)
   behind.click("Bus 20")
   behind.click("Send to Vetch Sands")
-  expect orders_given(tab) == [(3, 13), (19, 52)]
+  expect orders_given(tab) == [(3, damson_wood), (19, vetch_sands)]
 }
 
 test "when two tabs run the same day at once, one of them stops" {
@@ -154,7 +152,8 @@ test "a save that fails isn't taken for another tab's" {
   expect tab.is_visible("Your changes couldn't be saved on this device.")
   tab.set_storage_full(false)
   click_each(tab, ["Bus 20", "Send to Vetch Sands"])
-  expect orders_given(tab) == [(0, 0), (3, 13), (19, 52)] and not tab.is_visible(catching_up)
+  expect orders_given(tab) == [(0, gorse_cove), (3, damson_wood), (19, vetch_sands)]
+    and not tab.is_visible(catching_up)
 }
 
 test "the menu leads back to each other day that's under way" {

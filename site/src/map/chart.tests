@@ -1,7 +1,8 @@
 import test_tabs { BrowserTab, css, wait }
-import ../helpers { brightness, day_at, map_color, open_game }
+import ../helpers { brightness, map_color, open_game }
 import ../rules/day { Day, nightfall }
 import ../rules/eclipse { landfall }
+import ../rules/eclipse_one { day_at }
 import ../rules/track { Point, distance, point }
 
 with test_tabs

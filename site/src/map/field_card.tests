@@ -1,17 +1,16 @@
 import test_tabs { BoundingBox, BrowserTab, css, wait }
 import extra/gestures { Motion }
-import ../helpers { camera_of, click_each, day_at, open_on_phone, orders_given, tap_at, text_of }
-import ../rules/day { Order }
-import ../rules/helpers as rule_helpers { at, ember_meadow, teasel_tor }
+import ../helpers { camera_of, click_each, open_on_phone, orders_given, tap_at, text_of }
+import ../rules/day { Day, Order }
+import ../rules/eclipse_one { anvil_glade, at, day_at, ember_meadow, teasel_tor }
 import ../rules/track { Point, point }
 import ./layout { Layout }
 
 with test_tabs
 
-// Picks a bus by its tile at 10:15, which closes in on it.
-fn close_in_on(tab: BrowserTab, group: Size) -> Layout {
+// Picks a bus by its tile, which closes in on it. `day` is the one that the tab shows.
+fn close_in_on(tab: BrowserTab, day: Day, group: Size) -> Layout {
   tab.tap("Bus {group + 1}")
-  day = day_at(at(10, 15))
   var camera = camera_of(tab)
   camera.look_at(day.fleet.buses[group].point(day.world.atlas))
   Layout(day, camera)
@@ -26,7 +25,7 @@ fn spot_on(tab: BrowserTab, target: Str, across: F64, down: F64) -> Point {
 test "a tap on a field's card puts it away, and a slip can still be taken back" {
   set_time_limit(300s)
   tab = open_on_phone(390, 800, at(10, 15))
-  layout = close_in_on(tab, 11)
+  layout = close_in_on(tab, day_at(at(10, 15)), 11)
   tab.tap("Send to Teasel Tor")
   tab.tap("Hold a space")
   tap_at(tab, layout.places[ember_meadow])
@@ -47,10 +46,8 @@ test "a tap on a field's card puts it away, and a slip can still be taken back" 
 test "a tap anywhere on a card does nothing else, whatever is behind it" {
   set_time_limit(300s)
   tab = open_on_phone(390, 800, at(10, 15))
-  layout = close_in_on(tab, 11)
-  name = each("Ember Meadow", "Anvil Glade")
-  field =
-    day_at(0).world.atlas.places.find_where(place => place.name == name) else panic("no field")
+  layout = close_in_on(tab, day_at(at(10, 15)), 11)
+  (name, field) = each(("Ember Meadow", ember_meadow), ("Anvil Glade", anvil_glade))
   tab.tap("Send to {name}")
   for across in [0.03, 0.2, 0.35, 0.5, 0.65, 0.8, 0.97] {
     for down in [0.1, 0.5, 0.9] {
@@ -67,7 +64,7 @@ test "a tap anywhere on a card does nothing else, whatever is behind it" {
 test "a pinch with one finger on a card zooms the map, and sends nothing" {
   set_time_limit(120s)
   tab = open_on_phone(390, 800, at(10, 15))
-  layout = close_in_on(tab, 11)
+  layout = close_in_on(tab, day_at(at(10, 15)), 11)
   tap_at(tab, layout.places[ember_meadow])
   (card, tag) = (spot_on(tab, css("#field-card"), 0.2, 0.5), layout.tags[12].center)
   tab.finger_down(css(".chart"), card.x, card.y)
@@ -93,10 +90,8 @@ test "a bus that's dropped on a field goes there just if nothing lies over that 
   // The clock stops for a warning, whose toast lies over the map.
   tab.tap("Play")
   wait(1s)
-  tab.tap("Bus 13")
   day = day_at(at(10, 31), orders: orders)
-  var camera = camera_of(tab)
-  camera.look_at(day.fleet.buses[12].point(day.world.atlas))
+  var camera = close_in_on(tab, day, 12).camera
 
   // On the narrowest phone the toast covers the bus too, until the map is panned.
   tab.point_at(css("#map"), 3.0, 120.0)

@@ -1,8 +1,9 @@
+import ../rules/eclipse_one { day_at, pewter_acre }
 import ../rules/world { World }
 
 test "no two tags overlap, even when the whole tour drives to one field" {
-  var day = Day(Frozen.of(World(1)))
-  for group in 0..group_count { _ = day.order(group, day.world.atlas.fields()[23]) }
+  var day = day_at(0)
+  for group in 0..group_count { _ = day.order(group, pewter_acre) }
   for second in 0..16_000 by 400 {
     day.run_until(second)
     layout = Layout(day, Camera { width: 1008.0, height: 616.0 })
@@ -21,8 +22,8 @@ const bus_parts = [
 ]
 
 test "in a crowd, each part of a bus means that bus or one over it, and never a field" {
-  var day = Day(Frozen.of(World(1)))
-  for group in 0..group_count { _ = day.order(group, day.world.atlas.fields()[23]) }
+  var day = day_at(0)
+  for group in 0..group_count { _ = day.order(group, pewter_acre) }
   for second in 0..16_000 by 800 {
     day.run_until(second)
     for width in [320.0, 1008.0, 1600.0] {

@@ -1,7 +1,10 @@
 import test_tabs { BrowserTab, css, wait }
-import ../helpers { brightness, camera_of, click_each, day_at, open_game }
+import ../helpers { brightness, camera_of, click_each, open_game }
 import ../rules/eclipse { landfall }
-import ../rules/helpers as rule_helpers { at, yarrow_ridge }
+import ../rules/eclipse_one {
+  at, bramble_ridge, clover_cove, day_at, flint_glade, lark_tor, miller_acre, pewter_acre,
+  plover_ridge, yarrow_ridge,
+}
 
 with test_tabs
 
@@ -36,7 +39,16 @@ fn ring_of(tab: BrowserTab, day: Day, field: Size) -> List<Text> {
 test "each field's ring shows who has its spaces" {
   set_time_limit(120s)
   (tab, day) = (open_game(second: 14_000), day_at(14_000))
-  for field in [1, 5, 12, 14, 17, 22, 27] {
+  fields = [
+    clover_cove,
+    plover_ridge,
+    miller_acre,
+    flint_glade,
+    bramble_ridge,
+    yarrow_ridge,
+    pewter_acre,
+  ]
+  for field in fields {
     pieces = ring_of(tab, day, field)
     expect pieces.count(piece => piece == "ours")
       == day.fleet.buses[..20].count(bus => bus.is_parked_at(field))
@@ -80,9 +92,9 @@ test "a field glows while its group is scoring, and not while it's under cloud" 
   (tab, day) = (open_game(second: landfall + 800), day_at(landfall + 800))
   layout = Layout(day, camera_of(tab))
   below = point(0.0, 18.0 * layout.unit)
-  (pewter_acre, lark_tor) = (layout.places[27] + below, layout.places[32] + below)
-  expect brightness(tab.color_at(css("#map"), pewter_acre.x, pewter_acre.y)) > 130
-  expect brightness(tab.color_at(css("#map"), lark_tor.x, lark_tor.y)) < 90
+  (clear, cloudy) = (layout.places[pewter_acre] + below, layout.places[lark_tor] + below)
+  expect brightness(tab.color_at(css("#map"), clear.x, clear.y)) > 130
+  expect brightness(tab.color_at(css("#map"), cloudy.x, cloudy.y)) < 90
 }
 
 test "a field is blue if it's likely to be clear, and gray if it isn't" {
@@ -92,6 +104,6 @@ test "a field is blue if it's likely to be clear, and gray if it isn't" {
   above_number = point(0.0, -7.5 * layout.unit)
 
   // The last forecast gives Bramble Ridge 99%, and Clover Cove 1%.
-  expect color_at(tab, layout.places[17] + above_number) == (10, 124, 240)
-  expect color_at(tab, layout.places[1] + above_number) == (96, 104, 120)
+  expect color_at(tab, layout.places[bramble_ridge] + above_number) == (10, 124, 240)
+  expect color_at(tab, layout.places[clover_cove] + above_number) == (96, 104, 120)
 }

@@ -1,17 +1,13 @@
 import test_tabs { BrowserTab, TestColor, css, wait }
 import ../helpers {
-  brightness, camera_of, click_at, click_each, day_at, open_game, orders_given, point_at, text_of,
+  brightness, camera_of, click_at, click_each, open_game, orders_given, point_at, text_of,
 }
-import ../rules/helpers as rule_helpers { at, lark_tor, teasel_tor }
+import ../rules/eclipse_one {
+  at, damson_wood, day_at, fallow_sands, farrow, lark_tor, marten_pass, miller_acre, nettle_tor,
+  teasel_tor,
+}
 
 with test_tabs
-
-// These are places on the first continent. Bus 4 is booked at Miller Acre.
-const farrow = 2
-const miller_acre = 12
-const damson_wood = 13
-const nettle_tor = 19
-const fallow_sands = 53
 
 fn layout_at_dawn(tab: BrowserTab) -> Layout { Layout(day_at(0), camera_of(tab)) }
 
@@ -94,14 +90,14 @@ test "a field is still found after zooming, and panning from it sends nothing" {
   tab.click("Zoom in")
   var zoomed = camera_of(tab)
   zoomed.zoom_by(2.0)
-  marten_pass = Layout(day_at(0), zoomed).places[23]
-  point_at(tab, marten_pass)
+  spot = Layout(day_at(0), zoomed).places[marten_pass]
+  point_at(tab, spot)
   tab.pointer_down()
-  point_at(tab, marten_pass + point(60.0, 0.0))
+  point_at(tab, spot + point(60.0, 0.0))
   tab.pointer_up()
   expect orders_given(tab).is_empty()
-  click_at(tab, marten_pass + point(60.0, 0.0))
-  expect orders_given(tab) == [(3, 23)]
+  click_at(tab, spot + point(60.0, 0.0))
+  expect orders_given(tab) == [(3, marten_pass)]
 }
 
 test "a pinch that starts on a bus zooms the map, and sends nothing" {
@@ -137,7 +133,7 @@ test "the arrow keys pan a map that's zoomed in" {
   // An arrow moves the map by a tenth of its width.
   var zoomed = camera_of(tab)
   zoomed.zoom_by(2.0)
-  point_at(tab, Layout(day_at(0), zoomed).places[23] + point(zoomed.width / 10.0, 0.0))
+  point_at(tab, Layout(day_at(0), zoomed).places[marten_pass] + point(zoomed.width / 10.0, 0.0))
   expect text_of(tab, "#field-card strong") == "Marten Pass"
 }
 

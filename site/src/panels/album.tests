@@ -1,12 +1,13 @@
 import test_tabs { css, wait }
-import ../helpers { day_at, open_game, orders_given, text_of }
+import ../helpers { open_game, orders_given, text_of }
 import ../rules/day { Order }
 import ../rules/eclipse { landfall }
+import ../rules/eclipse_one { damson_wood, day_at }
 
 with test_tabs
 
 // With no orders, the first eclipse scores 5,711. This throws away 344 of bus 5's seconds.
-const blunder = Order { second: landfall + 299, group: 4, field: 13 }
+const blunder = Order { second: landfall + 299, group: 4, field: damson_wood }
 
 test "the album opens as the shadow leaves, and its figures add up" {
   set_time_limit(120s)

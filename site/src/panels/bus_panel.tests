@@ -2,7 +2,9 @@ import test_tabs { BrowserTab, css, wait }
 import ../helpers { click_each, open_game, orders_given, press_each, text_of }
 import ../rules/day { Order }
 import ../rules/eclipse { landfall }
-import ../rules/helpers as rule_helpers { at, ember_meadow, lark_tor, teasel_tor, yarrow_ridge }
+import ../rules/eclipse_one {
+  at, ember_meadow, gorse_cove, lark_tor, marten_pass, teasel_tor, yarrow_ridge,
+}
 
 with test_tabs
 
@@ -22,7 +24,7 @@ test "the table lists the best fields first, and a click on one sends the bus" {
   expect tab.texts(css("tbody td:not(:first-child)"))[3..6] == ["76%", "370 s", "282 s"]
   expect tab.texts(css("td small"))[1] == "25 min spare · 2 free"
   tab.click("Send to Marten Pass")
-  expect orders_given(tab) == [(9, 23)]
+  expect orders_given(tab) == [(9, marten_pass)]
   expect text_of(tab, "#doing").starts_with("Packing up to go to Marten Pass. Ready at 12:22")
   expect text_of(tab, "[aria-current=true] .name") == "Marten Pass"
   expect text_of(tab, "#tile-10 .odds") == "76%"
@@ -157,7 +159,8 @@ test "the table says where a call would win a space, and the card counts it once
 test "with no calls left, the table says just No room" {
   set_time_limit(120s)
   (calls, note) = each((5, "No room unless held|0 s"), (6, "No room|0 s"))
-  orders = List.filled_by(calls, group => Order { second: 0, group, field: 0, is_call: true })
+  orders =
+    List.filled_by(calls, group => Order { second: 0, group, field: gorse_cove, is_call: true })
   tab = open_game(
     second: at(10, 15),
     orders: orders + [Order { second: at(10, 15), group: 11, field: yarrow_ridge }],

@@ -1,7 +1,7 @@
 import test_tabs { css, wait }
-import ../helpers { day_at, open_game, orders_given, text_of }
+import ../helpers { open_game, orders_given, text_of }
 import ../rules/day { Order }
-import ../rules/helpers as rule_helpers { at, kiln_tor, teasel_tor }
+import ../rules/eclipse_one { at, bramble_ridge, damson_wood, day_at, kiln_tor, teasel_tor }
 
 with test_tabs
 
@@ -40,9 +40,9 @@ test "a bus that's turned away says where it's going, and can be sent elsewhere"
   set_time_limit(120s)
 
   // Buses 6 and 7 fill Bramble Ridge, and then bus 4 comes to its gate.
-  orders = [Order { second: 2800, group: 3, field: 17 }]
+  orders = [Order { second: 2800, group: 3, field: bramble_ridge }]
   refusal = day_at(9000, orders: orders).news
-      .first_where(news => news.event is :turned_away(3, 17, _))
+      .first_where(news => news.event is :turned_away(3, eclipse_one.bramble_ridge, _))
     else panic("bus 4 is turned away")
   tab = open_game(second: refusal.second - 100, orders: orders)
   tab.click("Play")
@@ -60,7 +60,7 @@ test "a bus that's turned away says where it's going, and can be sent elsewhere"
     .starts_with("Turned away from Bramble Ridge, and driving to Teasel Tor.")
   tab.click("Send to Damson Wood")
   expect text_of(tab, "#doing").starts_with("Driving to Damson Wood.")
-  expect orders_given(tab) == [(3, 17), (3, 13)]
+  expect orders_given(tab) == [(3, bramble_ridge), (3, damson_wood)]
 }
 
 test "a warning stops the clock, and both its toast and its line lead to the bus" {

@@ -1,7 +1,8 @@
 import test_tabs { BrowserTab, css, wait }
-import ../helpers { brightness, day_at, open_game }
+import ../helpers { brightness, open_game }
 import ../rules/day { Day, Order }
 import ../rules/eclipse { day_length }
+import ../rules/eclipse_one { day_at }
 import ../rules/track { Point, point }
 import ../rules/world { World }
 

@@ -2,6 +2,7 @@ import test_tabs { css, wait }
 import ../helpers { open_game, text_of }
 import ../rules/day { Order }
 import ../rules/eclipse { landfall }
+import ../rules/eclipse_one { damson_wood }
 
 with test_tabs
 
@@ -32,7 +33,7 @@ test "a group that's told to pack up in the dark loses the rest of it" {
 
   // Miller Acre is dark from 199 seconds after landfall.
   tab = open_game(second: landfall + 900, orders: [
-    Order { second: landfall + 299, group: 4, field: 13 },
+    Order { second: landfall + 299, group: 4, field: damson_wood },
   ])
   tab.click("Bus 5")
   expect text_of(tab, ".account") == "100 s seen, 344 s not unpacked"

@@ -1,7 +1,7 @@
 import random
-import ./helpers {
-  at, bramble_ridge, clover_cove, ember_meadow, gannet_ridge, kiln_tor, lark_tor, marten_pass,
-  teasel_tor, yarrow_ridge,
+import ./eclipse_one {
+  at, bramble_ridge, clover_cove, day_at, ember_meadow, farrow, gannet_ridge, gorse_cove, kiln_tor,
+  lark_tor, marten_pass, pewter_acre, teasel_tor, yarrow_ridge,
 }
 import ./weather { bulletin_count, bulletin_interval }
 import ./world { Seed }
@@ -90,25 +90,22 @@ test "no group scores once its photograph has gone, even if it chases the shadow
 }
 
 test "a town, a rival and a group that has finished take no orders" {
-  var day = new_day(1)
-  field = day.world.atlas.fields()[0]
-  day.run_until(nightfall)
-  expect not day.order(0, day.world.atlas.towns()[0]) and not day.order(0, 54)
-  expect not day.order(group_count, field)
-  expect day.order(0, field)
+  var day = day_at(nightfall)
+  expect not day.order(0, farrow) and not day.order(0, day.world.atlas.places.size)
+  expect not day.order(group_count, gorse_cove)
+  expect day.order(0, gorse_cove)
   day.run_until(day_length)
-  expect not day.order(19, field) and day.orders.size == 1
+  expect not day.order(19, gorse_cove) and day.orders.size == 1
 }
 
 test "when the whole tour makes for one field, the latecomers are reported as turned away" {
   var day = new_day(1)
-  field = day.world.atlas.fields()[23]
-  for group in 0..group_count { _ = day.order(group, field) }
+  for group in 0..group_count { _ = day.order(group, pewter_acre) }
   day.run_until(day_length)
-  refused = day.news.count(news => news.event is :turned_away(_, from, _) and from == field)
+  refused = day.news.count(news => news.event is :turned_away(_, from, _) and from == pewter_acre)
   expect refused >= 12
-  expect day.fleet.buses.count(bus => bus.is_parked_at(field))
-    == day.world.atlas.places[field].spaces
+  expect day.fleet.buses.count(bus => bus.is_parked_at(pewter_acre))
+    == day.world.atlas.places[pewter_acre].spaces
 }
 
 test "the forecast changes at each bulletin, and the roads clog" {
@@ -141,7 +138,7 @@ test "the odds for each place are always those of the latest bulletin" {
 
 test "each turning away is reported as it happens, and nothing else is" {
   var day = new_day(1), expected = List<News>()
-  for group in 0..group_count { _ = day.order(group, day.world.atlas.fields()[23]) }
+  for group in 0..group_count { _ = day.order(group, pewter_acre) }
   while not day.is_over() {
     wanted = day.fleet.buses.map(bus => bus.destination)
     day.run_until(day.now() + 1)
@@ -177,8 +174,6 @@ test "left to the brochure, every group gets to a field and unpacks" {
   day = Day.replay(Frozen.of(World(each(1..=40))), [], nightfall)
   expect day.fleet.buses[..group_count].all(bus => bus.is_unpacked())
 }
-
-fn day_at(second: Int) -> Day { Day.replay(Frozen.of(World(1)), [], second) }
 
 // Each warning and turning away so far, with its time.
 fn troubles(day: Day) -> List<(Int, Event)> {

@@ -79,19 +79,3 @@ pub fn Trial.take_back(edit self, number: Size) -> Bool {
   @fleet.take_back(number, @traffic)
   true
 }
-
-// The second of the day at which the clock shows this time.
-pub fn at(hour: Int, minute: Int, second: Int = 0) -> Int {
-  ((hour - 8) * 60 + minute) * 60 + second
-}
-
-// These fields are on the continent of eclipse 1.
-pub const clover_cove = 1
-pub const gannet_ridge = 16
-pub const bramble_ridge = 17
-pub const teasel_tor = 20
-pub const kiln_tor = 21
-pub const yarrow_ridge = 22
-pub const marten_pass = 23
-pub const lark_tor = 32
-pub const ember_meadow = 35
