@@ -1,8 +1,8 @@
 import test_tabs { BrowserTab, css, open_tab, wait }
-import ./helpers { click_each, open_game, open_on_phone, orders_given, text_of }
-import ./rules/day { Day, Order }
+import ./helpers { click_each, moves_made, open_game, open_on_phone, text_of }
+import ./rules/day { Day }
 import ./rules/eclipse { day_length }
-import ./rules/eclipse_one { at, clover_cove, gorse_cove, vetch_sands }
+import ./rules/eclipse_one { at, call_at, clover_cove, gorse_cove, order_at, vetch_sands }
 import ./rules/world { World }
 
 test "the clock runs at the chosen pace, and only while it's playing" with test_tabs {
@@ -37,7 +37,7 @@ test "the page fits a phone, and a bus can be sent from there" with test_tabs {
     and not tab.overflows_horizontally(css("aside"))
   expect tab.bounding_box(css("#map")).height > 250.0 and not tab.is_disabled("Zoom out")
   tab.click("Send to Vetch Sands")
-  expect orders_given(tab) == [(19, vetch_sands)]
+  expect moves_made(tab) == [:order(19, vetch_sands)]
   tab.click("Hold a space")
   expect text_of(tab, "#calls") == "5" and tab.is_visible("Held")
 }
@@ -138,10 +138,8 @@ test "at every width, the top bar and the table's columns are whole" with test_t
 test "every bus's panel leaves room for the table's top rows on a narrow phone" with test_tabs {
   set_time_limit(300s)
   (width, height, rows) = each((360, 800, 2), (385, 800, 2), (320, 700, 1))
-  tab = open_on_phone(width, height, 0, orders: [
-    Order { second: 0, group: 0, field: clover_cove, is_call: true },
-    Order { second: 0, group: 0, field: gorse_cove },
-  ])
+  orders = [call_at(0, 0, clover_cove), order_at(0, 0, gorse_cove)]
+  tab = open_on_phone(width, height, 0, orders: orders)
   for _ in 1..=20 {
     tab.press("n")
     expect whole_rows(tab, height) >= rows
@@ -195,7 +193,11 @@ test "a whole day, played by always taking the top choice, beats the brochure" w
 
   tab.click("Play")
   wait(45s)
-  orders = orders_given(tab).map(((group, field)) => Order { second: 5400, group, field })
+  orders = moves_made(tab).map(move => {
+    :order(group, field) = move else panic("it has only given orders")
+    order_at(at(9, 30), group, field)
+  })
+
   score = Day.replay(Frozen.of(World(12)), orders, day_length).score()
   expect text_of(tab, ".album h2") == "{score.with_commas()} seconds of totality"
   expect tab.texts(css(".album dd"))[0] == "1,026 s" and score > 2000

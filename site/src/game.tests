@@ -1,12 +1,11 @@
 import test_tabs { BrowserTab, TestColor, css, open_tab, wait }
 import ./helpers {
-  Kept, camera_of, catching_up, click_each, open_game, orders_given, store_days, text_of,
+  Kept, camera_of, catching_up, click_each, moves_made, open_game, store_days, text_of,
 }
 import ./map/layout { Layout }
-import ./rules/day { Order }
 import ./rules/eclipse { day_length }
 import ./rules/eclipse_one {
-  at, bramble_ridge, damson_wood, day_at, lark_tor, teasel_tor, vesper_glade,
+  at, bramble_ridge, damson_wood, day_at, lark_tor, order_at, teasel_tor, vesper_glade,
 }
 
 with test_tabs
@@ -98,7 +97,7 @@ type Leaving =
 
 test "no news outlasts its day, however the day is left" {
   set_time_limit(300s)
-  slip = Order { second: at(10, 15), group: 11, field: teasel_tor }
+  slip = order_at(at(10, 15), 11, teasel_tor)
   (other, further) = (Kept { seed: 42, second: 3600 }, Kept { seed: 1, second: at(11, 30) })
   tab = open_game()
   store_days(tab, Kept { seed: 1, second: at(10, 30), orders: [slip] }, [other])
@@ -139,7 +138,7 @@ test "no picture outlasts its day, on a tile, on the desk or in the album" {
     click_each(tab, ["Back to the map", "Menu", "Back to eclipse 42"])
   } else {
     orders = [(0, damson_wood), (4, bramble_ridge), (11, vesper_glade), (19, lark_tor)].map(
-      ((group, field)) => Order { second: 0, group, field }
+      ((group, field)) => order_at(0, group, field)
     )
     store_days(tab, Kept { seed: 1, second: day_length, orders }, [other])
     tab.click("Try this eclipse again")
@@ -160,7 +159,7 @@ test "a bus that's in the hand when the day changes is put back" {
   store_days(tab, Kept { seed: 1, second: 3600 }, [])
   tab.press_in("Play", "enter")
   tab.finger_up()
-  expect tab.is_visible(catching_up) and orders_given(tab).is_empty()
+  expect tab.is_visible(catching_up) and moves_made(tab).is_empty()
   tab.click("Play")
   wait(2s)
   expect text_of(tab, "#clock") > "09:03"

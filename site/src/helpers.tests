@@ -69,12 +69,22 @@ pub fn store_days(tab: BrowserTab, latest: Kept, earlier: [Kept]) {
   tab.store(:local, "recent", json.encode(days.map(day => day.seed)))
 }
 
-// The orders that the page has given on the last eclipse that it saved, as pairs of a group and a
-// field.
-pub fn orders_given(tab: BrowserTab) -> List<(Int, Int)> {
+// A move as a test expects it. `field` is where its bus is heading afterward.
+pub type Made =
+  | order(group: Int, field: Int)
+  | call(group: Int, field: Int)
+  | take_back(group: Int, field: Int)
+
+// The moves that the page has made on the last eclipse that it saved.
+pub fn moves_made(tab: BrowserTab) -> List<Made> {
   seed = json.decode<List<Int>>(tab.stored(:local, "recent") else "")[0]
   kept = json.decode<Kept>(tab.stored(:local, "day/{seed}") else return [])
-  kept.orders.map(order => (Int(order.group), Int(order.field)))
+  kept.orders.map(entry => match (entry.is_call, entry.is_take_back) {
+    (false, false) => Made.order(entry.group, entry.field)
+    (true, false) => Made.call(entry.group, entry.field)
+    (false, true) => Made.take_back(entry.group, entry.field)
+    (true, true) => panic("the page never saves both flags")
+  })
 }
 
 pub fn point_at(tab: BrowserTab, pixel: Point) { tab.point_at(css("#map"), pixel.x, pixel.y) }

@@ -1,5 +1,5 @@
 import test_tabs { css, wait }
-import ./helpers { click_each, open_game, orders_given, press_each, text_of }
+import ./helpers { click_each, moves_made, open_game, press_each, text_of }
 import ./rules/eclipse_one { clover_cove, gorse_cove }
 
 with test_tabs
@@ -12,7 +12,7 @@ test "the game can be played from the keyboard" {
   expect text_of(tab, "aside h2") == "Puzzled Birdwatchers"
   tab.press("b")
   tab.press_in("Send to Gorse Cove", "enter")
-  expect orders_given(tab) == [(0, gorse_cove)]
+  expect moves_made(tab) == [:order(0, gorse_cove)]
   tab.press("s")
   expect text_of(tab, ".overlays [aria-pressed=true]") == "Sky now"
   tab.press("escape")
@@ -59,7 +59,7 @@ test "U takes nothing back with no bus picked, or while the help or the menu is 
   press_each(tab, ["u", "n", "?", "u"])
   click_each(tab, ["Got it", "Menu"])
   tab.press("u")
-  expect orders_given(tab) == [(0, gorse_cove)]
+  expect moves_made(tab) == [:order(0, gorse_cove)]
   press_each(tab, ["escape", "u"])
-  expect orders_given(tab) == [(0, gorse_cove), (0, clover_cove)]
+  expect moves_made(tab) == [:order(0, gorse_cove), :take_back(0, clover_cove)]
 }

@@ -1,8 +1,9 @@
 import test_tabs { BrowserTab, css, open_blank_tab, open_tab, wait }
-import ./helpers { Kept, catching_up, click_each, open_game, orders_given, store_days, text_of }
-import ./rules/day { Order }
+import ./helpers { Kept, catching_up, click_each, moves_made, open_game, store_days, text_of }
 import ./rules/eclipse { day_length }
-import ./rules/eclipse_one { at, damson_wood, gorse_cove, lark_tor, teasel_tor, vetch_sands }
+import ./rules/eclipse_one {
+  at, call_at, damson_wood, gorse_cove, lark_tor, order_at, teasel_tor, vetch_sands,
+}
 
 with test_tabs
 
@@ -47,11 +48,11 @@ test "a reload keeps each order at the second that it was given" {
   }
 
   // The table has the time at which the picked bus could be ready at each field.
-  (orders, tiles, panel) = (orders_given(tab), text_of(tab, ".tile"), text_of(tab, "aside"))
-  expect orders.map(((group, _)) => group) == [19, 2]
+  (moves, tiles, panel) = (moves_made(tab), text_of(tab, ".tile"), text_of(tab, "aside"))
+  expect moves is [:order(19, _), :order(2, _)]
   tab.reload()
   tab.click("Bus 3")
-  expect orders_given(tab) == orders
+  expect moves_made(tab) == moves
   expect text_of(tab, ".tile") == tiles and text_of(tab, "aside") == panel
 }
 
@@ -105,12 +106,12 @@ test "a tab that has fallen behind doesn't undo another's orders" {
   labels: List<Str> =
     each(["Play"], ["Bus 1", "Send to Gorse Cove"], ["Menu", "Start this eclipse again"])
   click_each(behind, labels)
-  expect orders_given(tab) == [(3, damson_wood)]
+  expect moves_made(tab) == [:order(3, damson_wood)]
 
   expect behind.is_visible(catching_up)
   behind.click("Bus 20")
   behind.click("Send to Vetch Sands")
-  expect orders_given(tab) == [(3, damson_wood), (19, vetch_sands)]
+  expect moves_made(tab) == [:order(3, damson_wood), :order(19, vetch_sands)]
 }
 
 test "when two tabs run the same day at once, one of them stops" {
@@ -152,7 +153,7 @@ test "a save that fails isn't taken for another tab's" {
   expect tab.is_visible("Your changes couldn't be saved on this device.")
   tab.set_storage_full(false)
   click_each(tab, ["Bus 20", "Send to Vetch Sands"])
-  expect orders_given(tab) == [(0, gorse_cove), (3, damson_wood), (19, vetch_sands)]
+  expect moves_made(tab) == [:order(0, gorse_cove), :order(3, damson_wood), :order(19, vetch_sands)]
     and not tab.is_visible(catching_up)
 }
 
@@ -174,7 +175,7 @@ test "the menu leads back to each other day that's under way" {
 
 test "a reload keeps the hold, the calls and the warning, and starting again gives six calls" {
   set_time_limit(300s)
-  orders = [Order { second: at(10, 15), group: 11, field: teasel_tor }]
+  orders = [order_at(at(10, 15), 11, teasel_tor)]
   tab = open_game(second: at(10, 31), orders: orders)
   click_each(tab, ["Bus 12", "Hold a space", "Fast", "Play"])
 
@@ -219,9 +220,9 @@ test "a day that was saved before there were calls opens with all six, and with 
 test "a reload keeps what can be taken back, and what has been" {
   set_time_limit(300s)
   orders = [
-    Order { second: at(10, 15), group: 11, field: teasel_tor },
-    Order { second: at(10, 31), group: 11, field: teasel_tor, is_call: true },
-    Order { second: at(10, 31), group: 11, field: lark_tor },
+    order_at(at(10, 15), 11, teasel_tor),
+    call_at(at(10, 31), 11, teasel_tor),
+    order_at(at(10, 31), 11, lark_tor),
   ]
 
   tab = open_game(second: at(10, 36), orders: orders)
@@ -251,7 +252,7 @@ test "an order in an old save can be taken back, but not by a tab that has falle
   behind.click("Bus 12")
   expect text_of(behind, "#way-back") == "Go back to Lark Tor."
   behind.click("Take back")
-  expect behind.is_visible(catching_up) and orders_given(tab).size == 2
+  expect behind.is_visible(catching_up) and moves_made(tab).size == 2
   behind.click("Bus 12")
   expect text_of(behind, "#way-back") == "Go back to Teasel Tor."
 }

@@ -1,8 +1,8 @@
 import test_tabs { BoundingBox, BrowserTab, css, wait }
 import extra/gestures { Motion }
-import ../helpers { camera_of, click_each, open_on_phone, orders_given, tap_at, text_of }
-import ../rules/day { Day, Order }
-import ../rules/eclipse_one { anvil_glade, at, day_at, ember_meadow, teasel_tor }
+import ../helpers { camera_of, click_each, moves_made, open_on_phone, tap_at, text_of }
+import ../rules/day { Day }
+import ../rules/eclipse_one { anvil_glade, at, day_at, ember_meadow, order_at, teasel_tor }
 import ../rules/track { Point, point }
 import ./layout { Layout }
 
@@ -54,7 +54,7 @@ test "a tap anywhere on a card does nothing else, whatever is behind it" {
       if tab.count(css("#field-card")) == 0 { tap_at(tab, layout.places[field]) }
       expect text_of(tab, "#field-card strong") == name
       tap_at(tab, spot_on(tab, css("#field-card"), across, down))
-      expect tab.count(css("#field-card")) == 0 and orders_given(tab) == [(11, field)]
+      expect tab.count(css("#field-card")) == 0 and moves_made(tab) == [:order(11, field)]
       expect text_of(tab, "[aria-pressed=true]:not(.tile), .tile[aria-pressed=true] b")
         == "Steady|Forecast|12"
     }
@@ -72,7 +72,7 @@ test "a pinch with one finger on a card zooms the map, and sends nothing" {
   tab.finger_move(css(".chart"), card.x + 10.0, card.y - 20.0, finger: 2)
   tab.finger_up(finger: 2)
   tab.finger_up()
-  expect orders_given(tab) == [(11, ember_meadow)] and tab.is_disabled("Zoom out")
+  expect moves_made(tab) == [:order(11, ember_meadow)] and tab.is_disabled("Zoom out")
 }
 
 // How far a pixel of the window is inside a box, which is negative if it's outside.
@@ -84,7 +84,7 @@ fn depth_in(box: BoundingBox, pixel: Point) -> F64 {
 test "a bus that's dropped on a field goes there just if nothing lies over that spot" {
   set_time_limit(300s)
   (width, height) = each((390, 800), (320, 700), (844, 390))
-  orders = [Order { second: at(10, 15), group: 11, field: teasel_tor }]
+  orders = [order_at(at(10, 15), 11, teasel_tor)]
   tab = open_on_phone(width, height, at(10, 30), orders: orders)
 
   // The clock stops for a warning, whose toast lies over the map.
@@ -110,7 +110,7 @@ test "a bus that's dropped on a field goes there just if nothing lies over that 
     depth = covers.map(box => depth_in(box, in_window)).max() else -9.0
     if depth.abs() < 3.0 { continue }
 
-    before = orders_given(tab)
+    before = moves_made(tab)
     tab.point_at(css(".chart"), from.x, from.y)
     tab.pointer_down()
     tab.point_at(css(".chart"), to.x, to.y)
@@ -120,7 +120,7 @@ test "a bus that's dropped on a field goes there just if nothing lies over that 
 
     tab.pointer_up()
     if depth > 0.0 {
-      expect orders_given(tab) == before
+      expect moves_made(tab) == before
       hidden += 1
     } else {
       expect text_of(tab, "#doing").contains(" {day.world.atlas.places[field].name}.")

@@ -1,6 +1,6 @@
 import test_tabs { BrowserTab, TestColor, css, wait }
 import ../helpers {
-  brightness, camera_of, click_at, click_each, open_game, orders_given, point_at, text_of,
+  brightness, camera_of, click_at, click_each, moves_made, open_game, point_at, text_of,
 }
 import ../rules/eclipse_one {
   at, damson_wood, day_at, fallow_sands, farrow, lark_tor, marten_pass, miller_acre, nettle_tor,
@@ -35,16 +35,16 @@ test "clicking a bus and then a field sends it there, once" {
   tab = open_game()
   layout = layout_at_dawn(tab)
   click_at(tab, layout.places[damson_wood])
-  expect orders_given(tab).is_empty()
+  expect moves_made(tab).is_empty()
   click_at(tab, layout.tags[3].center)
   click_at(tab, layout.places[damson_wood])
   click_at(tab, layout.places[damson_wood])
-  expect orders_given(tab) == [(3, damson_wood)]
+  expect moves_made(tab) == [:order(3, damson_wood)]
 
   // A click on the sea lets go of the bus.
   click_at(tab, point(300.0, 5.0))
   click_at(tab, layout.places[miller_acre])
-  expect orders_given(tab) == [(3, damson_wood)]
+  expect moves_made(tab) == [:order(3, damson_wood)]
 }
 
 test "a bus can be dragged to a field, with a warning if that's too far" {
@@ -56,7 +56,7 @@ test "a bus can be dragged to a field, with a warning if that's too far" {
   point_at(tab, layout.places[damson_wood])
   expect text_of(tab, ".advice").starts_with("Bus 4: Ready at 0")
   tab.pointer_up()
-  expect orders_given(tab) == [(3, damson_wood)]
+  expect moves_made(tab) == [:order(3, damson_wood)]
 }
 
 test "a drag that ends on a town, or is called off with Escape, sends nothing" {
@@ -68,7 +68,7 @@ test "a drag that ends on a town, or is called off with Escape, sends nothing" {
   pick_up_bus_4(tab, layout.places[damson_wood])
   tab.press("escape")
   tab.pointer_up()
-  expect orders_given(tab).is_empty()
+  expect moves_made(tab).is_empty()
 }
 
 test "the clock waits while a bus is held" {
@@ -95,9 +95,9 @@ test "a field is still found after zooming, and panning from it sends nothing" {
   tab.pointer_down()
   point_at(tab, spot + point(60.0, 0.0))
   tab.pointer_up()
-  expect orders_given(tab).is_empty()
+  expect moves_made(tab).is_empty()
   click_at(tab, spot + point(60.0, 0.0))
-  expect orders_given(tab) == [(3, marten_pass)]
+  expect moves_made(tab) == [:order(3, marten_pass)]
 }
 
 test "a pinch that starts on a bus zooms the map, and sends nothing" {
@@ -110,7 +110,7 @@ test "a pinch that starts on a bus zooms the map, and sends nothing" {
   tab.finger_move(css("#map"), tag.x - 60.0, tag.y + 60.0)
   tab.finger_up(finger: 2)
   tab.finger_up()
-  expect orders_given(tab).is_empty() and not tab.is_disabled("Zoom out")
+  expect moves_made(tab).is_empty() and not tab.is_disabled("Zoom out")
 }
 
 test "a field's card counts the rivals' spaces as taken too" {
@@ -153,7 +153,7 @@ test "a drag from the picked bus's border takes that bus, and not the one behind
   point_at(tab, layout_at_dawn(tab).places[nettle_tor])
   expect text_of(tab, "#field-card strong") == "Nettle Tor"
   tab.pointer_up()
-  expect orders_given(tab) == [(group, nettle_tor)]
+  expect moves_made(tab) == [:order(group, nettle_tor)]
 }
 
 test "a click on the picked bus's border gives no order, but one on the field below it does" {
@@ -162,9 +162,9 @@ test "a click on the picked bus's border gives no order, but one on the field be
   click_each(tab, ["Bus 12", "Send to Teasel Tor", "Hold a space"])
   for (x, y) in [(555.0, 405.0), (542.0, 410.0)] { click_at(tab, from_window(tab, x, y)) }
   expect text_of(tab, "#call") == "It holds a space at Teasel Tor."
-  expect orders_given(tab) == [(11, teasel_tor), (11, teasel_tor)]
+  expect moves_made(tab) == [:order(11, teasel_tor), :call(11, teasel_tor)]
   click_at(tab, from_window(tab, 542.0, 424.0))
-  expect orders_given(tab)[2..] == [(11, lark_tor)]
+  expect moves_made(tab)[2..] == [:order(11, lark_tor)]
 }
 
 fn is_green(color: TestColor) -> Bool { (color.r, color.g, color.b) == (110, 231, 183) }
@@ -200,7 +200,7 @@ test "a click picks the bus that's seen at that pixel, and gives no order" {
   for (pixel, group) in seen {
     click_at(tab, pixel)
     expect text_of(tab, ".tile[aria-pressed=true] b") == "{group + 1}"
-    expect orders_given(tab).is_empty()
+    expect moves_made(tab).is_empty()
     if group != picked { click_at(tab, layout.tags[picked].center) }
   }
 }
@@ -213,5 +213,5 @@ test "a press on a bus's border gives no order, even if a key picks another bus 
   tab.pointer_down()
   tab.press("n")
   tab.pointer_up()
-  expect text_of(tab, ".tile[aria-pressed=true] b") == "13" and orders_given(tab).is_empty()
+  expect text_of(tab, ".tile[aria-pressed=true] b") == "13" and moves_made(tab).is_empty()
 }

@@ -1,13 +1,12 @@
 import test_tabs { css, wait }
-import ../helpers { open_game, orders_given, text_of }
-import ../rules/day { Order }
+import ../helpers { moves_made, open_game, text_of }
 import ../rules/eclipse { landfall }
-import ../rules/eclipse_one { damson_wood, day_at }
+import ../rules/eclipse_one { damson_wood, day_at, order_at }
 
 with test_tabs
 
 // With no orders, the first eclipse scores 5,711. This throws away 344 of bus 5's seconds.
-const blunder = Order { second: landfall + 299, group: 4, field: damson_wood }
+const blunder = order_at(landfall + 299, 4, damson_wood)
 
 test "the album opens as the shadow leaves, and its figures add up" {
   set_time_limit(120s)
@@ -54,7 +53,7 @@ test "trying again clears the day, even after a reload" {
   expect text_of(tab, "#clock") == "08:00" and text_of(tab, "#score") == "0"
   expect tab.count(css("nav canvas")) == 0 and tab.count(css(".album")) == 0
   tab.reload()
-  expect text_of(tab, "#clock") == "08:00" and orders_given(tab).is_empty()
+  expect text_of(tab, "#clock") == "08:00" and moves_made(tab).is_empty()
   expect text_of(tab, ".title p") == "Eclipse 1, over Tessaly"
 }
 

@@ -1,9 +1,8 @@
 import test_tabs { BrowserTab, css, wait }
-import ../helpers { click_each, open_game, orders_given, press_each, text_of }
-import ../rules/day { Order }
+import ../helpers { click_each, moves_made, open_game, press_each, text_of }
 import ../rules/eclipse { landfall }
 import ../rules/eclipse_one {
-  at, ember_meadow, gorse_cove, lark_tor, marten_pass, teasel_tor, yarrow_ridge,
+  at, call_at, ember_meadow, gorse_cove, lark_tor, marten_pass, order_at, teasel_tor, yarrow_ridge,
 }
 
 with test_tabs
@@ -24,7 +23,7 @@ test "the table lists the best fields first, and a click on one sends the bus" {
   expect tab.texts(css("tbody td:not(:first-child)"))[3..6] == ["76%", "370 s", "282 s"]
   expect tab.texts(css("td small"))[1] == "25 min spare · 2 free"
   tab.click("Send to Marten Pass")
-  expect orders_given(tab) == [(9, marten_pass)]
+  expect moves_made(tab) == [:order(9, marten_pass)]
   expect text_of(tab, "#doing").starts_with("Packing up to go to Marten Pass. Ready at 12:22")
   expect text_of(tab, "[aria-current=true] .name") == "Marten Pass"
   expect text_of(tab, "#tile-10 .odds") == "76%"
@@ -77,7 +76,7 @@ fn own_row(tab: BrowserTab) -> Text {
 
 test "the button or H holds a space, and the tile says so until the bus has parked" {
   set_time_limit(120s)
-  orders = [Order { second: at(10, 15), group: 11, field: teasel_tor }]
+  orders = [order_at(at(10, 15), 11, teasel_tor)]
   tab = open_game(second: at(10, 31), orders: orders)
   expect text_of(tab, ".calls") == "6 calls left"
   tab.click("Bus 12")
@@ -159,12 +158,10 @@ test "the table says where a call would win a space, and the card counts it once
 test "with no calls left, the table says just No room" {
   set_time_limit(120s)
   (calls, note) = each((5, "No room unless held|0 s"), (6, "No room|0 s"))
-  orders =
-    List.filled_by(calls, group => Order { second: 0, group, field: gorse_cove, is_call: true })
-  tab = open_game(
-    second: at(10, 15),
-    orders: orders + [Order { second: at(10, 15), group: 11, field: yarrow_ridge }],
-  )
+
+  // A replay holds each bus's space where it's heading, whichever field its call names.
+  orders = List.filled_by(calls, group => call_at(0, group, gorse_cove))
+  tab = open_game(second: at(10, 15), orders: orders + [order_at(at(10, 15), 11, yarrow_ridge)])
   tab.click("Bus 12")
   expect own_row(tab) == note
 }
@@ -185,12 +182,12 @@ test "the button or U takes back an order, and then there's nothing more to take
   expect way_back(tab) == (false, "Its last order has been taken back already.")
   press_each(tab, ["u", "n", "u"])
   expect way_back(tab) == (false, "It has had no order to take back.")
-  expect orders_given(tab) == [(11, teasel_tor), (11, lark_tor)]
+  expect moves_made(tab) == [:order(11, teasel_tor), :take_back(11, lark_tor)]
 }
 
 test "a group that's half packed goes back to unpacking" {
   set_time_limit(120s)
-  orders = [Order { second: at(10, 15), group: 11, field: teasel_tor }]
+  orders = [order_at(at(10, 15), 11, teasel_tor)]
   tab = open_game(second: at(10, 18), orders: orders)
   click_each(tab, ["Bus 12", "Take back"])
   expect text_of(tab, "#tile-12 .caption") == "Unpacking"
@@ -199,7 +196,7 @@ test "a group that's half packed goes back to unpacking" {
 
 test "Held goes with a slip, and comes back when that's taken back" {
   set_time_limit(120s)
-  orders = [Order { second: at(10, 15), group: 11, field: teasel_tor }]
+  orders = [order_at(at(10, 15), 11, teasel_tor)]
   tab = open_game(second: at(10, 31), orders: orders)
   click_each(tab, ["Bus 12", "Hold a space", "Send to Ember Meadow"])
   expect tab.count(css(".tile .held")) == 0
@@ -246,7 +243,7 @@ test "the panel says when a held space has gone, and offers it again once it's f
 
 test "the panel says why a bus that was turned away can't go back" {
   set_time_limit(120s)
-  orders = [Order { second: at(10, 15), group: 11, field: teasel_tor }]
+  orders = [order_at(at(10, 15), 11, teasel_tor)]
   tab = open_game(second: at(12, 13), orders: orders)
   tab.click("Bus 12")
   tab.press("u")
@@ -257,10 +254,10 @@ test "the panel says why a bus that was turned away can't go back" {
 
 test "the panel says why a group that has sent its photograph can't go back" {
   set_time_limit(120s)
-  orders = [Order { second: landfall, group: 0, field: ember_meadow }]
+  orders = [order_at(landfall, 0, ember_meadow)]
   tab = open_game(second: landfall + 700, orders: orders)
   tab.click("Bus 1")
   tab.press("u")
   expect way_back(tab) == (false, "It's too late, since its photograph has gone.")
-  expect orders_given(tab) == [(0, ember_meadow)]
+  expect moves_made(tab) == [:order(0, ember_meadow)]
 }

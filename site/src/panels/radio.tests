@@ -1,7 +1,8 @@
 import test_tabs { css, wait }
-import ../helpers { open_game, orders_given, text_of }
-import ../rules/day { Order }
-import ../rules/eclipse_one { at, bramble_ridge, damson_wood, day_at, kiln_tor, teasel_tor }
+import ../helpers { moves_made, open_game, text_of }
+import ../rules/eclipse_one {
+  at, bramble_ridge, damson_wood, day_at, kiln_tor, order_at, teasel_tor,
+}
 
 with test_tabs
 
@@ -40,7 +41,7 @@ test "a bus that's turned away says where it's going, and can be sent elsewhere"
   set_time_limit(120s)
 
   // Buses 6 and 7 fill Bramble Ridge, and then bus 4 comes to its gate.
-  orders = [Order { second: 2800, group: 3, field: bramble_ridge }]
+  orders = [order_at(2800, 3, bramble_ridge)]
   refusal = day_at(9000, orders: orders).news
       .first_where(news => news.event is :turned_away(3, eclipse_one.bramble_ridge, _))
     else panic("bus 4 is turned away")
@@ -60,13 +61,13 @@ test "a bus that's turned away says where it's going, and can be sent elsewhere"
     .starts_with("Turned away from Bramble Ridge, and driving to Teasel Tor.")
   tab.click("Send to Damson Wood")
   expect text_of(tab, "#doing").starts_with("Driving to Damson Wood.")
-  expect orders_given(tab) == [(3, bramble_ridge), (3, damson_wood)]
+  expect moves_made(tab) == [:order(3, bramble_ridge), :order(3, damson_wood)]
 }
 
 test "a warning stops the clock, and both its toast and its line lead to the bus" {
   set_time_limit(120s)
   warning = "Bus 12 will find no room at Teasel Tor."
-  orders = [Order { second: at(10, 15), group: 11, field: teasel_tor }]
+  orders = [order_at(at(10, 15), 11, teasel_tor)]
   tab = open_game(second: at(10, 29), orders: orders)
   tab.click("Play")
   wait(2s)
@@ -79,7 +80,7 @@ test "a warning stops the clock, and both its toast and its line lead to the bus
 
 test "with the switch off, the clock runs on through warnings, which come lower number first" {
   set_time_limit(120s)
-  orders = [11, 9].map(group => Order { second: at(10, 15), group, field: kiln_tor })
+  orders = [11, 9].map(group => order_at(at(10, 15), group, kiln_tor))
   tab = open_game(second: at(10, 15), orders: orders)
   tab.click("Stop the clock for news")
   tab.click("Play")

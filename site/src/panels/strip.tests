@@ -1,8 +1,9 @@
 import test_tabs { css }
 import ../helpers { open_game, text_of }
-import ../rules/day { Order }
 import ../rules/eclipse { landfall }
-import ../rules/eclipse_one { at, bramble_ridge, damson_wood, day_at, fallow_sands, wren_farm }
+import ../rules/eclipse_one {
+  at, bramble_ridge, call_at, damson_wood, day_at, fallow_sands, order_at, wren_farm,
+}
 
 with test_tabs
 
@@ -18,8 +19,8 @@ test "a tile warns of a field that's too far, or that others will fill first" {
 
   // Bus 1 is sent across the continent, and bus 2 to a field whose two spaces are both booked.
   tab = open_game(second: 3600, orders: [
-    Order { second: 3600, group: 0, field: fallow_sands },
-    Order { second: 3600, group: 1, field: bramble_ridge },
+    order_at(3600, 0, fallow_sands),
+    order_at(3600, 1, bramble_ridge),
   ])
   expect tab.texts(css(".caption"))[..3] == ["Too late", "No room", "Ready"]
 }
@@ -37,7 +38,7 @@ test "a tile's bar shrinks as its group packs up" {
   set_time_limit(120s)
 
   // Bus 5's telescopes take 600 seconds to pack, and it has had 150 of them.
-  tab = open_game(second: 6150, orders: [Order { second: 6000, group: 4, field: damson_wood }])
+  tab = open_game(second: 6150, orders: [order_at(6000, 4, damson_wood)])
   share = tab.bounding_box(css("#tile-5 .gear")).width / tab.bounding_box(css("#tile-5")).width
   expect share.is_near(0.75, 0.01) and text_of(tab, "#tile-5 .caption") == "Packing"
 }
@@ -52,9 +53,7 @@ test "a tile's corona goes out when its darkness ends" {
 test "a holder's tile keeps its warning, and still says Held once its eclipse has come" {
   set_time_limit(120s)
   (second, caption) = each((14_400, "Too late"), (landfall + 1500, "0 s"))
-  tab = open_game(second: second, orders: [
-    Order { second: 14_400, group: 0, field: wren_farm },
-    Order { second: 14_400, group: 0, field: wren_farm, is_call: true },
-  ])
+  orders = [order_at(14_400, 0, wren_farm), call_at(14_400, 0, wren_farm)]
+  tab = open_game(second: second, orders: orders)
   expect text_of(tab, "#tile-1 .held") == "Held" and text_of(tab, "#tile-1 .caption") == caption
 }

@@ -1,8 +1,8 @@
 import test_tabs { BrowserTab, css, wait }
 import ../helpers { brightness, open_game }
-import ../rules/day { Day, Order }
+import ../rules/day { Day }
 import ../rules/eclipse { day_length }
-import ../rules/eclipse_one { day_at }
+import ../rules/eclipse_one { day_at, order_at }
 import ../rules/track { Point, point }
 import ../rules/world { World }
 
@@ -47,11 +47,9 @@ test "every group sends a photograph, which shows the corona just if its sky was
 test "a group that the shadow missed has no corona in its photograph" {
   set_time_limit(120s)
 
-  // The road between these two fields bends out of the track, where the sky is clear.
-  orders = [
-    Order { second: 0, group: 11, field: 35 },
-    Order { second: 15_900, group: 11, field: 40 },
-  ]
+  // The road between these two fields of eclipse 1115 bends out of the track, where the sky is
+  // clear.
+  orders = [order_at(0, 11, 35), order_at(15_900, 11, 40)]
   day = Day.replay(Frozen.of(World(1115)), orders, day_length)
   shot = Shot.of(day, 11) else panic("every group has a shot")
   expect day.logs[11].dark_seconds() == 0 and shot.sighting.cover < 0.0

@@ -1,8 +1,7 @@
 import test_tabs { css, wait }
 import ../helpers { open_game, text_of }
-import ../rules/day { Order }
 import ../rules/eclipse { landfall }
-import ../rules/eclipse_one { damson_wood }
+import ../rules/eclipse_one { damson_wood, order_at }
 
 with test_tabs
 
@@ -32,9 +31,7 @@ test "a group that's told to pack up in the dark loses the rest of it" {
   set_time_limit(120s)
 
   // Miller Acre is dark from 199 seconds after landfall.
-  tab = open_game(second: landfall + 900, orders: [
-    Order { second: landfall + 299, group: 4, field: damson_wood },
-  ])
+  tab = open_game(second: landfall + 900, orders: [order_at(landfall + 299, 4, damson_wood)])
   tab.click("Bus 5")
   expect text_of(tab, ".account") == "100 s seen, 344 s not unpacked"
   expect text_of(tab, "q") == "Who packs up in the middle of totality?"

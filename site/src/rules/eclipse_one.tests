@@ -31,6 +31,12 @@ pub fn at(hour: Int, minute: Int, second: Int = 0) -> Int {
   ((hour - 8) * 60 + minute) * 60 + second
 }
 
+pub fn order_at(second: Int, group: Size, field: Size) -> Order { Order { second, group, field } }
+
+pub fn call_at(second: Int, group: Size, field: Size) -> Order {
+  Order { second, group, field, is_call: true }
+}
+
 // The day as the rules alone play it, up to this second.
 pub fn day_at(second: Int, orders: [Order] = []) -> Day {
   Day.replay(Frozen.of(World(1)), orders, second)
