@@ -173,6 +173,30 @@ test "on a phone, Got it has a strip at the help's foot, which all its lines cle
   expect tab.bounding_boxes(css(".help kbd")).all(key => key.y + key.height < strip.y)
 }
 
+test "the README's first day goes just as it says" with test_tabs {
+  set_time_limit(300s)
+  tab = open_tab("/?eclipse=1")
+  tab.set_frame_rate(4)
+  for time in ["08:45", "09:30", "10:15"] { expect play_until_it_stops(tab) == time }
+  click_each(tab, ["Bus 12", "Send to Teasel Tor"])
+  expect play_until_it_stops(tab) == "10:31"
+  expect tab.has_text(css(".toasts"), "Bus 12 will find no room at Teasel Tor.")
+  tab.click("Hold a space")
+  for time in ["11:00", "11:45"] { expect play_until_it_stops(tab) == time }
+  _ = play_until_it_stops(tab)
+  expect text_of(tab, ".album h2") == "6,101 seconds of totality"
+  expect text_of(tab, "#verdict")
+    == "14 of 20 groups scored. Your orders won them 390 seconds more than the brochure would have."
+  expect tab.stored(:local, "best/1") == `{"seed":1,"score":6101}`
+}
+
+// Returns the time that the clock then shows.
+fn play_until_it_stops(tab: BrowserTab) -> Text {
+  tab.click("Play")
+  while tab.is_visible("Pause") { wait(2s) }
+  text_of(tab, "#clock")
+}
+
 test "a whole day, played by always taking the top choice, beats the brochure" with test_tabs {
   set_time_limit(300s)
   tab = open_tab("/")

@@ -164,3 +164,14 @@ test "a bus that's in the hand when the day changes is put back" {
   wait(2s)
   expect text_of(tab, "#clock") > "09:03"
 }
+
+test "a new day starts with the whole map and no bus picked, but keeps the pace and the switch" {
+  set_time_limit(120s)
+  tab = open_game(second: at(9, 0))
+  click_each(tab, ["Zoom in", "Sky now", "Fast", "Stop the clock for news", "Bus 4"])
+  expect not tab.is_disabled("Zoom out")
+  click_each(tab, ["Menu", "Start this eclipse again", "Give it up"])
+  expect text_of(tab, "#clock") == "08:00" and tab.is_disabled("Zoom out")
+  expect text_of(tab, "[aria-pressed=true]") == "Fast|Forecast"
+  expect not tab.is_checked("Stop the clock for news")
+}

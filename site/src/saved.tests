@@ -7,6 +7,14 @@ import ./rules/eclipse_one {
 
 with test_tabs
 
+// Opens the menu, and returns the eclipses that it leads back to.
+fn ways_back(tab: BrowserTab) -> List<Int> {
+  tab.click("Menu")
+  tab.texts(css("[role=menuitem]"))[3..].map(item => {
+    item.strip_prefix("Back to eclipse ")?.to_int() else panic("the menu says {item}")
+  })
+}
+
 test "a reload comes back to the same moment, with the clock stopped" {
   set_time_limit(120s)
   tab = open_game(second: 3600)
@@ -164,8 +172,7 @@ test "the menu leads back to each other day that's under way" {
   tab.click("Play")
   wait(1300ms)
   for (seed, earliest, latest) in [(1, "09:00", "09:00"), (42, "08:01", "08:04")] {
-    tab.click("Menu")
-    expect tab.texts(css("[role=menuitem]"))[3..] == ["Back to eclipse {seed}"]
+    expect ways_back(tab) == [seed]
     tab.click("Back to eclipse {seed}")
     wait(1s)
     expect earliest <= text_of(tab, "#clock") <= latest and text_of(tab, ".play") == "Play"
@@ -307,8 +314,7 @@ test "two windows that give orders on different eclipses at the same instant bot
     tab.reload()
     tab.click("Bus 4")
     expect text_of(tab, "[aria-current=true] .name") == fields[index]
-    tab.click("Menu")
-    expect tab.texts(css("[role=menuitem]"))[3..] == ["Back to eclipse {[42, 1][index]}"]
+    expect ways_back(tab) == [[42, 1][index]]
   }
 }
 
@@ -390,8 +396,7 @@ test "the menu follows what other tabs save, and a day that's given up takes no 
   set_time_limit(120s)
   (tab, other) = (open_game(), open_tab("/?eclipse=42"))
   click_each(other, ["Bus 1", "Hold a space"])
-  tab.click("Menu")
-  expect tab.texts(css("[role=menuitem]"))[3..] == ["Back to eclipse 42"]
+  expect ways_back(tab) == [42]
   click_each(other, ["Menu", "Another eclipse", "Give it up"])
   expect tab.count(css("[role=menuitem]")) == 3
   expect tab.stored_keys(:local) == ["day/1", "recent"]
@@ -406,4 +411,69 @@ test "a tab that missed another's save still doesn't undo it" {
   tab.store(:local, each("day/1", "progress"), `{"seed":1,"second":3600}`, is_heard: false)
   tab.click("Play")
   expect tab.is_visible(catching_up) and text_of(tab, "#clock") == "09:00"
+}
+
+test "a call, an order and a taking back are saved in just these words" {
+  set_time_limit(120s)
+  tab = open_tab("/?eclipse=1")
+  click_each(tab, ["Bus 1", "Hold a space", "Send to Gorse Cove", "Take back"])
+  expect tab.stored_keys(:local) == ["day/1", "recent"] and tab.stored(:local, "recent") == "[1]"
+  expect tab.stored(:local, "day/1")
+    == `{"seed":1,"second":0,"orders":[`
+      + `{"second":0,"group":0,"field":1,"is_call":true,"is_take_back":false},`
+      + `{"second":0,"group":0,"field":0,"is_call":false,"is_take_back":false},`
+      + `{"second":0,"group":0,"field":1,"is_call":false,"is_take_back":true}]}`
+}
+
+test "a saved entry that has both flags is a call, and its field is ignored" {
+  set_time_limit(120s)
+  tab = open_blank_tab()
+  day = `{"seed":1,"second":60,"orders":[{"second":0,"group":0,"field":0},`
+    + `{"second":0,"group":0,"field":53,"is_call":true,"is_take_back":true}]}`
+  tab.store(:local, "day/1", day)
+  tab.visit("/?eclipse=1")
+  tab.click("Bus 1")
+  expect text_of(tab, "#clock") == "08:01" and text_of(tab, "#calls") == "5"
+  expect text_of(tab, "#call") == "It holds a space at Gorse Cove."
+  expect text_of(tab, "#way-back") == "Go back to Clover Cove."
+
+  tab.click("Play")
+  expect moves_made(tab) == [:order(0, gorse_cove), :call(0, gorse_cove)]
+}
+
+test "old and new saves share the menu, and the old are never written" {
+  set_time_limit(120s)
+  tab = open_blank_tab()
+  older = `{"seed":7,"second":3600,"orders":[],"earlier":[`
+    + `{"seed":1,"second":1800,"orders":[]},{"seed":9,"second":600,"orders":[]}]}`
+  store_days(tab, Kept { seed: 42, second: 900 }, [Kept { seed: 1, second: 7200 }])
+  tab.store(:local, "recent", "[42]")
+  tab.store(:local, "progress", older)
+  tab.visit("/")
+  expect text_of(tab, ".title p") == "Eclipse 42, over Pellam" and text_of(tab, "#clock") == "08:15"
+  expect ways_back(tab) == [1, 7, 9]
+  tab.click("Back to eclipse 1")
+  expect text_of(tab, "#clock") == "10:00"
+  expect tab.stored(:local, "recent") == "[1,42]" and tab.stored(:local, "progress") == older
+}
+
+test "a tab that has fallen behind leaves its day without a word, and without undoing it" {
+  set_time_limit(120s)
+  tab = open_game(second: at(9, 0))
+  store_days(tab, Kept { seed: 1, second: at(10, 0) }, [Kept { seed: 42, second: at(8, 15) }])
+  for (seed, time) in [(42, "08:15"), (1, "10:00")] {
+    click_each(tab, ["Menu", "Back to eclipse {seed}"])
+    expect text_of(tab, "#clock") == time and tab.count(css(".toasts > *")) == 0
+  }
+}
+
+test "saves that fail bring up one toast, which outlasts the day" {
+  set_time_limit(120s)
+  toast = "Your changes couldn't be saved on this device.|×"
+  tab = open_game()
+  tab.set_storage_full(true)
+  click_each(tab, ["Bus 1", "Hold a space", "Bus 2", "Hold a space"])
+  expect text_of(tab, "#calls") == "4" and text_of(tab, ".toast > *") == toast
+  click_each(tab, ["Menu", "Start this eclipse again", "Give it up"])
+  expect text_of(tab, "#calls") == "6" and text_of(tab, ".toast > *") == toast
 }

@@ -25,3 +25,12 @@ test "a call leaves the brochure's prompt up, since it's still true" {
   click_each(tab, ["Bus 4", "Hold a space", "Let go of this bus"])
   expect text_of(tab, "#calls") == "5" and tab.count(css(".prompt")) == 1
 }
+
+test "taking the first order back doesn't bring the prompt back, even after a reload" {
+  set_time_limit(120s)
+  tab = open_game()
+  click_each(tab, ["Bus 1", "Send to Gorse Cove", "Take back", "Let go of this bus"])
+  expect tab.is_visible("Find twenty gaps in the clouds") and tab.count(css(".prompt")) == 0
+  tab.reload()
+  expect tab.is_visible("Find twenty gaps in the clouds") and tab.count(css(".prompt")) == 0
+}
