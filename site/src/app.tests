@@ -138,8 +138,8 @@ test "at every width, the top bar and the table's columns are whole" with test_t
 test "every bus's panel leaves room for the table's top rows on a narrow phone" with test_tabs {
   set_time_limit(300s)
   (width, height, rows) = each((360, 800, 2), (385, 800, 2), (320, 700, 1))
-  orders = [call_at(0, 0, clover_cove), order_at(0, 0, gorse_cove)]
-  tab = open_on_phone(width, height, 0, orders: orders)
+  moves = [call_at(0, 0, clover_cove), order_at(0, 0, gorse_cove)]
+  tab = open_on_phone(width, height, 0, moves: moves)
   for _ in 1..=20 {
     tab.press("n")
     expect whole_rows(tab, height) >= rows
@@ -217,12 +217,12 @@ test "a whole day, played by always taking the top choice, beats the brochure" w
 
   tab.click("Play")
   wait(45s)
-  orders = moves_made(tab).map(move => {
+  moves = moves_made(tab).map(move => {
     :order(group, field) = move else panic("it has only given orders")
     order_at(at(9, 30), group, field)
   })
 
-  score = Day.replay(Frozen.of(World(12)), orders, day_length).score()
+  score = Day.replay(Frozen.of(World(12)), moves, day_length).score()
   expect text_of(tab, ".album h2") == "{score.with_commas()} seconds of totality"
   expect tab.texts(css(".album dd"))[0] == "1,026 s" and score > 2000
 }

@@ -143,7 +143,7 @@ fn open(seed: Seed) {
 }
 
 fn may_leave_day() -> Bool {
-  if @day.is_over() or (@day.now() == 0 and @day.orders.is_empty()) { return true }
+  if @day.is_over() or (@day.now() == 0 and @day.moves.is_empty()) { return true }
   await dialog.confirm(
     "Give up this day?",
     detail: "Its orders and photographs will be lost.",

@@ -100,7 +100,7 @@ test "no news outlasts its day, however the day is left" {
   slip = order_at(at(10, 15), 11, teasel_tor)
   (other, further) = (Kept { seed: 42, second: 3600 }, Kept { seed: 1, second: at(11, 30) })
   tab = open_game()
-  store_days(tab, Kept { seed: 1, second: at(10, 30), orders: [slip] }, [other])
+  store_days(tab, Kept { seed: 1, second: at(10, 30), moves: [slip] }, [other])
   tab.reload()
 
   // This brings up a warning and a forecast.
@@ -137,10 +137,10 @@ test "no picture outlasts its day, on a tile, on the desk or in the album" {
   if each(true, false) {
     click_each(tab, ["Back to the map", "Menu", "Back to eclipse 42"])
   } else {
-    orders = [(0, damson_wood), (4, bramble_ridge), (11, vesper_glade), (19, lark_tor)].map(
+    moves = [(0, damson_wood), (4, bramble_ridge), (11, vesper_glade), (19, lark_tor)].map(
       ((group, field)) => order_at(0, group, field)
     )
-    store_days(tab, Kept { seed: 1, second: day_length, orders }, [other])
+    store_days(tab, Kept { seed: 1, second: day_length, moves }, [other])
     tab.click("Try this eclipse again")
     dismiss_catching_up(tab)
   }

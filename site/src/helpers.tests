@@ -2,16 +2,16 @@
 import json
 import test_tabs { BrowserTab, TestColor, css, open_blank_tab, wait }
 import ./map/camera { Camera }
-import ./rules/day { Order }
+import ./rules/moves { Move }
 import ./rules/track { Point }
 
 pub const catching_up = "This day has been played in another tab, so it goes on from there."
 
-// Opens an eclipse as if it had been played up to this second, with these orders.
-pub fn open_game(second: Int = 0, orders: [Order] = [], seed: Int = 1) -> BrowserTab {
+// Opens an eclipse as if it had been played up to this second, with these moves.
+pub fn open_game(second: Int = 0, moves: [Move] = [], seed: Int = 1) -> BrowserTab {
   tab = open_blank_tab()
   tab.resize(1380, 860)
-  load(tab, Kept { seed, second, orders })
+  load(tab, Kept { seed, second, moves })
   tab
 }
 
@@ -20,13 +20,13 @@ pub fn open_on_phone(
   width: Int,
   height: Int,
   second: Int,
-  orders: [Order] = [],
+  moves: [Move] = [],
   has_touch: Bool = true,
 ) -> BrowserTab {
   tab = open_blank_tab()
   if has_touch { tab.add_touch_screen() }
   tab.resize(width, height)
-  load(tab, Kept { seed: 1, second, orders })
+  load(tab, Kept { seed: 1, second, moves })
   tab
 }
 
@@ -59,13 +59,31 @@ pub fn map_color(tab: BrowserTab, at: Point) -> TestColor {
 
 pub fn brightness(color: TestColor) -> Int { (color.r + color.g + color.b) / 3 }
 
-pub data Kept { seed: Int, second: Int, orders: List<Order> = [] }
-pub Kept is json.Json
+// The tests write and read saves by these types and not the page's, so that a slip there shows.
+pub data Kept { seed: Int, second: Int, moves: List<Move> = [] }
+data Written { seed: Int, second: Int, orders: List<Entry> }
+data Entry { second: Int, group: Int, field: Int, is_call: Bool, is_take_back: Bool }
+Written is json.Json
+
+fn Kept.written(self) -> Written {
+  orders = @moves.map(move => Entry {
+    second: move.second,
+    group: move.group,
+    field: move.field,
+    is_call: move.kind == :call,
+    is_take_back: move.kind == :take_back,
+  })
+
+  Written { seed: @seed, second: @second, orders }
+}
 
 // Saves days as another tab would.
 pub fn store_days(tab: BrowserTab, latest: Kept, earlier: [Kept]) {
   days = [latest] + earlier
-  for day in days { tab.store(:local, "day/{day.seed}", json.encode(day)) }
+  for day in days {
+    tab.store(:local, "day/{day.seed}", json.encode(day.written()))
+  }
+
   tab.store(:local, "recent", json.encode(days.map(day => day.seed)))
 }
 
@@ -78,8 +96,8 @@ pub type Made =
 // The moves that the page has made on the last eclipse that it saved.
 pub fn moves_made(tab: BrowserTab) -> List<Made> {
   seed = json.decode<List<Int>>(tab.stored(:local, "recent") else "")[0]
-  kept = json.decode<Kept>(tab.stored(:local, "day/{seed}") else return [])
-  kept.orders.map(entry => match (entry.is_call, entry.is_take_back) {
+  day = json.decode<Written>(tab.stored(:local, "day/{seed}") else return [])
+  day.orders.map(entry => match (entry.is_call, entry.is_take_back) {
     (false, false) => Made.order(entry.group, entry.field)
     (true, false) => Made.call(entry.group, entry.field)
     (false, true) => Made.take_back(entry.group, entry.field)

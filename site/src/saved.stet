@@ -35,7 +35,7 @@ pub live others_under_way =
 fn progress_of(seed: Seed) -> Progress { shelf.day_of(seed, @days.all.get(seed), @old_days.value) }
 
 pub fn resume() -> Day {
-  Day.replay(Frozen.of(World(@seen.seed)), @seen.orders, @seen.second)
+  Day.replay(Frozen.of(World(@seen.seed)), @seen.moves(), @seen.second)
 }
 
 pub fn seed_in_address() -> Seed? { Seed.of(try (try router.query("eclipse")).to_int()) }
@@ -50,7 +50,7 @@ pub fn open(seed: Seed) -> Day {
 // These two return false, and leave the saved day as it is, if another tab has changed it.
 pub fn keep(day: Day) -> Bool {
   if day.is_over() { keep_score(day.world.seed, day.score()) }
-  put(Progress { seed: day.world.seed, second: day.now(), orders: day.orders })
+  put(Progress.of(day))
 }
 
 pub fn give_up() -> Bool { put(Progress { seed: @seen.seed }) }

@@ -182,8 +182,8 @@ test "the menu leads back to each other day that's under way" {
 
 test "a reload keeps the hold, the calls and the warning, and starting again gives six calls" {
   set_time_limit(300s)
-  orders = [order_at(at(10, 15), 11, teasel_tor)]
-  tab = open_game(second: at(10, 31), orders: orders)
+  moves = [order_at(at(10, 15), 11, teasel_tor)]
+  tab = open_game(second: at(10, 31), moves: moves)
   click_each(tab, ["Bus 12", "Hold a space", "Fast", "Play"])
 
   // The clock stops for the forecast.
@@ -226,13 +226,13 @@ test "a day that was saved before there were calls opens with all six, and with 
 
 test "a reload keeps what can be taken back, and what has been" {
   set_time_limit(300s)
-  orders = [
+  moves = [
     order_at(at(10, 15), 11, teasel_tor),
     call_at(at(10, 31), 11, teasel_tor),
     order_at(at(10, 31), 11, lark_tor),
   ]
 
-  tab = open_game(second: at(10, 36), orders: orders)
+  tab = open_game(second: at(10, 36), moves: moves)
   click_each(tab, ["Bus 12", "Take back"])
   tab.reload()
   tab.click("Bus 12")

@@ -1,12 +1,49 @@
 // The days that the browser keeps, which all of its tabs share.
 import json { Json }
-import ./rules/day { Order }
+import ./rules/day { Day }
 import ./rules/eclipse { day_length }
+import ./rules/moves { Kind, Move }
 import ./rules/world { Seed }
 
-// A day is kept as its orders, and is played again from those.
-pub data Progress { seed: Seed = 1, second: Int = 0, orders: List<Order> = [] }
+// A move as it's saved. With neither flag it's an order, and with both it's a call.
+pub data SavedMove {
+  second: Int,
+  group: Size,
+  field: Size,
+  is_call: Bool = false,
+  is_take_back: Bool = false,
+}
+
+pub SavedMove is Json
+
+fn SavedMove.of(move: Move) -> SavedMove {
+  SavedMove {
+    second: move.second,
+    group: move.group,
+    field: move.field,
+    is_call: move.kind == :call,
+    is_take_back: move.kind == :take_back,
+  }
+}
+
+fn SavedMove.move(self) -> Move {
+  kind: Kind = if @is_call { :call } else if @is_take_back { :take_back } else { :order }
+  Move { second: @second, kind, group: @group, field: @field }
+}
+
+// A day is kept as its moves, which saves call "orders", and is played again from those.
+pub data Progress { seed: Seed = 1, second: Int = 0, orders: List<SavedMove> = [] }
 pub Progress is Json { is_saved = true }
+
+pub fn Progress.of(day: Day) -> Progress {
+  // What's read back is just what a replay needs to give the very same day.
+  claim (result.seed, result.second) == (day.world.seed, day.fleet.now)
+  claim result.moves() == day.moves
+
+  Progress { seed: day.world.seed, second: day.now(), orders: day.moves.map(SavedMove.of) }
+}
+
+pub fn Progress.moves(self) -> List<Move> { @orders.map(saved => saved.move()) }
 
 fn Progress.is_begun(self) -> Bool { @second != 0 or not @orders.is_empty() }
 
@@ -15,7 +52,7 @@ fn Progress.is_begun(self) -> Bool { @second != 0 or not @orders.is_empty() }
 pub type Shelf {
   seed: Seed = 1,
   second: Int = 0,
-  orders: List<Order> = [],
+  orders: List<SavedMove> = [],
   earlier: List<Progress> = [],
 }
 
@@ -65,7 +102,7 @@ test "a day is under way once it has been begun, until it ends" {
     Progress { seed: 2, second: day_length },
     Progress { seed: 3, second: day_length - 1 },
     Progress { seed: 4 },
-    Progress { seed: 5, orders: [Order { second: 0, group: 0, field: 0 }] },
+    Progress { seed: 5, orders: [SavedMove { second: 0, group: 0, field: 0 }] },
   ]
 
   own = Map.of(days, day => (day.seed, day))

@@ -70,7 +70,7 @@ fn keep_drawn(canvas: HTMLCanvasElement) {
     has_changed = backdrop.refresh(game.day, game.overlay, frame - last_frame)
     last_frame = frame
 
-    wanted = (@current_scene, game.day.now(), game.day.orders.size)
+    wanted = (@current_scene, game.day.now(), game.day.moves.size)
     if was_wiped or has_changed or drawn != wanted { @current_scene.draw(pen, game.day, backdrop) }
     drawn = wanted
   }

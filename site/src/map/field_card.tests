@@ -84,13 +84,13 @@ fn depth_in(box: BoundingBox, pixel: Point) -> F64 {
 test "a bus that's dropped on a field goes there just if nothing lies over that spot" {
   set_time_limit(300s)
   (width, height) = each((390, 800), (320, 700), (844, 390))
-  orders = [order_at(at(10, 15), 11, teasel_tor)]
-  tab = open_on_phone(width, height, at(10, 30), orders: orders)
+  moves = [order_at(at(10, 15), 11, teasel_tor)]
+  tab = open_on_phone(width, height, at(10, 30), moves: moves)
 
   // The clock stops for a warning, whose toast lies over the map.
   tab.tap("Play")
   wait(1s)
-  day = day_at(at(10, 31), orders: orders)
+  day = day_at(at(10, 31), moves: moves)
   var camera = close_in_on(tab, day, 12).camera
 
   // On the narrowest phone the toast covers the bus too, until the map is panned.

@@ -10,7 +10,7 @@ const blunder = order_at(landfall + 299, 4, damson_wood)
 
 test "the album opens as the shadow leaves, and its figures add up" {
   set_time_limit(120s)
-  tab = open_game(second: day_length - 20, orders: [blunder])
+  tab = open_game(second: day_length - 20, moves: [blunder])
   expect tab.count(css(".album")) == 0
   tab.click("Play")
   wait(2s)
@@ -19,7 +19,7 @@ test "the album opens as the shadow leaves, and its figures add up" {
     == "13 of 20 groups scored. They'd have had 344 seconds more by keeping to the brochure."
   expect tab.texts(css(".print b")).sum(text => text.replace(" s", "").to_int() else -9999) == 5367
 
-  rivals = day_at(day_length, orders: [blunder]).fleet.buses[20..].sum(bus => bus.score) * 20 / 56
+  rivals = day_at(day_length, moves: [blunder]).fleet.buses[20..].sum(bus => bus.score) * 20 / 56
   expect tab.texts(css(".album dd")) == ["5,711 s", "{rivals.with_commas()} s", "5,367 s"]
 
   tab.click("Photograph from bus 5, 100 seconds")
@@ -33,7 +33,7 @@ test "the album opens as the shadow leaves, and its figures add up" {
 test "a better day replaces the best score, and a worse one doesn't" {
   set_time_limit(120s)
   (best, shown) = each(("6000", "6,000 s"), ("5000", "5,367 s"))
-  tab = open_game(second: day_length - 20, orders: [blunder])
+  tab = open_game(second: day_length - 20, moves: [blunder])
   if each(true, false) {
     tab.store(:local, "bests", `[{"seed":1,"score":` + best + `},{"seed":2,"score":7000}]`)
   } else {
@@ -48,7 +48,7 @@ test "a better day replaces the best score, and a worse one doesn't" {
 
 test "trying again clears the day, even after a reload" {
   set_time_limit(120s)
-  tab = open_game(second: day_length, orders: [blunder])
+  tab = open_game(second: day_length, moves: [blunder])
   tab.click("Try this eclipse again")
   expect text_of(tab, "#clock") == "08:00" and text_of(tab, "#score") == "0"
   expect tab.count(css("nav canvas")) == 0 and tab.count(css(".album")) == 0

@@ -12,7 +12,7 @@ pub view Briefing() {
     <b>"unpacked"</b> ", "
     <b>"in the shadow"</b> " and " <b>"under clear sky"</b> " is a point."
   </p>
-  if game.day.now() < 60 and game.day.orders.all(order => order.is_call) {
+  if game.day.now() < 60 and game.day.moves.all(move => move.kind == :call) {
     <p class="prompt">
       "Each bus is making for the field in the brochure. Drag it to a better one, or pick its tile to see its choices. Then press Play."
     </p>

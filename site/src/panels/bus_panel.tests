@@ -76,8 +76,8 @@ fn own_row(tab: BrowserTab) -> Text {
 
 test "the button or H holds a space, and the tile says so until the bus has parked" {
   set_time_limit(120s)
-  orders = [order_at(at(10, 15), 11, teasel_tor)]
-  tab = open_game(second: at(10, 31), orders: orders)
+  moves = [order_at(at(10, 15), 11, teasel_tor)]
+  tab = open_game(second: at(10, 31), moves: moves)
   expect text_of(tab, ".calls") == "6 calls left"
   tab.click("Bus 12")
   expect text_of(tab, "#call") == "Spend a call to be sure of a space at Teasel Tor."
@@ -160,8 +160,8 @@ test "with no calls left, the table says just No room" {
   (calls, note) = each((5, "No room unless held|0 s"), (6, "No room|0 s"))
 
   // A replay holds each bus's space where it's heading, whichever field its call names.
-  orders = List.filled_by(calls, group => call_at(0, group, gorse_cove))
-  tab = open_game(second: at(10, 15), orders: orders + [order_at(at(10, 15), 11, yarrow_ridge)])
+  moves = List.filled_by(calls, group => call_at(0, group, gorse_cove))
+  tab = open_game(second: at(10, 15), moves: moves + [order_at(at(10, 15), 11, yarrow_ridge)])
   tab.click("Bus 12")
   expect own_row(tab) == note
 }
@@ -187,8 +187,8 @@ test "the button or U takes back an order, and then there's nothing more to take
 
 test "a group that's half packed goes back to unpacking" {
   set_time_limit(120s)
-  orders = [order_at(at(10, 15), 11, teasel_tor)]
-  tab = open_game(second: at(10, 18), orders: orders)
+  moves = [order_at(at(10, 15), 11, teasel_tor)]
+  tab = open_game(second: at(10, 18), moves: moves)
   click_each(tab, ["Bus 12", "Take back"])
   expect text_of(tab, "#tile-12 .caption") == "Unpacking"
   expect text_of(tab, "#doing").starts_with("Unpacking at Lark Tor. Ready at 10:24,")
@@ -196,8 +196,8 @@ test "a group that's half packed goes back to unpacking" {
 
 test "Held goes with a slip, and comes back when that's taken back" {
   set_time_limit(120s)
-  orders = [order_at(at(10, 15), 11, teasel_tor)]
-  tab = open_game(second: at(10, 31), orders: orders)
+  moves = [order_at(at(10, 15), 11, teasel_tor)]
+  tab = open_game(second: at(10, 31), moves: moves)
   click_each(tab, ["Bus 12", "Hold a space", "Send to Ember Meadow"])
   expect tab.count(css(".tile .held")) == 0
   expect way_back(tab) == (true, "Go back to Teasel Tor, and hold its space again.")
@@ -243,8 +243,8 @@ test "the panel says when a held space has gone, and offers it again once it's f
 
 test "the panel says why a bus that was turned away can't go back" {
   set_time_limit(120s)
-  orders = [order_at(at(10, 15), 11, teasel_tor)]
-  tab = open_game(second: at(12, 13), orders: orders)
+  moves = [order_at(at(10, 15), 11, teasel_tor)]
+  tab = open_game(second: at(12, 13), moves: moves)
   tab.click("Bus 12")
   tab.press("u")
   expect way_back(tab) == (false, "It has been turned away since its last order.")
@@ -254,8 +254,8 @@ test "the panel says why a bus that was turned away can't go back" {
 
 test "the panel says why a group that has sent its photograph can't go back" {
   set_time_limit(120s)
-  orders = [order_at(landfall, 0, ember_meadow)]
-  tab = open_game(second: landfall + 700, orders: orders)
+  moves = [order_at(landfall, 0, ember_meadow)]
+  tab = open_game(second: landfall + 700, moves: moves)
   tab.click("Bus 1")
   tab.press("u")
   expect way_back(tab) == (false, "It's too late, since its photograph has gone.")

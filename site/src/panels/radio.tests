@@ -41,11 +41,11 @@ test "a bus that's turned away says where it's going, and can be sent elsewhere"
   set_time_limit(120s)
 
   // Buses 6 and 7 fill Bramble Ridge, and then bus 4 comes to its gate.
-  orders = [order_at(2800, 3, bramble_ridge)]
-  refusal = day_at(9000, orders: orders).news
+  moves = [order_at(2800, 3, bramble_ridge)]
+  refusal = day_at(9000, moves: moves).news
       .first_where(news => news.event is :turned_away(3, eclipse_one.bramble_ridge, _))
     else panic("bus 4 is turned away")
-  tab = open_game(second: refusal.second - 100, orders: orders)
+  tab = open_game(second: refusal.second - 100, moves: moves)
   tab.click("Play")
   wait(2s)
   expect tab.is_visible("Play") and text_of(tab, "#tile-4 .caption") == "Diverted"
@@ -67,8 +67,8 @@ test "a bus that's turned away says where it's going, and can be sent elsewhere"
 test "a warning stops the clock, and both its toast and its line lead to the bus" {
   set_time_limit(120s)
   warning = "Bus 12 will find no room at Teasel Tor."
-  orders = [order_at(at(10, 15), 11, teasel_tor)]
-  tab = open_game(second: at(10, 29), orders: orders)
+  moves = [order_at(at(10, 15), 11, teasel_tor)]
+  tab = open_game(second: at(10, 29), moves: moves)
   tab.click("Play")
   wait(2s)
   expect text_of(tab, "#clock") == "10:31" and tab.is_visible("Play")
@@ -80,8 +80,8 @@ test "a warning stops the clock, and both its toast and its line lead to the bus
 
 test "with the switch off, the clock runs on through warnings, which come lower number first" {
   set_time_limit(120s)
-  orders = [11, 9].map(group => order_at(at(10, 15), group, kiln_tor))
-  tab = open_game(second: at(10, 15), orders: orders)
+  moves = [11, 9].map(group => order_at(at(10, 15), group, kiln_tor))
+  tab = open_game(second: at(10, 15), moves: moves)
   tab.click("Stop the clock for news")
   tab.click("Play")
   wait(2s)

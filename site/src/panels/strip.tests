@@ -18,7 +18,7 @@ test "a tile warns of a field that's too far, or that others will fill first" {
   set_time_limit(120s)
 
   // Bus 1 is sent across the continent, and bus 2 to a field whose two spaces are both booked.
-  tab = open_game(second: 3600, orders: [
+  tab = open_game(second: 3600, moves: [
     order_at(3600, 0, fallow_sands),
     order_at(3600, 1, bramble_ridge),
   ])
@@ -38,7 +38,7 @@ test "a tile's bar shrinks as its group packs up" {
   set_time_limit(120s)
 
   // Bus 5's telescopes take 600 seconds to pack, and it has had 150 of them.
-  tab = open_game(second: 6150, orders: [order_at(6000, 4, damson_wood)])
+  tab = open_game(second: 6150, moves: [order_at(6000, 4, damson_wood)])
   share = tab.bounding_box(css("#tile-5 .gear")).width / tab.bounding_box(css("#tile-5")).width
   expect share.is_near(0.75, 0.01) and text_of(tab, "#tile-5 .caption") == "Packing"
 }
@@ -53,7 +53,7 @@ test "a tile's corona goes out when its darkness ends" {
 test "a holder's tile keeps its warning, and still says Held once its eclipse has come" {
   set_time_limit(120s)
   (second, caption) = each((14_400, "Too late"), (landfall + 1500, "0 s"))
-  orders = [order_at(14_400, 0, wren_farm), call_at(14_400, 0, wren_farm)]
-  tab = open_game(second: second, orders: orders)
+  moves = [order_at(14_400, 0, wren_farm), call_at(14_400, 0, wren_farm)]
+  tab = open_game(second: second, moves: moves)
   expect text_of(tab, "#tile-1 .held") == "Held" and text_of(tab, "#tile-1 .caption") == caption
 }

@@ -49,12 +49,12 @@ test "a group that the shadow missed has no corona in its photograph" {
 
   // The road between these two fields of eclipse 1115 bends out of the track, where the sky is
   // clear.
-  orders = [order_at(0, 11, 35), order_at(15_900, 11, 40)]
-  day = Day.replay(Frozen.of(World(1115)), orders, day_length)
+  moves = [order_at(0, 11, 35), order_at(15_900, 11, 40)]
+  day = Day.replay(Frozen.of(World(1115)), moves, day_length)
   shot = Shot.of(day, 11) else panic("every group has a shot")
   expect day.logs[11].dark_seconds() == 0 and shot.sighting.cover < 0.0
 
-  tab = open_game(second: day_length, orders: orders, seed: 1115)
+  tab = open_game(second: day_length, moves: moves, seed: 1115)
   wait(6s)
 
   // The sliver of sun is on the side that faces out of the shadow, so look at the other.

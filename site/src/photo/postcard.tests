@@ -31,7 +31,7 @@ test "a group that's told to pack up in the dark loses the rest of it" {
   set_time_limit(120s)
 
   // Miller Acre is dark from 199 seconds after landfall.
-  tab = open_game(second: landfall + 900, orders: [order_at(landfall + 299, 4, damson_wood)])
+  tab = open_game(second: landfall + 900, moves: [order_at(landfall + 299, 4, damson_wood)])
   tab.click("Bus 5")
   expect text_of(tab, ".account") == "100 s seen, 344 s not unpacked"
   expect text_of(tab, "q") == "Who packs up in the middle of totality?"

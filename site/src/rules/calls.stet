@@ -5,16 +5,16 @@ const calls_a_day = 6
 
 pub type Refusal = finished | parked | has_hold | no_calls | no_room
 
-spec fn calls_made(orders: [Order]) -> Int { orders.count(order => order.is_call) }
+spec fn calls_made(moves: [Move]) -> Int { moves.count(move => move.kind == :call) }
 
-spec fn has_called(orders: [Order], group: Int, field: Int) -> Bool {
-  orders.any(order => order.is_call and order.group == group and order.field == field)
+spec fn has_called(moves: [Move], group: Int, field: Int) -> Bool {
+  moves.any(move => move.kind == :call and move.group == group and move.field == field)
 }
 
 pub fn Day.calls_left(self) -> Int {
-  claim result == 6 - calls_made(@orders)
+  claim result == 6 - calls_made(@moves)
 
-  calls_a_day - @orders.count(order => order.is_call)
+  calls_a_day - @moves.count(move => move.kind == :call)
 }
 
 // Why a call for this group would be refused if it were heading for `field`, or none if it
@@ -35,7 +35,7 @@ spec fn is_granted(day: Day, group: Size) -> Bool {
   not day.logs[group].is_sent
     and not (bus.position is :parked(here, _) and here == bus.destination)
     and not bus.has_hold
-    and calls_made(day.orders) < 6
+    and calls_made(day.moves) < 6
     and spaces_taken(day.fleet.buses, bus.destination)
       < day.world.atlas.places[bus.destination].spaces
 }
@@ -48,14 +48,13 @@ pub fn Day.call(edit self, group: Size) -> Bool {
   claim if result {
     bus = (old @fleet).buses[group]
     @fleet.buses[group] == Bus { ..bus, has_hold: true }
-      and @orders
-        == old @orders
-          + [Order { second: @fleet.now, group, field: bus.destination, is_call: true }]
+      and @moves
+        == old @moves + [Move { second: @fleet.now, kind: :call, group, field: bus.destination }]
   }
 
   claim every other, bus in old @fleet.buses { other == group or @fleet.buses[other] == bus }
   claim @fleet.now == old @fleet.now and @fleet.buses.size == old @fleet.buses.size
-  claim identical(self, Day { ..old self, fleet: @fleet, orders: @orders })
+  claim identical(self, Day { ..old self, fleet: @fleet, moves: @moves })
   claim identical(called(old self, group), some(self))
 
   @phone_ahead(group)
@@ -67,7 +66,7 @@ fn Day.phone_ahead(edit self, group: Size) -> Bool {
   field = @fleet.buses[group].destination
   if @refusal(group, field) is not none { return false }
   @fleet.hold(group)
-  @orders.push(Order { second: @fleet.now, group, field, is_call: true })
+  @moves.push(Move { second: @fleet.now, kind: :call, group, field })
   true
 }
 

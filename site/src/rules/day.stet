@@ -1,11 +1,11 @@
 // One game: the fleet, and all that goes on around it from breakfast until the shadow has left.
-import json { Json }
 import ./bus { Bus }
 import ./crowds { rival_gear }
 import ./eclipse { MapStation, Second, day_length, landfall }
 import ./fleet { Fleet, earns, has_gone_back, has_obeyed, keeps_the_rules, spaces_taken }
 import ./groups { group_count }
 import ./log { Log, is_true_account, seconds_in, shows_totality }
+import ./moves { Move }
 import ./plan { Plan }
 import ./traffic { Traffic }
 import ./weather { Bulletin, bulletin_at }
@@ -22,18 +22,6 @@ const traffic_interval = 5 * 60
 // The shadow can't be over land before this.
 pub const nightfall = landfall - 4 * 60
 
-// Calls and takings back are kept among the orders, since it matters which came first within a
-// second. `field` is where the bus is heading afterward.
-pub data Order {
-  second: Int,
-  group: Size,
-  field: Size,
-  is_call: Bool = false,
-  is_take_back: Bool = false,
-}
-
-pub Order is Json
-
 pub type Event =
   | bulletin(Bulletin)
   | no_room(group: Size, field: Size)
@@ -44,13 +32,14 @@ pub data News { second: Int, event: Event }
 
 // The player's groups are the fleet's first twenty buses, and the rest are rivals. `chances` has
 // the latest forecast for each place, and `warned` says which groups have been warned on this trip.
+// The moves share one list, since it matters which came first within a second.
 pub type Day {
   pub readonly world: Frozen<World>,
   pub readonly fleet: Fleet,
   pub readonly traffic: Traffic,
   pub readonly chances: List<F64>,
   pub readonly logs: List<Log>,
-  pub readonly orders: List<Order>,
+  pub readonly moves: List<Move>,
   pub readonly news: List<News>,
   warned: List<Bool>,
 }
@@ -71,15 +60,15 @@ pub type Day {
   }
   claim is_each_announced_once(@logs, @news)
   // The player makes at most six calls, and no rival ever holds a space.
-  claim calls_made(@orders) <= 6
+  claim calls_made(@moves) <= 6
   claim every number, bus in @fleet.buses { number < 20 or not bus.has_hold }
   // No space is ever held for nothing, however orders are given and taken back.
   claim every number, bus in @fleet.buses {
-    (not bus.has_hold or has_called(@orders, number, bus.destination))
-      and (bus.last_order is not :standing(field, true) or has_called(@orders, number, field))
+    (not bus.has_hold or has_called(@moves, number, bus.destination))
+      and (bus.last_order is not :standing(field, true) or has_called(@moves, number, field))
   }
   claim every method { identical(@world, old @world) }
-  // Whatever the page does to a day, its orders are enough to play it again.
+  // Whatever the page does to a day, its moves are enough to play it again.
   claim every pub method {
     if is_replayable(old self) { is_replayable(self) }
   }
@@ -91,7 +80,7 @@ spec fn is_each_announced_once(logs: [Log], news: [News]) -> Bool {
 }
 
 pub fn Day.new(take world: Frozen<World>) -> Day {
-  claim identical(result.world, world) and result.fleet.now == 0 and result.orders.is_empty()
+  claim identical(result.world, world) and result.fleet.now == 0 and result.moves.is_empty()
   claim every log in result.logs { log.runs.is_empty() and log.sighting is none }
   claim result.fleet.buses == world.groups.map(group => {
     Bus { gear: group.gear, position: :at_gate(group.start), destination: group.booked }
@@ -111,29 +100,27 @@ fn daybreak(take world: Frozen<World>) -> Day {
     traffic: Traffic.open(world.atlas),
     chances: forecast(world, 0),
     logs: List.filled(group_count, Log()),
-    orders: [],
+    moves: [],
     news: [],
     warned: List.filled(group_count, false),
     world,
   }
 }
 
-// Nothing but the player's orders is left to chance, so they're enough to play a day again.
-pub fn Day.replay(take world: Frozen<World>, orders: [Order], until: Int) -> Day {
-  claim identical(played(world, orders, until), some(result)) and is_replayable(result)
+// Nothing but the player's moves is left to chance, so they're enough to play a day again.
+pub fn Day.replay(take world: Frozen<World>, moves: [Move], until: Int) -> Day {
+  claim identical(played(world, moves, until), some(result)) and is_replayable(result)
 
   var day = Day(world)
-  for done, order in orders {
-    // The day so far is what the orders so far make of it.
-    invariant identical(after_orders(old world, orders[..done]), some(day))
+  for done, move in moves {
+    // The day so far is what the moves so far make of it.
+    invariant identical(after_moves(old world, moves[..done]), some(day))
 
-    day.run_until(order.second)
-    _ = if order.is_call {
-      day.call(order.group)
-    } else if order.is_take_back {
-      day.take_back(order.group)
-    } else {
-      day.order(order.group, order.field)
+    day.run_until(move.second)
+    _ = match move.kind {
+      :order => day.order(move.group, move.field)
+      :call => day.call(move.group)
+      :take_back => day.take_back(move.group)
     }
   }
 
@@ -201,12 +188,12 @@ pub fn Day.order(edit self, group: Size, field: Size) -> Bool {
   }
 
   claim if result {
-    @orders == old @orders + [Order { second: @fleet.now, group, field }]
+    @moves == old @moves + [Move { second: @fleet.now, kind: :order, group, field }]
   }
 
   claim every other, bus in old @fleet.buses { other == group or @fleet.buses[other] == bus }
   claim @fleet.now == old @fleet.now and @fleet.buses.size == old @fleet.buses.size
-  claim identical(self, Day { ..old self, fleet: @fleet, orders: @orders, warned: @warned })
+  claim identical(self, Day { ..old self, fleet: @fleet, moves: @moves, warned: @warned })
   claim every other, was_warned in old @warned {
     @warned[other] == (was_warned and is_same_trip(old @fleet, @fleet, other))
   }
@@ -222,12 +209,12 @@ fn Day.obey(edit self, group: Size, field: Size) -> Bool {
   if @world.atlas.places.get(field)?.is_field() != true { return false }
   if field != @fleet.buses[group].destination { @warned[group] = false }
   @fleet.redirect(group, field, @traffic)
-  @orders.push(Order { second: @now(), group, field })
+  @moves.push(Move { second: @now(), kind: :order, group, field })
   true
 }
 
 pub fn Day.run_until(edit self, second: Int) {
-  claim @fleet.now == max(old @fleet.now, min(second, day_length)) and @orders == old @orders
+  claim @fleet.now == max(old @fleet.now, min(second, day_length)) and @moves == old @moves
   claim identical(run_on(old self, second), some(self))
 
   while @now() < min(second, day_length) {
@@ -250,7 +237,7 @@ fn Day.tick(edit self) {
   claim every rival in @fleet.buses[was.buses.size..] { rival.score == 0 }
   claim are_true_accounts(old @logs, @logs, @world, was.buses, was.now)
   claim are_warned_rightly(old self, self)
-  claim @orders == old @orders
+  claim @moves == old @moves
 
   second = @now()
   before = @fleet.buses[..group_count].map(bus => bus)

@@ -65,7 +65,7 @@ fn order_at_random(seed: Seed) -> Day {
 test "whatever the orders, every group reports truly and the day can be replayed" {
   day = order_at_random(each(1..=12))
   expect_true_logs(day)
-  again = Day.replay(day.world, day.orders, day_length)
+  again = Day.replay(day.world, day.moves, day_length)
   expect again.fleet.buses == day.fleet.buses and again.news == day.news
 }
 
@@ -95,7 +95,7 @@ test "a town, a rival and a group that has finished take no orders" {
   expect not day.order(group_count, gorse_cove)
   expect day.order(0, gorse_cove)
   day.run_until(day_length)
-  expect not day.order(19, gorse_cove) and day.orders.size == 1
+  expect not day.order(19, gorse_cove) and day.moves.size == 1
 }
 
 test "when the whole tour makes for one field, the latecomers are reported as turned away" {
@@ -355,7 +355,7 @@ test "whatever the orders and calls, every holder gets its space and the day can
 
   expect parkings > 0
   expect_true_logs(day)
-  expect Day.replay(day.world, day.orders, day_length) == day
+  expect Day.replay(day.world, day.moves, day_length) == day
 }
 
 test "a day with no calls scores as it did before there were any" {
@@ -466,18 +466,18 @@ test "an order can't be taken back once the photograph has gone" {
   expect not day.take_back(0) and day.fleet.buses[0].destination == ember_meadow
 }
 
-// Reads through the day's orders and news for what a group could go back to, as the README says.
+// Reads through the day's moves and news for what a group could go back to, as the README says.
 fn way_back(day: Day, group: Size, befores: [Bus]) -> Bus? {
-  index = try List.filled_by(day.orders.size, index => index).last_where(index => {
-    day.orders[index].group == group and day.orders[index].field != befores[index].destination
+  index = try List.filled_by(day.moves.size, index => index).last_where(index => {
+    day.moves[index].group == group and day.moves[index].field != befores[index].destination
   })
 
-  (order, before) = (day.orders[index], befores[index])
+  (move, before) = (day.moves[index], befores[index])
   was_turned_away = day.news.any(news => {
-    news.second > order.second and news.event is :turned_away(number, _, _) and number == group
+    news.second > move.second and news.event is :turned_away(number, _, _) and number == group
   })
 
-  if order.is_take_back or was_turned_away or day.logs[group].is_sent { none } else { before }
+  if move.kind == :take_back or was_turned_away or day.logs[group].is_sent { none } else { before }
 }
 
 test "whatever the orders and calls, taking back follows the day's history, and can be replayed" {
@@ -504,26 +504,26 @@ test "whatever the orders and calls, taking back follows the day's history, and 
       }
     }
 
-    if day.orders.size > befores.size { befores.push(bus) }
+    if day.moves.size > befores.size { befores.push(bus) }
     day.run_until(day.now() + rng.below(3) * rng.below(300))
   }
 
   expect taken > 5
   expect_true_logs(day)
-  expect Day.replay(day.world, day.orders, day_length) == day
+  expect Day.replay(day.world, day.moves, day_length) == day
 }
 
 test "a save with orders and calls scores as it did before orders could be taken back" {
   (seed, score, rivals_score) = each((1, 294, 4830), (2, 588, 3697), (5, 438, 3897))
-  orders = List.filled_by(90, n => {
-    Order {
+  moves = List.filled_by(90, n => {
+    Move {
       second: n / 3 * 560,
+      kind: if n % 12 == 1 { :call } else { :order },
       group: n / 3 * 7 % 20,
       field: n / 2 * 11 % 54,
-      is_call: n % 12 == 1,
     }
   })
 
-  day = Day.replay(Frozen.of(World(seed)), orders, day_length)
+  day = Day.replay(Frozen.of(World(seed)), moves, day_length)
   expect (day.score(), day.rivals_score(), day.calls_left()) == (score, rivals_score, 0)
 }

@@ -1,5 +1,6 @@
 // Eclipse 1, on which most tests of a day or of the page are played.
-import ./day { Day, Order }
+import ./day { Day }
+import ./moves { Move }
 import ./world { World }
 
 // Its places, from west to east. Farrow is a town, and the rest are fields.
@@ -31,13 +32,15 @@ pub fn at(hour: Int, minute: Int, second: Int = 0) -> Int {
   ((hour - 8) * 60 + minute) * 60 + second
 }
 
-pub fn order_at(second: Int, group: Size, field: Size) -> Order { Order { second, group, field } }
+pub fn order_at(second: Int, group: Size, field: Size) -> Move {
+  Move { second, kind: :order, group, field }
+}
 
-pub fn call_at(second: Int, group: Size, field: Size) -> Order {
-  Order { second, group, field, is_call: true }
+pub fn call_at(second: Int, group: Size, field: Size) -> Move {
+  Move { second, kind: :call, group, field }
 }
 
 // The day as the rules alone play it, up to this second.
-pub fn day_at(second: Int, orders: [Order] = []) -> Day {
-  Day.replay(Frozen.of(World(1)), orders, second)
+pub fn day_at(second: Int, moves: [Move] = []) -> Day {
+  Day.replay(Frozen.of(World(1)), moves, second)
 }

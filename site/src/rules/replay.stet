@@ -1,4 +1,4 @@
-// The proof that a day can be played again from its orders, which is how it's saved.
+// The proof that a day can be played again from its moves, which is how it's saved.
 part of day
 
 // A day's five steps as plain functions, which claims can call. To a proof, the result is none if
@@ -36,32 +36,35 @@ spec fn run_on(day: Day, until: Int) -> Day? {
   run_on(try ticked(day), until)
 }
 
-spec fn after_orders(world: Frozen<World>, orders: [Order]) -> Day? {
-  last = orders.last() else return begun(world)
-  day = try run_on(try after_orders(world, orders[..orders.size - 1]), last.second)
-  if last.is_call { return called(day, last.group) }
-  if last.is_take_back { taken_back(day, last.group) } else { ordered(day, last.group, last.field) }
+spec fn after_moves(world: Frozen<World>, moves: [Move]) -> Day? {
+  last = moves.last() else return begun(world)
+  day = try run_on(try after_moves(world, moves[..moves.size - 1]), last.second)
+  match last.kind {
+    :order => ordered(day, last.group, last.field)
+    :call => called(day, last.group)
+    :take_back => taken_back(day, last.group)
+  }
 }
 
-spec fn played(world: Frozen<World>, orders: [Order], until: Int) -> Day? {
-  run_on(try after_orders(world, orders), until)
+spec fn played(world: Frozen<World>, moves: [Move], until: Int) -> Day? {
+  run_on(try after_moves(world, moves), until)
 }
 
 spec fn is_replayable(day: Day) -> Bool {
-  identical(played(day.world, day.orders, day.fleet.now), some(day))
+  identical(played(day.world, day.moves, day.fleet.now), some(day))
 }
 
 // Replaying gives back the very same day, down to its rivals, roads, holds, logs and news.
 pub proof fn replay_restores(day: Day) {
   require is_replayable(day)
-  claim if Day.replay(day.world, day.orders, day.now()) returns again { identical(again, day) }
+  claim if Day.replay(day.world, day.moves, day.now()) returns again { identical(again, day) }
 }
 
 proof fn tick_keeps_replayable(day: Day, next: Day) {
   require day.fleet.now < day_length and identical(ticked(day), some(next))
   claim if is_replayable(day) { is_replayable(next) }
 
-  if after_orders(day.world, day.orders) is some(start) {
+  if after_moves(day.world, day.moves) is some(start) {
     runs_join(start, day.fleet.now, next.fleet.now)
   }
 }

@@ -22,7 +22,7 @@ pub fn Day.take_back(edit self, group: Size) -> Bool {
   claim if result {
     field = @fleet.buses[group].destination
     has_gone_back((old @fleet).buses[group], @fleet.buses[group], @traffic)
-      and @orders == old @orders + [Order { second: @fleet.now, group, field, is_take_back: true }]
+      and @moves == old @moves + [Move { second: @fleet.now, kind: :take_back, group, field }]
   }
 
   claim every other, bus in old @fleet.buses {
@@ -30,13 +30,13 @@ pub fn Day.take_back(edit self, group: Size) -> Bool {
   }
 
   claim @fleet.now == old @fleet.now and @fleet.buses.size == old @fleet.buses.size
-  claim identical(self, Day { ..old self, fleet: @fleet, orders: @orders, warned: @warned })
+  claim identical(self, Day { ..old self, fleet: @fleet, moves: @moves, warned: @warned })
   claim every other, was_warned in old @warned {
     @warned[other] == (was_warned and is_same_trip(old @fleet, @fleet, other))
   }
 
   claim total_score(self) == total_score(old self)
-  claim calls_made(@orders) == calls_made(old @orders)
+  claim calls_made(@moves) == calls_made(old @moves)
   claim identical(taken_back(old self, group), some(self))
 
   @go_back(group)
@@ -48,7 +48,7 @@ fn Day.go_back(edit self, group: Size) -> Bool {
   @fleet.take_back(group, @traffic)
   @warned[group] = false
   field = @fleet.buses[group].destination
-  @orders.push(Order { second: @now(), group, field, is_take_back: true })
+  @moves.push(Move { second: @now(), kind: :take_back, group, field })
   true
 }
 
