@@ -55,13 +55,12 @@ pub fn Day.call(edit self, group: Size) -> Bool {
   claim every other, bus in old @fleet.buses { other == group or @fleet.buses[other] == bus }
   claim @fleet.now == old @fleet.now and @fleet.buses.size == old @fleet.buses.size
   claim identical(self, Day { ..old self, fleet: @fleet, moves: @moves })
-  claim identical(called(old self, group), some(self))
+  claim identical(after_call(old self, group), some(self))
 
-  @phone_ahead(group)
+  @do_call(group)
 }
 
-// This is apart from `call`, since that one's claim about replays calls it.
-fn Day.phone_ahead(edit self, group: Size) -> Bool {
+fn Day.do_call(edit self, group: Size) -> Bool {
   if group >= group_count { return false }
   field = @fleet.buses[group].destination
   if @refusal(group, field) is not none { return false }
@@ -74,7 +73,7 @@ fn Day.phone_ahead(edit self, group: Size) -> Bool {
 // answer to a call that's made just after the bus has been sent there.
 pub proof fn refusal_foretells_call(day: Day, group: Size, field: Size) {
   require group < 20 and day.world.atlas.places.get(field) is some(place) and place.spaces > 0
-  claim if ordered(day, group, field) is some(sent) {
+  claim if after_order(day, group, field) is some(sent) {
     is_granted(sent, group) == (day.refusal(group, field) is none)
   }
 }

@@ -1,4 +1,9 @@
 // One game: the fleet, and all that goes on around it from breakfast until the shadow has left.
+//
+// A day changes only by five steps: `new`, `tick`, and the moves `order`, `call` and `take_back`.
+// A step `x` has its claims, `do_x` does its work, and `after_x` in replay.stet is that work as a
+// plain function. The claims of `x` call `after_x`, so that has to call `do_x` and not `x`.
+// `tick` has no such claim, so it does its own work.
 import ./bus { Bus }
 import ./crowds { rival_gear }
 import ./eclipse { MapStation, Second, day_length, landfall }
@@ -12,6 +17,7 @@ import ./weather { Bulletin, bulletin_at }
 import ./world { World }
 
 part calls
+part orders
 part replay
 part taking_back
 part warnings
@@ -86,13 +92,12 @@ pub fn Day.new(take world: Frozen<World>) -> Day {
     Bus { gear: group.gear, position: :at_gate(group.start), destination: group.booked }
   })
 
-  claim identical(begun(world), some(result)) and is_replayable(result)
+  claim identical(after_new(world), some(result)) and is_replayable(result)
 
-  daybreak(world)
+  do_new(world)
 }
 
-// This is apart from `new`, as `obey` is from `order`, since their claims about replays call it.
-fn daybreak(take world: Frozen<World>) -> Day {
+fn do_new(take world: Frozen<World>) -> Day {
   var fleet = Fleet(world.atlas)
   for group in world.groups { fleet.add(group.gear, group.start, group.booked) }
   Day {
@@ -166,51 +171,6 @@ pub fn Day.is_scoring(self, group: Size) -> Bool {
   claim result == earns(@fleet.buses[group], @world.atlas, @world.weather, @fleet.now)
 
   @fleet.is_scoring(@fleet.buses[group], @world.weather)
-}
-
-// The same group, unless its eclipse is over.
-pub fn Day.steerable(self, group: Size?) -> Size? {
-  // The page offers an order just when `order` would take one.
-  spec takes_orders = group is some(number) and @logs.get(number)?.is_sent == false
-  claim result == (if takes_orders { group } else { none })
-
-  if @logs[try group].is_sent { none } else { group }
-}
-
-// Returns false, and does nothing, unless it's one of the player's groups, its eclipse is still to
-// come, and the place is a field.
-pub fn Day.order(edit self, group: Size, field: Size) -> Bool {
-  spec is_field = (old @world).atlas.places.get(field) is some(place) and place.spaces > 0
-  claim result == (group < 20 and not (old @logs)[group].is_sent and is_field)
-  claim if not result { identical(self, old self) }
-  claim if result {
-    has_obeyed((old @fleet).buses[group], @fleet.buses[group], field)
-  }
-
-  claim if result {
-    @moves == old @moves + [Move { second: @fleet.now, kind: :order, group, field }]
-  }
-
-  claim every other, bus in old @fleet.buses { other == group or @fleet.buses[other] == bus }
-  claim @fleet.now == old @fleet.now and @fleet.buses.size == old @fleet.buses.size
-  claim identical(self, Day { ..old self, fleet: @fleet, moves: @moves, warned: @warned })
-  claim every other, was_warned in old @warned {
-    @warned[other] == (was_warned and is_same_trip(old @fleet, @fleet, other))
-  }
-
-  claim total_score(self) == total_score(old self)
-  claim identical(ordered(old self, group, field), some(self))
-
-  @obey(group, field)
-}
-
-fn Day.obey(edit self, group: Size, field: Size) -> Bool {
-  if group >= group_count or @logs[group].is_sent { return false }
-  if @world.atlas.places.get(field)?.is_field() != true { return false }
-  if field != @fleet.buses[group].destination { @warned[group] = false }
-  @fleet.redirect(group, field, @traffic)
-  @moves.push(Move { second: @now(), kind: :order, group, field })
-  true
 }
 
 pub fn Day.run_until(edit self, second: Int) {

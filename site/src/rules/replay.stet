@@ -3,29 +3,29 @@ part of day
 
 // A day's five steps as plain functions, which claims can call. To a proof, the result is none if
 // the step panics.
-fn begun(world: Frozen<World>) -> Day? { daybreak(world) }
+fn after_new(world: Frozen<World>) -> Day? { do_new(world) }
 
-fn ticked(day: Day) -> Day? {
+fn after_tick(day: Day) -> Day? {
   var next = copy day
   next.tick()
   next
 }
 
-fn ordered(day: Day, group: Size, field: Size) -> Day? {
+fn after_order(day: Day, group: Size, field: Size) -> Day? {
   var next = copy day
-  _ = next.obey(group, field)
+  _ = next.do_order(group, field)
   next
 }
 
-fn called(day: Day, group: Size) -> Day? {
+fn after_call(day: Day, group: Size) -> Day? {
   var next = copy day
-  _ = next.phone_ahead(group)
+  _ = next.do_call(group)
   next
 }
 
-fn taken_back(day: Day, group: Size) -> Day? {
+fn after_take_back(day: Day, group: Size) -> Day? {
   var next = copy day
-  _ = next.go_back(group)
+  _ = next.do_take_back(group)
   next
 }
 
@@ -33,16 +33,16 @@ spec fn run_on(day: Day, until: Int) -> Day? {
   decreases day_length - day.fleet.now
 
   if day.fleet.now >= min(until, day_length) { return day }
-  run_on(try ticked(day), until)
+  run_on(try after_tick(day), until)
 }
 
 spec fn after_moves(world: Frozen<World>, moves: [Move]) -> Day? {
-  last = moves.last() else return begun(world)
+  last = moves.last() else return after_new(world)
   day = try run_on(try after_moves(world, moves[..moves.size - 1]), last.second)
   match last.kind {
-    :order => ordered(day, last.group, last.field)
-    :call => called(day, last.group)
-    :take_back => taken_back(day, last.group)
+    :order => after_order(day, last.group, last.field)
+    :call => after_call(day, last.group)
+    :take_back => after_take_back(day, last.group)
   }
 }
 
@@ -61,7 +61,7 @@ pub proof fn replay_restores(day: Day) {
 }
 
 proof fn tick_keeps_replayable(day: Day, next: Day) {
-  require day.fleet.now < day_length and identical(ticked(day), some(next))
+  require day.fleet.now < day_length and identical(after_tick(day), some(next))
   claim if is_replayable(day) { is_replayable(next) }
 
   if after_moves(day.world, day.moves) is some(start) {
@@ -76,7 +76,7 @@ proof fn runs_join(day: Day, first: Int, second: Int) {
     identical(run_on(midway, second), run_on(day, second))
   }
 
-  if day.fleet.now < min(first, day_length) and ticked(day) is some(next) {
+  if day.fleet.now < min(first, day_length) and after_tick(day) is some(next) {
     runs_join(next, first, second)
   }
 }

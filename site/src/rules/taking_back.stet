@@ -37,13 +37,12 @@ pub fn Day.take_back(edit self, group: Size) -> Bool {
 
   claim total_score(self) == total_score(old self)
   claim calls_made(@moves) == calls_made(old @moves)
-  claim identical(taken_back(old self, group), some(self))
+  claim identical(after_take_back(old self, group), some(self))
 
-  @go_back(group)
+  @do_take_back(group)
 }
 
-// This is apart from `take_back`, since that one's claim about replays calls it.
-fn Day.go_back(edit self, group: Size) -> Bool {
+fn Day.do_take_back(edit self, group: Size) -> Bool {
   if not @can_take_back(group) { return false }
   @fleet.take_back(group, @traffic)
   @warned[group] = false
@@ -57,8 +56,8 @@ pub proof fn slip_can_be_mended(day: Day, group: Size, field: Size) {
   require group < 20 and not day.logs[group].is_sent
   require day.world.atlas.places.get(field) is some(place) and place.spaces > 0
   require field != day.fleet.buses[group].destination
-  claim if ordered(day, group, field) is some(slipped)
-      and taken_back(slipped, group) is some(mended) {
+  claim if after_order(day, group, field) is some(slipped)
+      and after_take_back(slipped, group) is some(mended) {
     (before, after) = (day.fleet.buses[group], mended.fleet.buses[group])
     after.destination == before.destination and after.has_hold == before.has_hold
   }
