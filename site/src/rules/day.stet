@@ -203,20 +203,12 @@ fn Day.tick(edit self) {
   before = @fleet.buses[..group_count].map(bus => bus)
   @fleet.tick(@world.weather, @traffic)
   keep_logs(edit @logs, edit @news, @world, before, @fleet.buses, second)
-  for group, bus in before {
-    invariant every number in 0..20 {
-      @warned[number]
-          == ((old @warned)[number] and (number >= group or is_same_trip(was, @fleet, number)))
-        and warnings_of(@news, number) == warnings_of(old @news, number)
-    }
-
-    @report_turning_away(group, bus.destination)
-  }
-
+  @note_destinations(before)
+  @report_turnings_away(before)
   if @bulletin() != bulletin_at(second) { @issue_bulletin() }
   if @now() % traffic_interval == 0 { @update_traffic() }
   @dispatch_rivals()
-  if @now() % 60 == 0 and @now() < nightfall { @warn_of_full_fields() }
+  if @is_time_to_warn() { @warn_of_full_fields() }
 }
 
 // No log opens before nightfall, and from then on each takes in the second truly.
@@ -274,18 +266,17 @@ fn keep_logs(
   }
 }
 
-fn Day.report_turning_away(edit self, group: Size, wanted: Size) {
-  claim identical(self, Day { ..old self, news: @news, warned: @warned })
-  claim every number in 0..20 {
-    is_new_trip = number == group and @fleet.buses[group].destination != wanted
-    @warned[number] == ((old @warned)[number] and not is_new_trip)
-      and warnings_of(@news, number) == warnings_of(old @news, number)
-  }
+// Within a second, a bus's destination changes only if it's turned away.
+fn Day.report_turnings_away(edit self, before: [Bus]) {
+  claim identical(self, Day { ..old self, news: @news })
+  claim every group in 0..20 { warnings_of(@news, group) == warnings_of(old @news, group) }
 
-  destination = @fleet.buses[group].destination
-  if destination == wanted { return }
-  @warned[group] = false
-  @announce(:turned_away(group, wanted, destination))
+  for group, bus in before {
+    destination = @fleet.buses[group].destination
+    if destination != bus.destination {
+      @announce(:turned_away(group, bus.destination, destination))
+    }
+  }
 }
 
 fn Day.issue_bulletin(edit self) {

@@ -40,8 +40,9 @@ pub fn Day.order(edit self, group: Size, field: Size) -> Bool {
 fn Day.do_order(edit self, group: Size, field: Size) -> Bool {
   if group >= group_count or @logs[group].is_sent { return false }
   if @world.atlas.places.get(field)?.is_field() != true { return false }
-  if field != @fleet.buses[group].destination { @warned[group] = false }
+  was = @fleet.buses[group].destination
   @fleet.redirect(group, field, @traffic)
   @moves.push(Move { second: @now(), kind: :order, group, field })
+  @note_destination(group, was)
   true
 }

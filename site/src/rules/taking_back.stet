@@ -44,10 +44,11 @@ pub fn Day.take_back(edit self, group: Size) -> Bool {
 
 fn Day.do_take_back(edit self, group: Size) -> Bool {
   if not @can_take_back(group) { return false }
+  was = @fleet.buses[group].destination
   @fleet.take_back(group, @traffic)
-  @warned[group] = false
   field = @fleet.buses[group].destination
   @moves.push(Move { second: @now(), kind: :take_back, group, field })
+  @note_destination(group, was)
   true
 }
 

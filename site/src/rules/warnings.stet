@@ -1,4 +1,4 @@
-// Warning the player of a bus that will find no room.
+// Warning the player, once a trip, of a bus that will find no room.
 part of day
 
 spec fn is_same_trip(before: Fleet, after: Fleet, group: Int) -> Bool {
@@ -22,6 +22,24 @@ spec fn are_warned_rightly(before: Day, after: Day) -> Bool {
         == warnings_of(before.news, group) + (if is_due { 1 } else { 0 })
   }
 }
+
+// A new trip begins whenever a bus's destination changes. So each step that can change one calls
+// this afterward, with where the bus `was` heading.
+fn Day.note_destination(edit self, group: Size, was: Size) {
+  if @fleet.buses[group].destination != was { @warned[group] = false }
+}
+
+fn Day.note_destinations(edit self, before: [Bus]) {
+  proved require before.size == group_count
+  claim identical(self, Day { ..old self, warned: @warned })
+  claim every group, bus in before {
+    @warned[group] == ((old @warned)[group] and @fleet.buses[group].destination == bus.destination)
+  }
+
+  for group, bus in before { @note_destination(group, bus.destination) }
+}
+
+fn Day.is_time_to_warn(self) -> Bool { @now() % 60 == 0 and @now() < nightfall }
 
 // This comes last in its second, so that it goes by the very plans that the tiles then show.
 fn Day.warn_of_full_fields(edit self) {
