@@ -10,11 +10,23 @@ import ./panels/help { Help }
 import ./panels/strip { Strip }
 import ./panels/top_bar { TopBar }
 import ./photo/postcard { Enlargement }
-import ./slots
+import ./saving/best_scores
+import ./saving/progress
+import ./saving/shelf
+import ./saving/slots
 
 // No news is shown in a way that could outlast its day.
 claim never uses toasts.show
 claim never uses toasts.show_with_button except [game.announce, slots.report_failure]
+
+// No save changes another eclipse's day. The page writes for an eclipse only once a save of that
+// one's day has been taken, or its best score has been looked up to be bettered.
+claim never uses Storage.set except [shelf.put, best_scores.record]
+
+claim before slots.write(_, seed, _) {
+  (any progress.overwrite(_, _, day, _) returned true { day.seed == seed })
+    or (any best_scores.best_of(scored) returned _ { scored == seed })
+}
 
 view Page() {
   <div class="game" on.keydown={keys.press(event)}>

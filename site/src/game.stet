@@ -8,7 +8,7 @@ import ./map/pointing
 import ./rules/day { Day, Event, nightfall }
 import ./rules/groups { group_count }
 import ./rules/world { Seed, last_seed }
-import ./saved
+import ./saving/saved
 
 pub var day = saved.resume()
 

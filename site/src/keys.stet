@@ -14,7 +14,8 @@ pub type Action =
   | toggle_overlay
   | help
 
-pub const commands: List<Command<Action>> = [
+// If this were a constant, proving app.stet's claims would take a proof that each key is valid.
+pub live commands: List<Command<Action>> = [
   Command { id: Action.toggle_clock, label: "Play or pause", keys: "space" },
   Command { id: Action.next_bus, label: "Next bus", keys: "n" },
   Command { id: Action.previous_bus, label: "Previous bus", keys: "b" },
@@ -28,7 +29,7 @@ pub const commands: List<Command<Action>> = [
 var listener = shortcuts.Listener()
 
 pub fn press(event: KeyEvent) {
-  action = @listener.press(event, commands) else return
+  action = @listener.press(event, @commands) else return
 
   // A bus that's in the hand is put back first, since the key may pick a different one.
   pointing.drop_drag()

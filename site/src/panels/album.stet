@@ -6,7 +6,7 @@ import ../photo/photo { Photo }
 import ../rules/day { Day }
 import ../rules/eclipse { day_length }
 import ../rules/groups { group_count }
-import ../saved
+import ../saving/best_scores
 
 pub view Album() {
   live world = game.day.world
@@ -26,7 +26,7 @@ pub view Album() {
         <div>
           <dt>"Rivals, per 20 buses"</dt><dd>"{game.day.rivals_score().with_commas()} s"</dd>
         </div>
-        if saved.best_score(@world.seed) is some(best) {
+        if best_scores.best_of(@world.seed) is some(best) {
           <div><dt>"Your best here"</dt><dd>"{best.with_commas()} s"</dd></div>
         }
       </dl>

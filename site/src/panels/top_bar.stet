@@ -6,7 +6,7 @@ import ../game
 import ../rules/day { nightfall }
 import ../rules/eclipse { day_length }
 import ../rules/weather { bulletin_count, bulletin_interval }
-import ../saved
+import ../saving/saved
 import ../words
 
 pub view TopBar() {

@@ -1,7 +1,7 @@
 import test_tabs { BrowserTab, css, open_blank_tab, open_tab, wait }
-import ./helpers { Kept, catching_up, click_each, moves_made, open_game, store_days, text_of }
-import ./rules/eclipse { day_length }
-import ./rules/eclipse_one {
+import ../helpers { Kept, catching_up, click_each, moves_made, open_game, store_days, text_of }
+import ../rules/eclipse { day_length }
+import ../rules/eclipse_one {
   at, call_at, damson_wood, gorse_cove, lark_tor, order_at, teasel_tor, vetch_sands,
 }
 
@@ -455,6 +455,39 @@ test "old and new saves share the menu, and the old are never written" {
   tab.click("Back to eclipse 1")
   expect text_of(tab, "#clock") == "10:00"
   expect tab.stored(:local, "recent") == "[1,42]" and tab.stored(:local, "progress") == older
+}
+
+test "a day is under way once it has been begun, until it ends" {
+  set_time_limit(120s)
+  tab = open_blank_tab()
+  store_days(tab, Kept { seed: 5, second: 0, moves: [order_at(0, 0, 0)] }, [
+    Kept { seed: 4, second: 0 },
+    Kept { seed: 3, second: day_length - 1 },
+    Kept { seed: 2, second: day_length },
+  ])
+  tab.visit("/?eclipse=1")
+  expect ways_back(tab) == [5, 3]
+
+  // A day's own key hides an older version's, and it's listed even if "recent" has lost it.
+  tab.store(:local, "recent", "[5]")
+  tab.store(:local, "progress", `{"seed":4,"second":60,"earlier":[{"seed":6,"second":60}]}`)
+  tab.reload()
+  expect ways_back(tab) == [5, 3, 6]
+}
+
+test "a save makes its eclipse the latest, and leaves the other days as they were" {
+  set_time_limit(120s)
+  tab = open_blank_tab()
+  store_days(tab, Kept { seed: 1, second: 60 }, [7, 42].map(seed => Kept { seed, second: 30 }))
+  (seed, recent) = each((1, "[1,7,42]"), (42, "[42,1,7]"), (9, "[9,1,7,42]"))
+  tab.visit("/?eclipse={seed}")
+  before = storage_of(tab)
+  click_each(tab, ["Bus 1", "Hold a space"])
+  changed = storage_of(tab).filter((key, text) => key != "recent" and text != before.get(key))
+  expect changed.keys() == ["day/{seed}"] and before.keys().all(key => storage_of(tab).has(key))
+  expect tab.stored(:local, "recent") == recent
+  tab.visit("/")
+  expect text_of(tab, ".title p").starts_with("Eclipse {seed},") and text_of(tab, "#calls") == "5"
 }
 
 test "a tab that has fallen behind leaves its day without a word, and without undoing it" {

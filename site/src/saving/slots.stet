@@ -3,7 +3,7 @@
 import json { Json }
 import storage
 import widgets/toasts
-import ./rules/world { Seed }
+import ../rules/world { Seed }
 
 fn key_of(name: Str, seed: Seed) -> Text { "{name}/{seed}" }
 
