@@ -45,7 +45,6 @@ html.dark {
 
 .game h2 { font-family: var(--font-heading) }
 .toasts { --toasts-inset: 4.4rem 25rem auto auto }
-.toasts :is(button:empty, button:empty + kbd) { display: none }
 
 @media (max-width: 900px) and (orientation: portrait), (max-width: 400px) {
   /* On a phone, the desk takes a little from the map to keep two rows of its table in view. */

@@ -4,6 +4,7 @@ import widgets/toasts
 import ./game
 import ./keys
 import ./map/chart { Chart }
+import ./notices { Notices }
 import ./panels/album { Album }
 import ./panels/desk { Desk }
 import ./panels/help { Help }
@@ -17,7 +18,7 @@ import ./saving/slots
 
 // No news is shown in a way that could outlast its day.
 claim never uses toasts.show
-claim never uses toasts.show_with_button except [game.announce, slots.report_failure]
+claim never uses toasts.show_with_button except [notices.announce, notices.report_failed_save]
 
 // No save changes another eclipse's day. The page writes for an eclipse only once a save of that
 // one's day has been taken, or its best score has been looked up to be bettered.
@@ -40,6 +41,6 @@ view Page() {
     if game.shows_album { <Album/> }
     if game.enlarged is some(group) { <Enlargement group={group}/> }
     <dialog.ConfirmDialog/>
-    <toasts.ToastList/>
+    <Notices/>
   </div>
 }

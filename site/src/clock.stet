@@ -1,6 +1,7 @@
 // The clock that runs the day, and stops it for news.
 import ./game
 import ./map/pointing
+import ./notices
 import ./rules/day { Event, nightfall }
 import ./status { headline }
 
@@ -65,10 +66,10 @@ fn break_news(event: Event) {
   match event {
     :bulletin(_) => {
       game.set_overlay(:forecast)
-      game.announce(headline(game.day, event), :info, 3s)
+      notices.announce(headline(game.day, event), :info, 3s)
     }
     :no_room(group, _) | :turned_away(group, _, _) =>
-      game.announce(headline(game.day, event), :warning, 6s, about: group)
+      notices.announce(headline(game.day, event), :warning, 6s, about: group)
     :photo(_) => return
   }
 

@@ -1,10 +1,10 @@
 // The day that's being played, and what the player is looking at.
 import router
 import widgets/dialog
-import widgets/toasts
 import ./clock
 import ./map/backdrop { Overlay }
 import ./map/pointing
+import ./notices
 import ./rules/day { Day, Event, nightfall }
 import ./rules/groups { group_count }
 import ./rules/world { Seed, last_seed }
@@ -76,17 +76,8 @@ fn name_in_address() {
 
 fn catch_up() {
   open(@day.world.seed)
-  announce("This day has been played in another tab, so it goes on from there.", :warning, 5s)
-}
-
-// Shows a toast, which goes when its day does. Only one that has a button can be withdrawn, so
-// news that's about no bus has a blank one, which style.css hides.
-pub action announce(text: Text, kind: toasts.Kind, duration: Duration, about: Size? = none) {
-  overlap if running
-
-  button = if about is some(group) { "Show bus {group + 1}" } else { "" }
-  is_pressed = await toasts.show_with_button(text, button, kind: kind, duration: duration)
-  if is_pressed and about is some(group) { show(group) }
+  text = "This day has been played in another tab, so it goes on from there."
+  notices.announce(text, :warning, 5s)
 }
 
 // Runs one second of the day, and returns its news.
@@ -133,7 +124,7 @@ action start(seed: Seed) {
 
 fn open(seed: Seed) {
   clock.stop()
-  announce.stop()
+  notices.withdraw_news()
   pointing.start_afresh()
   @day = saved.open(seed)
   @attempt += 1

@@ -2,7 +2,7 @@
 // other windows, so two that wrote to one key would undo each other's saves.
 import json { Json }
 import storage
-import widgets/toasts
+import ../notices
 import ../rules/world { Seed }
 
 fn key_of(name: Str, seed: Seed) -> Text { "{name}/{seed}" }
@@ -34,7 +34,11 @@ pub helper slots<T: Json + Copy + Owned>(name: Str) {
   pub fn set(seed: Seed, value: T?) {
     text = value.map(saved => json.encode(saved))
     assign(edit @all, seed, value)
-    if write(name, seed, text) { assign(edit @texts, seed, text) } else { report_failure() }
+    if write(name, seed, text) {
+      assign(edit @texts, seed, text)
+    } else {
+      notices.report_failed_save()
+    }
   }
 }
 
@@ -62,15 +66,4 @@ fn decode_all<T: Json + Copy + Owned>(texts: Map<Seed, Text>) -> Map<Seed, T> {
 
 fn assign<T: Copy + Owned>(edit map: Map<Seed, T>, seed: Seed, value: T?) {
   if value is some(present) { map[seed] = present } else { _ = map.swap_remove(seed) }
-}
-
-// This is about the device and not the day, so it may outlast one.
-pub action report_failure() {
-  skip if running
-
-  _ = await toasts.show_with_button(
-    "Your changes couldn't be saved on this device.",
-    "",
-    kind: :error,
-  )
 }
