@@ -4,6 +4,7 @@ import widgets/toasts
 import ./game
 import ./keys
 import ./map/chart { Chart }
+import ./news
 import ./notices { Notices }
 import ./panels/album { Album }
 import ./panels/desk { Desk }
@@ -15,10 +16,11 @@ import ./saving/best_scores
 import ./saving/progress
 import ./saving/shelf
 import ./saving/slots
+import ./screen
 
 // No news is shown in a way that could outlast its day.
 claim never uses toasts.show
-claim never uses toasts.show_with_button except [notices.announce, notices.report_failed_save]
+claim never uses toasts.show_with_button except [news.announce, notices.report_failed_save]
 
 // No save changes another eclipse's day. The page writes for an eclipse only once a save of that
 // one's day has been taken, or its best score has been looked up to be bettered.
@@ -37,9 +39,9 @@ view Page() {
       <Desk/>
     </main>
     <Strip/>
-    if game.shows_help { <Help/> }
-    if game.shows_album { <Album/> }
-    if game.enlarged is some(group) { <Enlargement group={group}/> }
+    if screen.shows_help { <Help/> }
+    if screen.shows_album { <Album/> }
+    if screen.enlarged is some(group) { <Enlargement group={group}/> }
     <dialog.ConfirmDialog/>
     <Notices/>
   </div>

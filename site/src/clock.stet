@@ -1,8 +1,10 @@
 // The clock that runs the day, and stops it for news.
 import ./game
 import ./map/pointing
-import ./notices
+import ./news
+import ./playing
 import ./rules/day { Event, nightfall }
+import ./screen
 import ./status { headline }
 
 // `rate` is how many of the day's seconds pass in a real one.
@@ -27,12 +29,15 @@ pub fn stop() { @is_running = false }
 
 pub fn toggle() {
   @is_running = not @is_running and not game.day.is_over()
-  game.save()
+  playing.save()
 }
 
 task run {
   // The world waits while a bus is in the player's hand, or a dialog covers the map.
-  run while @is_running and pointing.drag is none and game.enlarged is none and not game.shows_help
+  run while @is_running
+    and pointing.drag is none
+    and screen.enlarged is none
+    and not screen.shows_help
 
   var last_frame = await Window.next_frame(), owed = 0.0
   loop {
@@ -52,24 +57,30 @@ task run {
 fn advance(seconds: Int) {
   before = game.day.now()
   for _ in 0..seconds {
-    for event in game.tick() { break_news(event) }
-    if game.day.is_over() { stop() }
+    events = game.tick()
+    if game.day.now() == nightfall { screen.clear_for_the_shadow() }
+    for event in events { break_news(event) }
+    if game.day.is_over() {
+      stop()
+      screen.show_album(true)
+    }
+
     if not @is_running { break }
   }
 
   is_save_due = before / saving_interval != game.day.now() / saving_interval
-  if is_save_due or not @is_running { game.save() }
+  if is_save_due or not @is_running { playing.save() }
 }
 
 // Once the shadow is crossing, it's too late to do much about any news, so nothing stops the clock.
 fn break_news(event: Event) {
   match event {
     :bulletin(_) => {
-      game.set_overlay(:forecast)
-      notices.announce(headline(game.day, event), :info, 3s)
+      screen.set_overlay(:forecast)
+      news.announce(headline(game.day, event), :info, 3s)
     }
     :no_room(group, _) | :turned_away(group, _, _) =>
-      notices.announce(headline(game.day, event), :warning, 6s, about: group)
+      news.announce(headline(game.day, event), :warning, 6s, about: group)
     :photo(_) => return
   }
 

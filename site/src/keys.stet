@@ -1,8 +1,10 @@
 // The keyboard's shortcuts.
 import widgets/shortcuts { Command }
 import ./clock
-import ./game
 import ./map/pointing
+import ./picking
+import ./playing
+import ./screen
 
 pub type Action =
   | toggle_clock
@@ -35,13 +37,13 @@ pub fn press(event: KeyEvent) {
   pointing.drop_drag()
   match action {
     :toggle_clock => clock.toggle()
-    :next_bus => game.show_next(1)
-    :previous_bus => game.show_next(-1)
-    :hold => if game.selected is some(group) { game.call(group) }
-    :take_back => if game.selected is some(group) { game.take_back(group) }
-    :let_go => game.select(none)
+    :next_bus => picking.show_next(1)
+    :previous_bus => picking.show_next(-1)
+    :hold => if picking.picked is some(group) { playing.call(group) }
+    :take_back => if picking.picked is some(group) { playing.take_back(group) }
+    :let_go => picking.pick(none)
     :toggle_overlay =>
-      game.set_overlay(if game.overlay == :forecast { :live_sky } else { :forecast })
-    :help => game.show_help(true)
+      screen.set_overlay(if screen.overlay == :forecast { :live_sky } else { :forecast })
+    :help => screen.show_help(true)
   }
 }

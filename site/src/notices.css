@@ -1,2 +1,2 @@
-/* This hides `no_button`, and the F8 hint beside it. notices.stet says why it's there. */
+/* This hides a blank button, and the F8 hint beside it. notices.stet says why it's there. */
 .notices :global(:is(button:empty, button:empty + kbd)) { display: none }

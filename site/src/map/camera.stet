@@ -34,9 +34,12 @@ pub fn Camera.follow(edit self, motion: Motion) {
   @zoom.follow(motion, @across(), @down(), @most())
 }
 
+// The "Show all" button passes a factor of 0, for all the way out.
 pub fn Camera.zoom_by(edit self, factor: F64) {
   @follow(Motion { x: @width / 2.0, y: @height / 2.0, scale: max(factor, 0.01) })
 }
+
+pub fn Camera.show_whole_map(edit self) { @zoom = Zoom.new() }
 
 // Centers a point if the map is zoomed in. On a small screen, it zooms in first.
 pub fn Camera.look_at(edit self, at: Point) {
@@ -70,4 +73,15 @@ test "zooming keeps the middle still, and stops at both ends" {
   expect camera.scale() == closest and not camera.can_zoom_in()
   camera.zoom_by(0.0)
   expect camera.scale() == 1.0 and not camera.can_zoom_out()
+}
+
+test "showing the whole map is the same as zooming all the way out" {
+  (width, height) = each((320.0, 110.0), (390.0, 500.0), (1440.0, 1000.0))
+  var camera = Camera { width, height }
+  camera.zoom_by(each(1.0, 2.0, 100.0))
+  camera.look_at(point(200.0, 100.0))
+  var zoomed_out = copy camera
+  zoomed_out.zoom_by(0.0)
+  camera.show_whole_map()
+  expect camera == zoomed_out and not camera.can_zoom_out()
 }

@@ -2,6 +2,8 @@
 import browser
 import extra/zoomable/buttons
 import ../game
+import ../picking
+import ../screen
 import ./backdrop { Backdrop, Overlay }
 import ./field_card { FieldCard }
 import ./pointing
@@ -9,9 +11,9 @@ import ./scene { Scene }
 
 live current_scene = Scene {
   camera: pointing.camera,
-  overlay: game.overlay,
-  selected: game.selected,
-  considered: game.considered,
+  overlay: screen.overlay,
+  picked: picking.picked,
+  considered: picking.considered,
   hand: if pointing.drag is some(drag) and drag.has_moved { drag.at } else { none },
 }
 
@@ -38,11 +40,11 @@ pub view Chart() {
         on.mount={await keep_drawn(element)}
         on.keydown={pointing.press_key(event)}
       ></canvas>
-      if game.considered is some(field) { <FieldCard field={field} camera={pointing.camera}/> }
+      if picking.considered is some(field) { <FieldCard field={field} camera={pointing.camera}/> }
     </div>
     <div class="segmented overlays" role="group" aria-label="Clouds to show">
       for overlay in Overlay.all {
-        <button aria-pressed={game.overlay == overlay} on.click={game.set_overlay(overlay)}>
+        <button aria-pressed={screen.overlay == overlay} on.click={screen.set_overlay(overlay)}>
           {overlay.label}
         </button>
       }
@@ -67,7 +69,7 @@ fn keep_drawn(canvas: HTMLCanvasElement) {
   loop {
     frame = await Window.next_frame()
     was_wiped = fit_to_screen(canvas, pen)
-    has_changed = backdrop.refresh(game.day, game.overlay, frame - last_frame)
+    has_changed = backdrop.refresh(game.day, screen.overlay, frame - last_frame)
     last_frame = frame
 
     wanted = (@current_scene, game.day.now(), game.day.moves.size)

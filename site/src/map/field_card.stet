@@ -1,5 +1,6 @@
 // The card for a field that's being pointed at. It keeps to the map's edge, off the roads.
 import ../game
+import ../picking
 import ../status { advice }
 import ../words
 import ./camera { Camera }
@@ -34,7 +35,7 @@ pub view FieldCard(field: Size, camera: Camera) {
     <p>
       "{@free} of {@place.spaces} spaces free now" if @held > 0 { ", {@held} held" }
     </p>
-    if game.steered is some(group) {
+    if picking.steered is some(group) {
       plan = game.day.plan(group, field)
       verdict = plan.verdict(game.day.now())
       <p class="advice verdict-{verdict.name}">"Bus {group + 1}: {advice(plan, game.day.now())}"</p>

@@ -2,6 +2,8 @@
 import browser
 import extra/gestures
 import ../game
+import ../picking
+import ../playing
 import ../rules/track { Point, distance, point }
 import ./camera { Camera }
 import ./layout { Layout }
@@ -22,7 +24,7 @@ pub var is_over_marker = false
 var pointers = gestures.Pointers.new()
 var pressed = Surface.other
 
-live markers = Layout(game.day, @camera, picked: game.selected)
+live markers = Layout(game.day, @camera, picked: picking.picked)
 
 pub fn resize(width: F64, height: F64) {
   if (@camera.width, @camera.height) != (width, height) {
@@ -34,11 +36,12 @@ pub fn resize(width: F64, height: F64) {
 pub fn start_afresh() {
   drop_drag()
   @pointers = gestures.Pointers.new()
-  zoom_by(0.0)
+  show_whole_map()
 }
 
 pub fn look_at(at: Point) { @camera.look_at(at) }
 pub fn zoom_by(factor: F64) { @camera.zoom_by(factor) }
+pub fn show_whole_map() { @camera.show_whole_map() }
 pub fn wheel(event: PointerEvent) { @camera.follow(gestures.wheel(event, always_zooms: true)) }
 
 pub fn press_key(event: KeyEvent) {
@@ -58,8 +61,8 @@ pub fn press(event: PointerEvent) {
 
   at = point(event.x, event.y)
   group = @markers.group_at(at) else return
-  game.select(group)
-  if game.steered is not none { @drag = Drag { group, start: at, at } }
+  picking.pick(group)
+  if picking.steered is not none { @drag = Drag { group, start: at, at } }
 }
 
 pub fn move(event: PointerEvent) {
@@ -70,14 +73,14 @@ pub fn move(event: PointerEvent) {
 
     // The card is no obstacle to a drag, since it makes way for the field that's behind it.
     if drag.has_moved {
-      game.consider(if surface_under(event) == :other { none } else { @markers.field_at(at) })
+      picking.consider(if surface_under(event) == :other { none } else { @markers.field_at(at) })
     }
   } else if motion is some(pan) {
     @camera.follow(pan)
-    game.consider(none)
+    picking.consider(none)
   } else if not event.touch and surface_under(event) == :map {
-    game.consider(@markers.field_at(at))
-    @is_over_marker = @markers.group_at(at) is not none or game.considered is not none
+    picking.consider(@markers.field_at(at))
+    @is_over_marker = @markers.group_at(at) is not none or picking.considered is not none
   }
 }
 
@@ -85,7 +88,7 @@ pub fn lift(event: PointerEvent) {
   (at, is_tap) = (point(event.x, event.y), @pointers.lift(event))
   if @pressed == :map and surface_under(event) == :map {
     if @drag is some(drag) {
-      if drag.has_moved and @markers.field_at(at) is some(field) { game.send(drag.group, field) }
+      if drag.has_moved and @markers.field_at(at) is some(field) { playing.send(drag.group, field) }
     } else if is_tap {
       tap(at)
     }
@@ -96,7 +99,7 @@ pub fn lift(event: PointerEvent) {
 
 // A card that went as the finger lifted would leave the tap's click to any button behind it.
 pub fn click() {
-  if @pressed == :card { game.consider(none) }
+  if @pressed == :card { picking.consider(none) }
 }
 
 fn surface_under(event: PointerEvent) -> Surface {
@@ -108,9 +111,9 @@ fn surface_under(event: PointerEvent) -> Surface {
 fn tap(at: Point) {
   if @markers.group_at(at) is not none { return }
   field = @markers.field_at(at)
-  if field is none { game.select(none) }
-  game.consider(field)
-  if field is some(chosen) and game.steered is some(group) { game.send(group, chosen) }
+  if field is none { picking.pick(none) }
+  picking.consider(field)
+  if field is some(chosen) and picking.steered is some(group) { playing.send(group, chosen) }
 }
 
 pub fn cancel(event: PointerEvent) {
@@ -119,12 +122,12 @@ pub fn cancel(event: PointerEvent) {
 }
 
 pub fn leave(event: PointerEvent) {
-  if not event.touch { game.consider(none) }
+  if not event.touch { picking.consider(none) }
 }
 
 // The press that picked the bus up can do nothing more, even if it hasn't moved.
 pub fn drop_drag() {
   if @drag is none { return }
-  game.consider(none)
+  picking.consider(none)
   (@drag, @pressed) = (none, :other)
 }

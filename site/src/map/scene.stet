@@ -12,17 +12,11 @@ import ./markers
 import ./route { route_of }
 import ./shadow
 
-// How the player is looking at the day. `hand` is where the selected bus has been dragged to.
-pub data Scene {
-  camera: Camera,
-  overlay: Overlay,
-  selected: Size?,
-  considered: Size?,
-  hand: Point?,
-}
+// How the player is looking at the day. `hand` is where the picked bus has been dragged to.
+pub data Scene { camera: Camera, overlay: Overlay, picked: Size?, considered: Size?, hand: Point? }
 
 pub fn Scene.draw(self, pen: Pen, day: Day, backdrop: Backdrop) {
-  layout = Layout(day, @camera, picked: @selected)
+  layout = Layout(day, @camera, picked: @picked)
   pen.line_join = :round
   backdrop.draw(pen, @camera, day, @overlay)
   shadow.draw_track(pen, @camera, day.world.track)
@@ -45,7 +39,7 @@ fn Scene.draw_routes(self, pen: Pen, day: Day) {
     pen.set_line_dash(List<F64>())
   }
 
-  bus = day.fleet.buses[day.steerable(@selected) else return]
+  bus = day.fleet.buses[day.steerable(@picked) else return]
   @trace_route(pen, day, bus)
   outline(pen, markers.ink, 7.0)
   outline(pen, markers.our_color, 4.0)
@@ -64,7 +58,7 @@ fn Scene.trace_route(self, pen: Pen, day: Day, bus: Bus) {
 // While a bus is being steered, the fields where it could score nothing are faint. The halos come
 // first, so that none hides another field.
 fn Scene.draw_fields(self, pen: Pen, layout: Layout, day: Day) {
-  (steered, radius) = (day.steerable(@selected), (field_radius + 2.0) * layout.unit)
+  (steered, radius) = (day.steerable(@picked), (field_radius + 2.0) * layout.unit)
   if steered is some(group) {
     disc(pen, layout.places[day.fleet.buses[group].destination], radius + 1.0, markers.our_color)
   }

@@ -1,19 +1,21 @@
 // The end of the day: the score, what it's measured against, and all twenty photographs.
 import icons { Icon }
 import widgets/dialog
+import ../days
 import ../game
 import ../photo/photo { Photo }
 import ../rules/day { Day }
 import ../rules/eclipse { day_length }
 import ../rules/groups { group_count }
 import ../saving/best_scores
+import ../screen
 
 pub view Album() {
   live world = game.day.world
   live brochure_score = Day.replay(@world, [], day_length).score()
   live lucky = game.day.fleet.buses[..group_count].count(bus => bus.score > 0)
 
-  <dialog.Dialog aria-label="The album" class="album" on.close={game.show_album(false)}>
+  <dialog.Dialog aria-label="The album" class="album" on.close={screen.show_album(false)}>
     <header>
       <div>
         <h2>"{game.day.score().with_commas()} seconds of totality"</h2>
@@ -35,11 +37,11 @@ pub view Album() {
       for group in 0..group_count { <Print group={group}/> }
     </div>
     <footer>
-      <button class="ghost" on.click={game.show_album(false)}>"Back to the map"</button>
-      <button on.click={game.start_again()}>
+      <button class="ghost" on.click={screen.show_album(false)}>"Back to the map"</button>
+      <button on.click={days.start_again()}>
         <Icon name={icons.rotate_ccw}/>"Try this eclipse again"
       </button>
-      <button class="primary" on.click={game.start_another()}>"Chase another eclipse"</button>
+      <button class="primary" on.click={days.start_another()}>"Chase another eclipse"</button>
     </footer>
   </dialog.Dialog>
 }
@@ -63,7 +65,7 @@ view Print(group: Size) {
   <button
     class="plain print"
     aria-label="Photograph from bus {group + 1}, {@score} seconds"
-    on.click={game.enlarge(group)}
+    on.click={screen.enlarge(group)}
   >
     <Photo group={group} height={220} delay={group + 1} class="picture"/>
     <span class="line">

@@ -2,6 +2,8 @@
 import icons { Icon }
 import ../game
 import ../photo/postcard { Postcard }
+import ../picking
+import ../playing
 import ../rules/day { Day }
 import ../status { advice, status_of }
 import ./choices { Choices }
@@ -15,17 +17,17 @@ pub view BusPanel(group: Size) {
       <h2>{game.day.world.groups[group].name}</h2>
       <p id="gear">"{@bus.gear.label}: {@bus.gear.unpacking / 60} min to unpack"</p>
     </div>
-    <button class="ghost icon small" aria-label="Previous bus" on.click={game.show_next(-1)}>
+    <button class="ghost icon small" aria-label="Previous bus" on.click={picking.show_next(-1)}>
       <Icon name={icons.chevron_left}/>
     </button>
-    <button class="ghost icon small" aria-label="Next bus" on.click={game.show_next(1)}>
+    <button class="ghost icon small" aria-label="Next bus" on.click={picking.show_next(1)}>
       <Icon name={icons.chevron_right}/>
     </button>
-    <button class="ghost icon small" aria-label="Let go of this bus" on.click={game.select(none)}>
+    <button class="ghost icon small" aria-label="Let go of this bus" on.click={picking.pick(none)}>
       <Icon name={icons.x}/>
     </button>
   </header>
-  if game.steered is not none {
+  if picking.steered is not none {
     plan = game.day.current_plan(group)
     <p id="doing" class="verdict-{plan.verdict(game.day.now()).name}">
       "{doing(game.day, group)} " <span>{advice(plan, game.day.now())}</span>
@@ -52,7 +54,7 @@ view Call(group: Size) {
       class="small"
       aria-disabled={@refusal is not none}
       aria-describedby="call"
-      on.click={game.call(group)}
+      on.click={playing.call(group)}
     >
       <Icon name={icons.phone}/>"Hold a space"
     </button>
@@ -66,7 +68,7 @@ view TakeBack(group: Size) {
       class="small"
       aria-disabled={not game.day.can_take_back(group)}
       aria-describedby="way-back"
-      on.click={game.take_back(group)}
+      on.click={playing.take_back(group)}
     >
       <Icon name={icons.undo_2}/>"Take back"
     </button>

@@ -2,6 +2,8 @@
 import fields { Fields }
 import extra/data_table
 import ../game
+import ../picking
+import ../playing
 import ../rules/day { Day }
 import ../rules/plan { Plan, Verdict }
 import ../words
@@ -75,8 +77,8 @@ pub view Choices(group: Size) {
         index={index}
         row={row}
         cell={ChoiceCell}
-        on.pointerenter={game.consider(row.record.field)}
-        on.pointerleave={game.consider(none)}
+        on.pointerenter={picking.consider(row.record.field)}
+        on.pointerleave={picking.consider(none)}
       />
     }
   </data_table.Table>
@@ -92,15 +94,15 @@ view ChoiceCell(choice: Choice, column: Text) {
 }
 
 view SendButton(choice: Choice) {
-  group = game.steered else return
+  group = picking.steered else return
 
   <button
     class="plain row-link"
     aria-label="Send to {choice.name}"
     aria-current={game.day.fleet.buses[group].destination == choice.field}
-    on.click={game.send(group, choice.field)}
-    on.focus={game.consider(choice.field)}
-    on.blur={game.consider(none)}
+    on.click={playing.send(group, choice.field)}
+    on.focus={picking.consider(choice.field)}
+    on.blur={picking.consider(none)}
   >
     <span class="name">{choice.name}</span>
     <small class="verdict-{choice.verdict.name}">{choice.note}</small>

@@ -1,11 +1,11 @@
 // The rules in brief, and the keys.
 import widgets/dialog
 import widgets/shortcuts
-import ../game
 import ../keys
+import ../screen
 
 pub view Help() {
-  <dialog.Dialog aria-label="How to play" class="help" on.close={game.show_help(false)}>
+  <dialog.Dialog aria-label="How to play" class="help" on.close={screen.show_help(false)}>
     <h2>"How to play"</h2>
     <ul>
       <li>
@@ -34,6 +34,6 @@ pub view Help() {
       </li>
     </ul>
     <shortcuts.Sheet commands={keys.commands}/>
-    <footer><button class="primary" on.click={game.show_help(false)}>"Got it"</button></footer>
+    <footer><button class="primary" on.click={screen.show_help(false)}>"Got it"</button></footer>
   </dialog.Dialog>
 }

@@ -1,6 +1,7 @@
 // The day's news, newest first.
 import ../clock
 import ../game
+import ../picking
 import ../rules/day { Event }
 import ../status { headline }
 import ../words
@@ -29,7 +30,7 @@ pub view Radio() {
         <li class.trouble={news.event is :no_room(_, _) | :turned_away(_, _, _)}>
           <time>{words.clock(news.second)}</time>
           if group_in(news.event) is some(group) {
-            <button class="plain" on.click={game.show(group)}>
+            <button class="plain" on.click={picking.show(group)}>
               {headline(game.day, news.event)}
             </button>
           } else {

@@ -1,6 +1,7 @@
 // A tile for each group, from west to east.
 import ../game
 import ../photo/photo { Photo }
+import ../picking
 import ../rules/groups { group_count }
 import ../rules/plan { Verdict }
 import ../map/markers { chance_color }
@@ -30,8 +31,8 @@ view Tile(group: Size) {
     class="plain tile"
     aria-label="Bus {group + 1}"
     aria-describedby="news-{group + 1}"
-    aria-pressed={game.selected == group}
-    on.click={game.show(group)}
+    aria-pressed={picking.picked == group}
+    on.click={picking.show(group)}
   >
     <b class="badge-number" style.background-color={@status.color}>"{group + 1}"</b>
     <span id="news-{group + 1}" class="face">

@@ -2,11 +2,13 @@
 import icons { Icon }
 import widgets/menus
 import ../clock { Pace }
+import ../days
 import ../game
 import ../rules/day { nightfall }
 import ../rules/eclipse { day_length }
 import ../rules/weather { bulletin_count, bulletin_interval }
 import ../saving/saved
+import ../screen
 import ../words
 
 pub view TopBar() {
@@ -37,11 +39,11 @@ pub view TopBar() {
     <p class="score"><strong id="score">{game.day.score().with_commas()}</strong>"seconds seen"</p>
     <menus.Menu aria-label="Menu" class="ghost icon">
       view label() { <Icon name={icons.menu}/> }
-      <menus.MenuItem on.click={game.show_help(true)}>"How to play"</menus.MenuItem>
-      <menus.MenuItem on.click={game.start_again()}>"Start this eclipse again"</menus.MenuItem>
-      <menus.MenuItem on.click={game.start_another()}>"Another eclipse"</menus.MenuItem>
+      <menus.MenuItem on.click={screen.show_help(true)}>"How to play"</menus.MenuItem>
+      <menus.MenuItem on.click={days.start_again()}>"Start this eclipse again"</menus.MenuItem>
+      <menus.MenuItem on.click={days.start_another()}>"Another eclipse"</menus.MenuItem>
       for seed in saved.others_under_way {
-        <menus.MenuItem on.click={game.go_back_to(seed)}>"Back to eclipse {seed}"</menus.MenuItem>
+        <menus.MenuItem on.click={days.go_back_to(seed)}>"Back to eclipse {seed}"</menus.MenuItem>
       }
     </menus.Menu>
   </header>
@@ -50,7 +52,7 @@ pub view TopBar() {
 view MainButton() {
   <button
     class="primary play"
-    on.click={if game.day.is_over() { game.show_album(true) } else { clock.toggle() }}
+    on.click={if game.day.is_over() { screen.show_album(true) } else { clock.toggle() }}
   >
     if game.day.is_over() {
       <Icon name={icons.images}/>"Album"

@@ -3,6 +3,7 @@ import browser
 import icons { Icon }
 import widgets/dialog
 import ../game
+import ../screen
 import ../words
 import ./caption
 import ./photo { Photo }
@@ -12,7 +13,7 @@ pub view Postcard(group: Size) {
     <button
       class="plain"
       aria-label="Enlarge the photograph from bus {group + 1}"
-      on.click={game.enlarge(group)}
+      on.click={screen.enlarge(group)}
     >
       <Photo group={group} height={400} class="print"/>
     </button>
@@ -42,7 +43,7 @@ pub view Enlargement(group: Size) {
   <dialog.Dialog
     aria-label="Photograph from bus {group + 1}"
     class="enlargement"
-    on.close={game.enlarge(none)}
+    on.close={screen.enlarge(none)}
   >
     <figure class="postcard">
       <Photo group={group} height={1000} id="enlarged" class="print"/>
@@ -52,7 +53,7 @@ pub view Enlargement(group: Size) {
       <button on.click={await download(group)}>
         <Icon name={icons.download}/>"Save the photograph"
       </button>
-      <button autofocus on.click={game.enlarge(none)}>"Close"</button>
+      <button autofocus on.click={screen.enlarge(none)}>"Close"</button>
     </footer>
   </dialog.Dialog>
 }

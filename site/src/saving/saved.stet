@@ -1,5 +1,5 @@
 // How this tab saves its day and opens one, without undoing what another tab has played.
-import router
+import ../address
 import ../rules/day { Day }
 import ../rules/world { Seed, World }
 import ./best_scores
@@ -8,15 +8,13 @@ import ./shelf
 
 // This tab's day, as it last read or saved it. It begins with the eclipse that the address names,
 // or else the last one played.
-var seen = shelf.day_of(seed_in_address() else shelf.latest)
+var seen = shelf.day_of(address.eclipse() else shelf.latest)
 
 pub live others_under_way = shelf.under_way.filter(seed => seed != @seen.seed)
 
 pub fn resume() -> Day {
   Day.replay(Frozen.of(World(@seen.seed)), @seen.moves(), @seen.second)
 }
-
-pub fn seed_in_address() -> Seed? { Seed.of(try (try router.query("eclipse")).to_int()) }
 
 // Turns this tab to an eclipse, as far as it had got.
 pub fn open(seed: Seed) -> Day {
