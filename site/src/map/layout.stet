@@ -94,7 +94,7 @@ fn Layout.overlap(self, a: Point, b: Point) -> Bool {
 }
 
 // Whether a group's bus is drawn within `margin` of a pixel. The picked one is inside its border.
-fn Layout.draws_bus(self, group: Size, pixel: Point, margin: F64 = 0.0) -> Bool {
+fn Layout.bus_covers(self, group: Size, pixel: Point, margin: F64 = 0.0) -> Bool {
   tag = @tags[group]
   if group == @picked { return tag.enlarged().border().covers(pixel, margin) }
   tag.body().covers(pixel, margin + tag_outline / 2.0)
@@ -105,9 +105,9 @@ fn Layout.draws_bus(self, group: Size, pixel: Point, margin: F64 = 0.0) -> Bool 
 // others, and they're drawn in order.
 pub fn Layout.group_at(self, pixel: Point) -> Size? {
   claim every group in 0..@tags.size {
-    if @draws_bus(group, pixel) {
+    if @bus_covers(group, pixel) {
       result is some(top)
-        and @draws_bus(top, pixel)
+        and @bus_covers(top, pixel)
         and (top == @picked or (group != @picked and top >= group))
     }
   }
@@ -116,9 +116,9 @@ pub fn Layout.group_at(self, pixel: Point) -> Size? {
 }
 
 fn Layout.top_bus(self, pixel: Point, margin: F64) -> Size? {
-  if @picked is some(group) and @draws_bus(group, pixel, margin: margin) { return group }
+  if @picked is some(group) and @bus_covers(group, pixel, margin: margin) { return group }
   for group in reverse 0..@tags.size {
-    if @draws_bus(group, pixel, margin: margin) { return group }
+    if @bus_covers(group, pixel, margin: margin) { return group }
   }
 
   none
@@ -127,7 +127,7 @@ fn Layout.top_bus(self, pixel: Point, margin: F64) -> Size? {
 // The field that's on top at a pixel, or else the nearest if that's close.
 pub fn Layout.field_at(self, pixel: Point) -> Size? {
   // No field can be reached through a bus.
-  claim every group in 0..@tags.size { result is none or not @draws_bus(group, pixel) }
+  claim every group in 0..@tags.size { result is none or not @bus_covers(group, pixel) }
 
   if @group_at(pixel) is not none { return none }
   radius = field_radius * @unit

@@ -24,7 +24,7 @@ pub var is_over_marker = false
 var pointers = gestures.Pointers.new()
 var pressed = Surface.other
 
-live markers = Layout(game.day, @camera, picked: picking.picked)
+live current_layout = Layout(game.day, @camera, picked: picking.picked)
 
 pub fn resize(width: F64, height: F64) {
   if (@camera.width, @camera.height) != (width, height) {
@@ -60,7 +60,7 @@ pub fn press(event: PointerEvent) {
   if @pointers.count() > 1 or @pressed != :map { return }
 
   at = point(event.x, event.y)
-  group = @markers.group_at(at) else return
+  group = @current_layout.group_at(at) else return
   picking.pick(group)
   if picking.steered is not none { @drag = Drag { group, start: at, at } }
 }
@@ -73,14 +73,16 @@ pub fn move(event: PointerEvent) {
 
     // The card is no obstacle to a drag, since it makes way for the field that's behind it.
     if drag.has_moved {
-      picking.consider(if surface_under(event) == :other { none } else { @markers.field_at(at) })
+      picking.consider(
+        if surface_under(event) == :other { none } else { @current_layout.field_at(at) }
+      )
     }
   } else if motion is some(pan) {
     @camera.follow(pan)
     picking.consider(none)
   } else if not event.touch and surface_under(event) == :map {
-    picking.consider(@markers.field_at(at))
-    @is_over_marker = @markers.group_at(at) is not none or picking.considered is not none
+    picking.consider(@current_layout.field_at(at))
+    @is_over_marker = @current_layout.group_at(at) is not none or picking.considered is not none
   }
 }
 
@@ -88,7 +90,9 @@ pub fn lift(event: PointerEvent) {
   (at, is_tap) = (point(event.x, event.y), @pointers.lift(event))
   if @pressed == :map and surface_under(event) == :map {
     if @drag is some(drag) {
-      if drag.has_moved and @markers.field_at(at) is some(field) { playing.send(drag.group, field) }
+      if drag.has_moved and @current_layout.field_at(at) is some(field) {
+        playing.send(drag.group, field)
+      }
     } else if is_tap {
       tap(at)
     }
@@ -109,8 +113,8 @@ fn surface_under(event: PointerEvent) -> Surface {
 }
 
 fn tap(at: Point) {
-  if @markers.group_at(at) is not none { return }
-  field = @markers.field_at(at)
+  if @current_layout.group_at(at) is not none { return }
+  field = @current_layout.field_at(at)
   if field is none { picking.pick(none) }
   picking.consider(field)
   if field is some(chosen) and picking.steered is some(group) { playing.send(group, chosen) }

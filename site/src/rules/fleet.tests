@@ -167,7 +167,7 @@ test "a holder that's packing up elsewhere has both spaces until it has packed" 
   expect trial.fleet.has_room(green) and not trial.fleet.has_room(heath)
 }
 
-test "an order for a different field frees a held space at once, and for good" {
+test "an order for another field frees a held space at once, and one back there doesn't hold it" {
   var trial = Trial()
   trial.fleet.add(:cameras, town, green)
   expect trial.hold(0)

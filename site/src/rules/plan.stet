@@ -9,14 +9,15 @@ const safe_margin = 10 * 60
 
 pub type Verdict = in_time | tight | partly_late | too_late | full
 
-// `rivals` counts the other buses that will have or hold a space by the time this one gets there.
+// `buses_ahead` counts the other buses, the player's and the rivals alike, that will have or hold a
+// space by the time this one gets there.
 pub data Plan {
   field: Size,
   arrives: Int,
   ready: Int,
   darkness: Span,
   spaces: Size,
-  rivals: Size,
+  buses_ahead: Size,
   chance: F64,
 }
 
@@ -34,12 +35,12 @@ pub fn Plan.new(fleet: Fleet, traffic: Traffic, number: Size, field: Size, chanc
     ready: arrives + bus.gear.unpacking - unpacked,
     darkness: place.station.darkness(),
     spaces: place.spaces,
-    rivals: count_ahead(fleet, traffic, number, field, arrives - fleet.now),
+    buses_ahead: count_ahead(fleet, traffic, number, field, arrives - fleet.now),
     chance,
   }
 }
 
-pub fn Plan.free_spaces(self) -> Int { max(0, @spaces - @rivals) }
+pub fn Plan.free_spaces(self) -> Int { max(0, @spaces - @buses_ahead) }
 
 // How long the group would wait, unpacked, for the dark. It's negative if they'd be late.
 pub fn Plan.margin(self) -> Int { @darkness.from - @ready }
