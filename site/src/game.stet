@@ -1,4 +1,4 @@
-// The day that's being played. This file imports none of the page, so it starts before the rest.
+// The day that's being played. Other files start from it, so it can't import one that uses it.
 import ./rules/day { Event }
 import ./rules/world { Seed }
 import ./saving/saved
